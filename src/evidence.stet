@@ -1,0 +1,141 @@
+// What the observations of one square say about it. Nothing here knows when they were uploaded.
+import json { Json }
+
+// `burning` is open flames. `smoldering` is any other sign of fire, such as smoke or hot ground.
+pub type Finding = burning | smoldering | clear
+pub Finding is Json
+
+pub data Observation { seen_at: Moment, finding: Finding }
+
+pub const max_required_checks = 100
+
+pub type RequiredChecks = Int where 1 <= it <= max_required_checks
+
+// A summary of a square's observations. The default is that of ground that nobody has visited.
+pub data Evidence {
+  last_seen_at: Moment? = none,
+  last_sign_at: Moment? = none,  // the last sign of burning
+  had_flames: Bool = false,      // at that last sign
+  clear_checks: Size = 0,        // at different times, all later than that sign
+}
+
+// `clear` ground has never shown a sign of burning. A `cooling` square has some of the checks that
+// it needs in order to be `out`.
+pub table SquareState | is_on_fire: Bool {
+  unvisited           | false
+  clear               | false
+  burning             | true
+  smoldering          | true
+  cooling             | true
+  out                 | false
+}
+
+pub SquareState is Json
+
+// The observations may be in any order, and may repeat.
+pub fn summarize(observations: [Observation]) -> Evidence {
+  claim is_latest(result.last_seen_at, observations)
+  claim is_latest(result.last_sign_at, signs(observations))
+  claim result.had_flames
+    == any it in observations { it.finding is :burning and result.last_sign_at == it.seen_at }
+  claim result.clear_checks == times_of_checks(observations).size
+
+  last_seen_at = observations.map(it => it.seen_at).max()
+  last_sign_at = observations.filter(it => it.finding is not :clear).map(it => it.seen_at).max()
+  had_flames = observations.any(it => it.finding is :burning and last_sign_at == it.seen_at)
+  checks = observations.filter(it => it.finding is :clear and is_after(it.seen_at, last_sign_at))
+  check_times = Set.of(checks.map(it => it.seen_at))
+  prove every time: Moment { check_times.has(time) == is_check(observations, time) }
+  proof same_times_same_size(check_times.keys(), times_of_checks(observations))
+  Evidence { last_seen_at, last_sign_at, had_flames, clear_checks: check_times.size }
+}
+
+// A check at the very time of a sign isn't after it.
+fn is_after(time: Moment, sign_at: Moment?) -> Bool {
+  if sign_at is some(sign) { time > sign } else { true }
+}
+
+pub fn Evidence.state(self, required: RequiredChecks) -> SquareState {
+  if @last_seen_at is none { return :unvisited }
+  if @last_sign_at is none { return :clear }
+  if @clear_checks >= required { return :out }
+  if @clear_checks > 0 { return :cooling }
+  if @had_flames { :burning } else { :smoldering }
+}
+
+spec fn is_latest(latest: Moment?, observations: [Observation]) -> Bool {
+  last = latest else return observations.is_empty()
+  (any it in observations { it.seen_at == last })
+    and every it in observations { it.seen_at <= last }
+}
+
+spec fn signs(observations: [Observation]) -> [Observation] {
+  observations.filter(it => it.finding is not :clear)
+}
+
+// Whether the square was found clear at this time, which is later than every sign of burning.
+spec fn is_check(observations: [Observation], time: Moment) -> Bool {
+  (any it in observations { it.finding is :clear and it.seen_at == time })
+    and every it in observations { it.finding is :clear or it.seen_at < time }
+}
+
+// Each such time, once.
+spec fn times_of_checks(observations: [Observation]) -> [Moment] {
+  claim result.all_distinct(time => time)
+  claim every time: Moment { result.has(time) == is_check(observations, time) }
+
+  SpecSet.of(observations.map(it => it.seen_at).filter(time => is_check(observations, time))).keys()
+}
+
+proof fn same_times_same_size(a: [Moment], b: [Moment]) {
+  require a.all_distinct(time => time), b.all_distinct(time => time)
+  require every time: Moment { a.has(time) == b.has(time) }
+
+  claim a.size == b.size
+
+  pigeonhole(a, time => time, b)
+  pigeonhole(b, time => time, a)
+}
+
+pub proof fn out_only_after_required_checks(observations: [Observation], required: RequiredChecks) {
+  spec state = summarize(observations).state(required)
+  spec has_burned = any it in observations { it.finding is not :clear }
+  spec has_enough_checks = times_of_checks(observations).size >= required
+
+  claim (state is :out) == (has_burned and has_enough_checks)
+  claim state.is_on_fire == (has_burned and not has_enough_checks)
+}
+
+pub proof fn unvisited_is_never_clear(observations: [Observation], required: RequiredChecks) {
+  spec state = summarize(observations).state(required)
+
+  claim (state is :unvisited) == observations.is_empty()
+  claim (state is :clear)
+    == (not observations.is_empty() and every it in observations { it.finding is :clear })
+}
+
+pub proof fn order_and_repeats_are_ignored(a: [Observation], b: [Observation]) {
+  require every it in a { b.has(it) }, every it in b { a.has(it) }
+
+  claim summarize(a) == summarize(b)
+
+  prove summarize(a).last_seen_at == summarize(b).last_seen_at
+  prove every it in signs(a) { signs(b).has(it) }
+  prove every it in signs(b) { signs(a).has(it) }
+  prove summarize(a).last_sign_at == summarize(b).last_sign_at
+  prove every time: Moment { is_check(a, time) == is_check(b, time) }
+
+  same_times_same_size(times_of_checks(a), times_of_checks(b))
+}
+
+// The harm: a crew is told that ground is safe, though nobody has looked since it was seen burning.
+pub proof fn unanswered_sign_is_on_fire(
+  observations: [Observation],
+  sign: Observation,
+  required: RequiredChecks,
+) {
+  require observations.has(sign), sign.finding is not :clear
+  require every it in observations { it.seen_at <= sign.seen_at }
+
+  claim summarize(observations).state(required) is :burning | :smoldering
+}
