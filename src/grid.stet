@@ -6,6 +6,9 @@ pub const max_coordinate = 999_999
 
 pub type Coordinate = Int where 0 <= it <= max_coordinate
 
+pub data Position { x: Coordinate, y: Coordinate }
+pub Position is Ordered, Json
+
 // A rectangle of squares, which includes its edges.
 pub data Area { min_x: Coordinate, min_y: Coordinate, max_x: Coordinate, max_y: Coordinate }
   where min_x <= max_x, min_y <= max_y

@@ -1,5 +1,7 @@
 // These tests break each rule in `State.rules` on purpose. The routes never do, so nothing else
 // would notice if a rule were weakened or removed.
+import ./fire_map
+import ./grid { Coordinate }
 
 // Returns the name of a rule that the edit breaks, if there is one.
 fn broken_rule(before: State, role: Int, make_edit: fn(edit State)) -> Text? {
@@ -16,4 +18,35 @@ fn draw_district(edit state: State) {
 test "only a commander draws a district" {
   expect broken_rule(State {}, commander_role, draw_district) is none
   expect broken_rule(State {}, 0, draw_district) == "only a commander draws a district"
+}
+
+const origin = Position { x: 0, y: 0 }
+
+// A map on which the first `length` squares of the top row are burning.
+fn burning_row(length: Coordinate) -> State {
+  var state = State {}
+  sightings = List.filled_by(length, x => {
+    fire_map.Sighting { x, y: 0, seen_at: Moment.epoch(), finding: :burning }
+  })
+
+  _ = fire_map.record(edit state, sightings, "ani", Moment.epoch())
+  state
+}
+
+test "an observation is never altered or removed" {
+  rule = "an observation is never altered or removed"
+  key: ReportKey = (origin, Moment.epoch(), "burning")
+  expect broken_rule(burning_row(1), 0, state => state.reports.remove(key)) == rule
+  expect broken_rule(burning_row(1), 0, state => {
+    _ = state.reports.update(key, report => { report.finding = :clear })
+  }) == rule
+}
+
+test "a square is on the map once it has been observed, and not before" {
+  rule = "a square is on the map once it has been observed, and not before"
+  report = Report { finding: :clear, reporter: "ani", uploaded_at: Moment.epoch() }
+  key: ReportKey = (origin, Moment.epoch(), "clear")
+  expect broken_rule(State {}, 0, state => state.squares.put(origin, Square {})) == rule
+  expect broken_rule(State {}, 0, state => state.reports.put(key, report)) == rule
+  expect broken_rule(burning_row(1), 0, state => state.squares.remove(origin)) == rule
 }

@@ -1,0 +1,37 @@
+// The changes that can be made to the map. Routes edit its tables only through these.
+import json { Json }
+import ./evidence { Finding, Observation }
+import ./grid { Coordinate, Position }
+import ./state { Report, State }
+
+// An observation and its square, as a patrol sends them.
+pub data Sighting { x: Coordinate, y: Coordinate, seen_at: Moment, finding: Finding }
+pub Sighting is Json
+
+// Merges an upload into the map, and returns how many of its observations were new.
+pub fn record(edit state: State, sightings: [Sighting], reporter: Str, now: Moment) -> Int {
+  var observed = Set<Position>(), added = 0
+  for Sighting { x, y, seen_at, finding } in sightings {
+    position = Position { x, y }
+    if state.reports.has((position, seen_at, finding.name)) { continue }
+    report = Report { finding, reporter, uploaded_at: now }
+    state.reports.insert((position, seen_at, finding.name), report)
+    observed.add(position)
+    added += 1
+  }
+
+  // Starting again from all of a square's observations is what makes their order irrelevant.
+  for position in observed {
+    var square = state.square(position)
+    square.evidence = evidence.summarize(observations_of(state, position))
+    state.squares.put(position, square)
+  }
+
+  added
+}
+
+fn observations_of(state: State, position: Position) -> List<Observation> {
+  state.reports.all()
+    .under(position)
+    .map(row => Observation { seen_at: row.key().1, finding: row.value().finding })
+}

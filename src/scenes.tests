@@ -1,0 +1,34 @@
+// Helpers for tests that run the real server on a simulated network, disk and clock.
+import server/scenarios { Reply, TestClient, anonymous, as_user }
+import ./main
+
+pub fn with_server(scene: fn()) {
+  settings = ["COMMANDER_NAME=dewi", "COMMANDER_PASSWORD=dewi password"]
+  scenarios.run(main.main, settings: settings, scene)
+}
+
+pub fn log_in(name: Str) -> TestClient {
+  as_user(name)
+    .with_login(anonymous().post("/login", "name={name}&password={name}+password", :form))
+}
+
+pub const siak = `{"min_x":0,"min_y":0,"max_x":9,"max_y":9}`
+
+// A scene starts on 1 March 2027, so any day of February is in the past.
+pub fn seen(x: Int, y: Int, day: Int, finding: Str) -> Text {
+  `{"x":`
+    + "{x},\"y\":{y},\"seen_at\":\"2027-02-{day.zero_pad(2)}T08:00:00Z\","
+    + "\"finding\":\"{finding}\"}"
+}
+
+pub fn try_upload(client: TestClient, observations: [Text]) -> Reply {
+  client.post("/observations", `{"observations":[` + observations.join(",") + "]}")
+}
+
+pub fn upload(client: TestClient, observations: [Text]) {
+  expect try_upload(client, observations).status() == 200
+}
+
+pub fn state_at(client: TestClient, x: Int, y: Int) -> Text {
+  client.get("/squares/{x}/{y}").text_at("state")
+}

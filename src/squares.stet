@@ -1,0 +1,95 @@
+// The routes that upload observations, and show one square.
+import error
+import json { Json }
+import server/http { Request, Response, SignedIn }
+import server/verbs { Verbs }
+import ./evidence { Finding, SquareState }
+import ./fire_map { Sighting }
+import ./grid { Coordinate, Position }
+import ./paging { PageQuery }
+import ./state { database, Square, State }
+
+pub fn add_routes(edit router: http.Router<Text>) {
+  router.with(
+    http.Options { max_body: 1 << 20 },
+    group => group.write("POST /observations", accept_upload),
+  )
+  router.read("GET /squares/:x/:y", show)
+  router.read("GET /squares/:x/:y/observations", list_observations)
+}
+
+const max_upload_size = 1_000
+
+// How fast a device's clock may be. A check that's dated in the future would count as later than a
+// fire that's seen today, and a sign of burning would keep its square from ever going out.
+const max_clock_lead = 5m
+
+type Sightings = List<Sighting>
+  where it.size <= max_upload_size, "can have at most 1000 observations"
+
+data Upload is Json { observations: Sightings }
+data Receipt is Json { added: Int, already_known: Int }
+
+fn accept_upload(caller: SignedIn<Text>, request: Request, sent: Upload) -> Response {
+  database.write(request, caller, (state, tx) => {
+    if sent.observations.find_where(it => it.seen_at > tx.now + max_clock_lead) is some(index) {
+      refusal = error.bad_request("is in the future", code: "in_the_future")
+      fail error.with_field(refusal, "observations[{index}].seen_at")
+    }
+
+    reporter = tx.members.get(tx.user_id) else panic("a caller is a member")
+    added = fire_map.record(edit state, sent.observations, reporter.name, tx.now)
+    http.json_of(200, Receipt { added, already_known: sent.observations.size - added })
+  })
+}
+
+pub data SquareView {
+  x: Int,
+  y: Int,
+  state: SquareState,
+  last_seen_at: Moment?,
+  last_burning_at: Moment?,
+  clear_checks: Int,
+}
+
+pub SquareView is Json { writes_null = true }
+
+pub fn view(state: State, position: Position, square: Square) -> SquareView {
+  SquareView {
+    x: position.x,
+    y: position.y,
+    state: state.state_of(square),
+    last_seen_at: square.evidence.last_seen_at,
+    last_burning_at: square.evidence.last_sign_at,
+    clear_checks: square.evidence.clear_checks,
+  }
+}
+
+fn show(_: SignedIn<Text>, request: Request, x: Coordinate, y: Coordinate) -> SquareView {
+  position = Position { x, y }
+  database.read(request, state => view(state, position, state.square(position)))
+}
+
+data ReportView { seen_at: Moment, finding: Finding, reporter: Text, uploaded_at: Moment }
+data ReportPage { observations: List<ReportView>, next: Text? }
+ReportPage is Json { writes_null = true }
+
+fn list_observations(
+  _: SignedIn<Text>,
+  request: Request,
+  x: Coordinate,
+  y: Coordinate,
+  query: PageQuery,
+) -> ReportPage {
+  database.read(request, state => {
+    newest_first = state.reports.all().under(Position { x, y }).reversed()
+    page = newest_first.page(query.from, query.limit, ((_, seen_at, _), report) => ReportView {
+      seen_at,
+      finding: report.finding,
+      reporter: report.reporter,
+      uploaded_at: report.uploaded_at,
+    })
+
+    ReportPage { observations: page.items, next: page.next }
+  })
+}

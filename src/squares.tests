@@ -1,0 +1,82 @@
+import tasks
+import server/scenarios
+import ./scenes { log_in, seen, state_at, try_upload, upload, with_server }
+
+with scenarios
+
+test "a square goes out after three checks, and a late report of smoke reopens it" {
+  with_server(() => {
+    dewi = log_in("dewi")
+    upload(dewi, [seen(4, 5, 6, "clear"), seen(4, 5, 2, "clear")])
+    expect state_at(dewi, 4, 5) == "clear"
+    upload(dewi, [seen(4, 5, 1, "burning")])
+    expect state_at(dewi, 4, 5) == "cooling"
+    upload(dewi, [seen(4, 5, 4, "clear")])
+    expect state_at(dewi, 4, 5) == "out"
+
+    upload(dewi, [seen(4, 5, 5, "smoldering")])
+    square = dewi.get("/squares/4/5")
+    expect square.text_at("state") == "cooling" and square.int_at("clear_checks") == 1
+    expect square.text_at("last_burning_at") == "2027-02-05T08:00:00.000Z"
+    expect square.text_at("last_seen_at") == "2027-02-06T08:00:00.000Z"
+    expect state_at(dewi, 5, 4) == "unvisited"
+
+    first = dewi.get("/squares/4/5/observations?limit=2")
+    expect first.text_at("observations.1.finding") == "smoldering"
+    expect first.text_at("observations.1.reporter") == "dewi"
+    rest = dewi.get("/squares/4/5/observations?from={first.text_at("next")}")
+    expect rest.int_at("observations.size") == 3
+  })
+}
+
+test "a check that's sent again counts once, even in another time zone" {
+  with_server(() => {
+    dewi = log_in("dewi")
+    check = seen(0, 0, 2, "clear")
+    upload(dewi, [seen(0, 0, 1, "burning"), check, check])
+    receipt = try_upload(dewi, [check.replace("08:00:00Z", "15:00:00+07:00")])
+    expect receipt.body == `{"added":0,"already_known":1}`
+    expect dewi.get("/squares/0/0").int_at("clear_checks") == 1
+  })
+}
+
+test "an upload with a bad observation is refused whole, and names it" {
+  with_server(() => {
+    dewi = log_in("dewi")
+    good = seen(0, 0, 1, "clear")
+    for (bad, field) in [
+      (good.replace("02-01T08:00", "03-01T09:06"), "seen_at"),
+      (good.replace("T08:00:00Z", ""), "seen_at"),
+      (seen(1_000_000, 0, 1, "clear"), "x"),
+      (seen(0, -1, 1, "clear"), "y"),
+      (seen(0, 0, 1, "out"), "finding"),
+    ] {
+      reply = try_upload(dewi, [good, bad])
+      expect reply.status() == 400 and reply.text_at("field") == "observations[1].{field}"
+    }
+
+    expect try_upload(dewi, List.filled(1_001, good)).status() == 400
+    expect state_at(dewi, 0, 0) == "unvisited"
+    upload(dewi, [good.replace("02-01T08:00", "03-01T09:04")])  // a clock that's a little fast
+  })
+}
+
+test "whatever fails, an acknowledged upload is kept, and a retry doesn't count twice" {
+  with_server(() => {
+    dewi = log_in("dewi")
+    upload(dewi, [seen(0, 0, 1, "burning")])
+    replies =
+      simulate(() => tasks.map_index(3, i => try_upload(dewi, [seen(0, 0, i + 2, "clear")])))
+
+    saved = dewi.get("/squares/0/0/observations")
+    for i, reply in replies {
+      if reply.end is :status(200) { expect saved.contains("2027-02-0{i + 2}") }
+    }
+
+    checks = saved.int_at("observations.size") - 1
+    expect dewi.get("/squares/0/0").int_at("clear_checks") == checks
+
+    for i in 0..3 { upload(dewi, [seen(0, 0, i + 2, "clear")]) }
+    expect dewi.get("/squares/0/0").int_at("clear_checks") == 3
+  })
+}
