@@ -3,6 +3,7 @@ import json { Json }
 import ./evidence { Finding, Observation }
 import ./grid { Coordinate, Position }
 import ./state { Report, State }
+import ./tracking
 
 // An observation and its square, as a patrol sends them.
 pub data Sighting { x: Coordinate, y: Coordinate, seen_at: Moment, finding: Finding }
@@ -27,6 +28,7 @@ pub fn record(edit state: State, sightings: [Sighting], reporter: Str, now: Mome
     state.squares.put(position, square)
   }
 
+  tracking.update_fires(edit state, observed.keys(), now)
   added
 }
 

@@ -22,7 +22,44 @@ pub type ReportKey = (Position, Moment, Text)
 pub data Report { finding: Finding, reporter: Text, uploaded_at: Moment }
 
 // A square that has been visited. Its state isn't stored, so that it can't be out of date.
-pub data Square { evidence: Evidence = Evidence {} }
+pub data Square { evidence: Evidence = Evidence {}, fire: FireId? = none }
+
+pub data SquareIndexes { fire: store.Index<FireId> }
+
+pub SquareIndexes is store.Indexes<Position, Square> {
+  fn add_keys(edit self, _position: Position, square: Square) {
+    if square.fire is some(id) { @fire.add(id) }
+  }
+}
+
+// Fires are numbered from 1, in the order that they reached the map.
+pub type FireId = Int
+
+// Only an active fire has squares. One that has joined another is never active again.
+pub type FireStatus = active | out | joined(into: FireId)
+
+pub data Fire { name: Text, status: FireStatus }
+
+pub type FireChange = started | joined(into: FireId) | split(from: FireId) | went_out
+
+// `recorded_at` is when the map changed, which may be days after the ground did.
+pub data FireEvent { fire: FireId, change: FireChange, recorded_at: Moment }
+
+pub fn FireEvent.other_fire(self) -> FireId? {
+  match @change {
+    :joined(other) | :split(other) => other
+    :started | :went_out => none
+  }
+}
+
+pub data EventIndexes { fire: store.Index<FireId> }
+
+pub EventIndexes is store.Indexes<Int, FireEvent> {
+  fn add_keys(edit self, _number: Int, event: FireEvent) {
+    @fire.add(event.fire)
+    if event.other_fire() is some(other) { @fire.add(other) }
+  }
+}
 
 pub data Policy { required_checks: RequiredChecks = 3 }
 
@@ -30,7 +67,9 @@ pub type State {
   pub policy: Policy = Policy {},
   pub districts: store.Table<Text, District> = store.Table(),
   pub reports: store.Table<ReportKey, Report> = store.Table(),
-  pub squares: store.Table<Position, Square> = store.Table(),
+  pub squares: store.Table<Position, Square, store.InMemory, SquareIndexes> = store.Table(),
+  pub fires: store.Table<FireId, Fire> = store.Table(),
+  pub events: store.Table<Int, FireEvent, store.InMemory, EventIndexes> = store.Table(),
 }
 
 pub State is store.Tables
@@ -42,6 +81,14 @@ pub fn State.state_of(self, square: Square) -> SquareState {
   square.evidence.state(@policy.required_checks)
 }
 
+pub fn State.fire(self, id: FireId) -> Fire { @fires.get(id) else panic("fires are never removed") }
+
+pub fn State.fire_size(self, id: FireId) -> Int { @squares.count_by(it => it.fire, id) }
+
+pub fn State.squares_in(self, id: FireId) -> List<Position> {
+  @squares.all_with_key(it => it.fire, id).keys()
+}
+
 pub const database = saved_state.Database<State>.new()
 
 pub State is saved_state.Stored {
@@ -49,7 +96,7 @@ pub State is saved_state.Stored {
 
   fn rules(before: State, after: State, edit tx: Tx) {
     // A new table won't compile until it's listed here.
-    State { policy: _, districts, reports, squares } = after
+    State { policy: _, districts, reports, squares, fires, events } = after
 
     is_commander = tx.role >= commander_role
     tx.guard_rule(
@@ -68,5 +115,50 @@ pub State is saved_state.Stored {
         squares.has(position) and reports.count_under(position) > 0
       }) and reports.all_changes(before.reports, ((position, _, _), _, _) => squares.has(position)),
     )
+
+    tx.guard_rule(
+      "a square is in a fire exactly while it's on fire",
+      squares.all_changes(before.squares, (position, _, _) => after.has_fire_if_on_fire(position)),
+    )
+
+    tx.guard_rule(
+      "touching squares are in the same fire",
+      squares.all_changes(before.squares, (position, _, _) => after.shares_its_fire(position)),
+    )
+
+    tx.guard_rule(
+      "a fire is active exactly while it has squares",
+      fires.all_changes(before.fires, (id, _, _) => after.is_active_if_it_has_squares(id))
+        and squares.all_changes(before.squares, (_, old_square, new_square) => {
+          old_square?.fire == new_square?.fire
+            or (after.is_active_if_it_has_squares(old_square?.fire)
+              and after.is_active_if_it_has_squares(new_square?.fire))
+        }),
+    )
+
+    tx.guard_rule(
+      "a fire keeps its name, and has an event for each change",
+      fires.all_changes(before.fires, (id, old_fire, new_fire) => {
+        (old_fire is none or old_fire?.name == new_fire?.name)
+          and events.count_by(it => it.fire, id) > before.events.count_by(it => it.fire, id)
+      }),
+    )
+
+    tx.guard_rule("history is never rewritten", events.all_old_rows(before.events, _ => false))
   }
+}
+
+fn State.has_fire_if_on_fire(self, position: Position) -> Bool {
+  square = @square(position)
+  (square.fire is not none) == @state_of(square).is_on_fire
+}
+
+fn State.shares_its_fire(self, position: Position) -> Bool {
+  id = @square(position).fire else return true
+  position.neighbors().all(neighbor => (@square(neighbor).fire else id) == id)
+}
+
+fn State.is_active_if_it_has_squares(self, fire: FireId?) -> Bool {
+  id = fire else return true
+  @fires.get(id) is some(found) and (found.status is :active) == (@fire_size(id) > 0)
 }

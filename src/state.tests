@@ -50,3 +50,43 @@ test "a square is on the map once it has been observed, and not before" {
   expect broken_rule(State {}, 0, state => state.reports.put(key, report)) == rule
   expect broken_rule(burning_row(1), 0, state => state.squares.remove(origin)) == rule
 }
+
+fn set_fire(edit state: State, x: Coordinate, fire: FireId?) {
+  expect state.squares.update(Position { x, y: 0 }, square => { square.fire = fire })
+}
+
+test "a square is in a fire exactly while it's on fire" {
+  rule = "a square is in a fire exactly while it's on fire"
+  expect broken_rule(burning_row(2), 0, state => set_fire(edit state, 0, none)) == rule
+  expect broken_rule(burning_row(2), 0, state => {
+    _ = state.squares.update(origin, square => { square.evidence.clear_checks = 3 })
+  }) == rule
+}
+
+test "touching squares are in the same fire" {
+  expect broken_rule(burning_row(2), 0, state => set_fire(edit state, 0, 2))
+    == "touching squares are in the same fire"
+}
+
+test "a fire is active exactly while it has squares" {
+  rule = "a fire is active exactly while it has squares"
+  expect broken_rule(burning_row(1), 0, state => set_fire(edit state, 0, 2)) == rule
+  expect broken_rule(burning_row(1), 0, state => {
+    _ = state.fires.update(1, fire => { fire.status = :out })
+  }) == rule
+}
+
+test "a fire keeps its name, and has an event for each change" {
+  rule = "a fire keeps its name, and has an event for each change"
+  expect broken_rule(State {}, 0, state => state.fires.put(1, Fire { name: "A", status: :out }))
+    == rule
+  expect broken_rule(burning_row(1), 0, state => {
+    state.fires.put(1, Fire { name: "A", status: :active })
+    state.events.put(2, FireEvent { fire: 1, change: :started, recorded_at: Moment.epoch() })
+  }) == rule
+}
+
+test "history is never rewritten" {
+  expect broken_rule(burning_row(1), 0, state => state.events.remove(1))
+    == "history is never rewritten"
+}

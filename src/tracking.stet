@@ -1,0 +1,101 @@
+// Keeps each fire's identity as squares catch and go out, and records what happens to it.
+import ./grid { Position }
+import ./state { Fire, FireChange, FireEvent, FireId, FireStatus, State }
+
+// Brings the fires up to date, given each square whose state may have changed.
+pub fn update_fires(edit state: State, changed: [Position], now: Moment) {
+  var caught = Set<Position>(), went_out = List<Position>()
+  for position in changed {
+    square = state.square(position)
+    match (square.fire, state.state_of(square).is_on_fire) {
+      (none, true) => caught.add(position)
+      (some(_), false) => went_out.push(position)
+      else => {}
+    }
+  }
+
+  // Growth comes first, so a fire that moves to the next square in one upload is still that fire.
+  for group in largest_first(caught) { add_group(edit state, group, now) }
+
+  var shrunk = Set<FireId>()
+  for position in went_out {
+    shrunk.add(state.square(position).fire else panic("it was in a fire above"))
+    set_fire(edit state, [position], none)
+  }
+
+  for id in shrunk.keys().sorted() { divide(edit state, id, now) }
+}
+
+// Puts a group that has just caught into the largest fire that it touches, or the oldest in a tie.
+// Any other fires that it touches join that one.
+fn add_group(edit state: State, group: [Position], now: Moment) {
+  touched = fires_touching(state, group)
+  survivor =
+    touched.min_by(id => (-state.fire_size(id), id)) else new_fire(edit state, :started, now)
+
+  set_fire(edit state, group, survivor)
+  for id in touched.filter(id => id != survivor) {
+    set_fire(edit state, state.squares_in(id), survivor)
+    record_change(edit state, id, :joined(survivor), now)
+  }
+}
+
+fn fires_touching(state: State, group: [Position]) -> List<FireId> {
+  var found = Set<FireId>()
+  for position in group {
+    for neighbor in position.neighbors() {
+      if state.square(neighbor).fire is some(id) { found.add(id) }
+    }
+  }
+
+  found.keys().sorted()
+}
+
+// A fire that has lost squares is its largest remaining piece. Each other piece is a new fire.
+fn divide(edit state: State, id: FireId, now: Moment) {
+  pieces = largest_first(Set.of(state.squares_in(id)))
+  if pieces.is_empty() { return record_change(edit state, id, :went_out, now) }
+  for piece in pieces[1..] {
+    offshoot = new_fire(edit state, :split(id), now)
+    set_fire(edit state, piece, offshoot)
+  }
+}
+
+// Ties go by position, so names don't depend on the order of the observations within an upload.
+fn largest_first(squares: Set<Position>) -> List<List<Position>> {
+  var groups = grid.connected_groups(squares)
+  for edit group in groups { group.sort() }
+  groups.sort_by(group => (-group.size, group[0]))
+  groups
+}
+
+fn set_fire(edit state: State, positions: [Position], fire: FireId?) {
+  for position in positions {
+    var square = state.square(position)
+    square.fire = fire
+    state.squares.put(position, square)
+  }
+}
+
+// Trees of the peat swamp forest, which are easy to tell apart over a radio.
+const trees: List<Text> = ["Ramin", "Jelutung", "Meranti", "Kempas", "Pulai", "Tumih", "Gelam"]
+
+fn new_fire(edit state: State, origin: FireChange, now: Moment) -> FireId {
+  id = state.fires.size() + 1
+  state.fires.insert(id, Fire { name: "{trees[(id - 1) % trees.size]} {id}", status: :active })
+  record_change(edit state, id, origin, now)
+  id
+}
+
+fn record_change(edit state: State, id: FireId, change: FireChange, now: Moment) {
+  state.fires.put(id, Fire { ..state.fire(id), status: status_after(change) })
+  state.events.insert(state.events.size() + 1, FireEvent { fire: id, change, recorded_at: now })
+}
+
+fn status_after(change: FireChange) -> FireStatus {
+  match change {
+    :started | :split(_) => :active
+    :joined(into) => :joined(into)
+    :went_out => :out
+  }
+}

@@ -1,0 +1,73 @@
+import ./fire_map { Sighting }
+import ./state { Policy }
+
+// Makes one upload for each picture of a row of squares, a day apart. A # is flames, and a c is a
+// clear check, of which one is enough.
+fn after_uploads(pictures: [Str]) -> State {
+  var state = State { policy: Policy { required_checks: 1 } }
+  for day, picture in pictures {
+    var sightings = List<Sighting>()
+    seen_at = Moment.epoch() + 24h * day
+    for x, byte in picture.bytes {
+      if byte == '.' { continue }
+      sightings.push(Sighting {
+        x,
+        y: 0,
+        seen_at,
+        finding: if byte == '#' { :burning } else { :clear },
+      })
+    }
+
+    _ = fire_map.record(edit state, sightings, "ani", seen_at)
+  }
+
+  state
+}
+
+// Shows the id of each square's fire, and then the history.
+fn outcome(pictures: [Str]) -> Text {
+  state = after_uploads(pictures)
+  var text = ""
+  for x in 0..pictures[0].size {
+    text.add(if state.square(Position { x, y: 0 }).fire is some(id) { "{id}" } else { "." })
+  }
+
+  for event in state.events.all().values() {
+    text.add(match event.change {
+      :started => ", {event.fire} started"
+      :joined(into) => ", {event.fire} joined {into}"
+      :split(from) => ", {event.fire} split from {from}"
+      :went_out => ", {event.fire} went out"
+    })
+  }
+
+  text
+}
+
+test "a fire keeps its identity as it grows, shrinks and moves" {
+  expect outcome(["#..", ".##"]) == "111, 1 started"
+  expect outcome(["###", "c.c"]) == ".1., 1 started"
+  expect outcome(["#..", "c#.", ".c#"]) == "..1, 1 started"
+  expect outcome(["##", "c.", ".c"]) == ".., 1 started, 1 went out"
+}
+
+test "when fires join, the largest keeps its name, or the oldest in a tie" {
+  expect outcome(["#...", "..##", ".#.."]) == "2222, 1 started, 2 started, 1 joined 2"
+  expect outcome(["..#", "#..", ".#."]) == "111, 1 started, 2 started, 2 joined 1"
+  expect outcome(["#.#.#", ".#.#."])
+    == "11111, 1 started, 2 started, 3 started, 2 joined 1, 3 joined 1"
+}
+
+test "when a fire splits, the largest piece keeps its name" {
+  expect outcome(["####", ".c.."]) == "2.11, 1 started, 2 split from 1"
+  expect outcome(["#####", ".c.c."]) == "1.2.3, 1 started, 2 split from 1, 3 split from 1"
+}
+
+test "a name that was given up in a join isn't used again" {
+  expect outcome(["#.#", ".#.", ".c."]) == "1.3, 1 started, 2 started, 2 joined 1, 3 split from 1"
+}
+
+test "every fire has its own name" {
+  names = after_uploads(["#.".repeat(20)]).fires.all().map(row => row.value().name)
+  expect names[..2] == ["Ramin 1", "Jelutung 2"] and Set.of(names).size == 20
+}
