@@ -11,6 +11,7 @@ import server/members
 import server/saved_state
 import ./accounts
 import ./districts
+import ./fires
 import ./squares
 import ./state { commander_role, database }
 
@@ -18,6 +19,7 @@ fn add_routes(edit router: http.Router<Text>) {
   accounts.add_routes(edit router)
   districts.add_routes(edit router)
   squares.add_routes(edit router)
+  fires.add_routes(edit router)
   router.health("/healthz", () => true)
 }
 

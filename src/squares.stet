@@ -3,11 +3,12 @@ import error
 import json { Json }
 import server/http { Request, Response, SignedIn }
 import server/verbs { Verbs }
-import ./evidence { Finding, SquareState }
+import ./evidence { Finding }
 import ./fire_map { Sighting }
 import ./grid { Coordinate, Position }
 import ./paging { PageQuery }
-import ./state { database, Square, State }
+import ./state { database }
+import ./views { SquareView }
 
 pub fn add_routes(edit router: http.Router<Text>) {
   router.with(
@@ -43,31 +44,9 @@ fn accept_upload(caller: SignedIn<Text>, request: Request, sent: Upload) -> Resp
   })
 }
 
-pub data SquareView {
-  x: Int,
-  y: Int,
-  state: SquareState,
-  last_seen_at: Moment?,
-  last_burning_at: Moment?,
-  clear_checks: Int,
-}
-
-pub SquareView is Json { writes_null = true }
-
-pub fn view(state: State, position: Position, square: Square) -> SquareView {
-  SquareView {
-    x: position.x,
-    y: position.y,
-    state: state.state_of(square),
-    last_seen_at: square.evidence.last_seen_at,
-    last_burning_at: square.evidence.last_sign_at,
-    clear_checks: square.evidence.clear_checks,
-  }
-}
-
 fn show(_: SignedIn<Text>, request: Request, x: Coordinate, y: Coordinate) -> SquareView {
   position = Position { x, y }
-  database.read(request, state => view(state, position, state.square(position)))
+  database.read(request, state => views.square(state, position, state.square(position)))
 }
 
 data ReportView { seen_at: Moment, finding: Finding, reporter: Text, uploaded_at: Moment }
