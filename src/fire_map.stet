@@ -2,7 +2,7 @@
 import json { Json }
 import ./evidence { Finding, Observation }
 import ./grid { Coordinate, Position }
-import ./state { Report, State }
+import ./state { Policy, Report, State }
 import ./tracking
 
 // An observation and its square, as a patrol sends them.
@@ -30,6 +30,20 @@ pub fn record(edit state: State, sightings: [Sighting], reporter: Str, now: Mome
 
   tracking.update_fires(edit state, observed.keys(), now)
   added
+}
+
+// Applies a policy to the whole map, as if it had always been in force.
+pub fn set_policy(edit state: State, policy: Policy, now: Moment) {
+  (was_required, required) = (state.policy.required_checks, policy.required_checks)
+  state.policy = policy
+  if required == was_required { return }
+
+  changed = state.squares.all().filter_map(row => {
+    seen = row.value().evidence
+    if seen.state(required) != seen.state(was_required) { some(row.key()) } else { none }
+  })
+
+  tracking.update_fires(edit state, changed, now)
 }
 
 fn observations_of(state: State, position: Position) -> List<Observation> {

@@ -1,4 +1,5 @@
 // The stored data, and the rules that every change to it has to pass.
+import json { Json }
 import server/saved_state { Tx }
 import server/store
 import ./evidence { Evidence, Finding, Observation, RequiredChecks, SquareState }
@@ -62,6 +63,7 @@ pub EventIndexes is store.Indexes<Int, FireEvent> {
 }
 
 pub data Policy { required_checks: RequiredChecks = 3 }
+pub Policy is Json
 
 pub type State {
   pub policy: Policy = Policy {},
@@ -96,9 +98,10 @@ pub State is saved_state.Stored {
 
   fn rules(before: State, after: State, edit tx: Tx) {
     // A new table won't compile until it's listed here.
-    State { policy: _, districts, reports, squares, fires, events } = after
+    State { policy, districts, reports, squares, fires, events } = after
 
     is_commander = tx.role >= commander_role
+    tx.guard_rule("only a commander sets the policy", is_commander or policy == before.policy)
     tx.guard_rule(
       "only a commander draws a district",
       districts.all_changes(before.districts, (_, _, _) => is_commander),
@@ -118,7 +121,9 @@ pub State is saved_state.Stored {
 
     tx.guard_rule(
       "a square is in a fire exactly while it's on fire",
-      squares.all_changes(before.squares, (position, _, _) => after.has_fire_if_on_fire(position)),
+      squares.all_changes(before.squares, (position, _, _) => after.has_fire_if_on_fire(position))
+        and (policy.required_checks == before.policy.required_checks
+          or squares.all().all(row => after.has_fire_if_on_fire(row.key()))),
     )
 
     tx.guard_rule(

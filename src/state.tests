@@ -20,6 +20,13 @@ test "only a commander draws a district" {
   expect broken_rule(State {}, 0, draw_district) == "only a commander draws a district"
 }
 
+test "only a commander sets the policy" {
+  expect broken_rule(State {}, commander_role, state => { state.policy.required_checks = 1 })
+    is none
+  expect broken_rule(State {}, 0, state => { state.policy.required_checks = 1 })
+    == "only a commander sets the policy"
+}
+
 const origin = Position { x: 0, y: 0 }
 
 // A map on which the first `length` squares of the top row are burning.
@@ -61,6 +68,10 @@ test "a square is in a fire exactly while it's on fire" {
   expect broken_rule(burning_row(2), 0, state => {
     _ = state.squares.update(origin, square => { square.evidence.clear_checks = 3 })
   }) == rule
+
+  var cooling = burning_row(1)
+  _ = cooling.squares.update(origin, square => { square.evidence.clear_checks = 2 })
+  expect broken_rule(cooling, commander_role, state => { state.policy.required_checks = 2 }) == rule
 }
 
 test "touching squares are in the same fire" {

@@ -1,0 +1,23 @@
+// The routes for the policy, which applies to the whole map.
+import server/http { Request, Response, SignedIn, Staff }
+import server/verbs { Verbs }
+import ./fire_map
+import ./state { database, Policy }
+
+pub fn add_routes(edit router: http.Router<Text>) {
+  router.read("GET /policy", show)
+  router.write("PATCH /policy", change)
+}
+
+fn show(_: SignedIn<Text>, request: Request) -> Policy {
+  database.read(request, state => state.policy)
+}
+
+fn change(commander: Staff<Text>, request: Request, patch: http.Patch<Policy>) -> Response {
+  database.write(request, commander, (state, tx) => {
+    // allow(mass-assignment): A commander may set every part of the policy.
+    policy = patch.applied_to(state.policy)
+    fire_map.set_policy(edit state, policy, tx.now)
+    http.json_of(200, policy)
+  })
+}
