@@ -65,7 +65,7 @@ fn list_squares(_: SignedIn<Text>, request: Request, id: FireId, query: PageQuer
   })
 }
 
-type EventKind = started | joined | split | went_out
+type EventKind = started | joined | split | went_out | rekindled
 
 // `other_fire` is the one that `fire` joined or split from.
 data EventView {
@@ -91,6 +91,7 @@ fn view_event(state: State, number: Int, event: FireEvent) -> EventView {
       :joined(_) => :joined
       :split(_) => :split
       :went_out => :went_out
+      :rekindled => :rekindled
     },
     other_fire: event.other_fire().map(id => label(state, id)),
   }

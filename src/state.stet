@@ -23,7 +23,11 @@ pub type ReportKey = (Position, Moment, Text)
 pub data Report { finding: Finding, reporter: Text, uploaded_at: Moment }
 
 // A square that has been visited. Its state isn't stored, so that it can't be out of date.
-pub data Square { evidence: Evidence = Evidence {}, fire: FireId? = none }
+pub data Square {
+  evidence: Evidence = Evidence {},
+  fire: FireId? = none,
+  former_fire: FireId? = none,  // the fire that it was in when it last went out
+}
 
 pub data SquareIndexes { fire: store.Index<FireId> }
 
@@ -41,7 +45,7 @@ pub type FireStatus = active | out | joined(into: FireId)
 
 pub data Fire { name: Text, status: FireStatus }
 
-pub type FireChange = started | joined(into: FireId) | split(from: FireId) | went_out
+pub type FireChange = started | joined(into: FireId) | split(from: FireId) | went_out | rekindled
 
 // `recorded_at` is when the map changed, which may be days after the ground did.
 pub data FireEvent { fire: FireId, change: FireChange, recorded_at: Moment }
@@ -49,7 +53,7 @@ pub data FireEvent { fire: FireId, change: FireChange, recorded_at: Moment }
 pub fn FireEvent.other_fire(self) -> FireId? {
   match @change {
     :joined(other) | :split(other) => other
-    :started | :went_out => none
+    :started | :went_out | :rekindled => none
   }
 }
 

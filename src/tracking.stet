@@ -1,6 +1,6 @@
 // Keeps each fire's identity as squares catch and go out, and records what happens to it.
 import ./grid { Position }
-import ./state { Fire, FireChange, FireEvent, FireId, FireStatus, State }
+import ./state { Fire, FireChange, FireEvent, FireId, FireStatus, Square, State }
 
 // Brings the fires up to date, given each square whose state may have changed.
 pub fn update_fires(edit state: State, changed: [Position], now: Moment) {
@@ -19,8 +19,10 @@ pub fn update_fires(edit state: State, changed: [Position], now: Moment) {
 
   var shrunk = Set<FireId>()
   for position in went_out {
-    shrunk.add(state.square(position).fire else panic("it was in a fire above"))
-    set_fire(edit state, [position], none)
+    square = state.square(position)
+    id = square.fire else panic("it was in a fire above")
+    state.squares.put(position, Square { ..square, fire: none, former_fire: id })
+    shrunk.add(id)
   }
 
   for id in shrunk.keys().sorted() { divide(edit state, id, now) }
@@ -30,8 +32,8 @@ pub fn update_fires(edit state: State, changed: [Position], now: Moment) {
 // Any other fires that it touches join that one.
 fn add_group(edit state: State, group: [Position], now: Moment) {
   touched = fires_touching(state, group)
-  survivor =
-    touched.min_by(id => (-state.fire_size(id), id)) else new_fire(edit state, :started, now)
+  survivor = touched.min_by(id => (-state.fire_size(id), id))
+    else fire_for_lone_group(edit state, group, now)
 
   set_fire(edit state, group, survivor)
   for id in touched.filter(id => id != survivor) {
@@ -49,6 +51,25 @@ fn fires_touching(state: State, group: [Position]) -> List<FireId> {
   }
 
   found.keys().sorted()
+}
+
+// Peat burns on underground, so ground that's on fire again is taken to be the fire that it was
+// before, or the oldest if there were several. If that's still burning elsewhere, it has split.
+fn fire_for_lone_group(edit state: State, group: [Position], now: Moment) -> FireId {
+  former_fires = Set.of(group.filter_map(position => state.square(position).former_fire))
+  former = former_fires.map(id => after_joins(state, id)).min()
+    else return new_fire(edit state, :started, now)
+
+  if state.fire(former).status is :active { return new_fire(edit state, :split(former), now) }
+  record_change(edit state, former, :rekindled, now)
+  former
+}
+
+// A fire only joins one that's active, and is never active again, so the joins can't form a loop.
+fn after_joins(state: State, id: FireId) -> FireId {
+  var current = id
+  while state.fire(current).status is :joined(into) { current = into }
+  current
 }
 
 // A fire that has lost squares is its largest remaining piece. Each other piece is a new fire.
@@ -69,7 +90,7 @@ fn largest_first(squares: Set<Position>) -> List<List<Position>> {
   groups
 }
 
-fn set_fire(edit state: State, positions: [Position], fire: FireId?) {
+fn set_fire(edit state: State, positions: [Position], fire: FireId) {
   for position in positions {
     var square = state.square(position)
     square.fire = fire
@@ -94,7 +115,7 @@ fn record_change(edit state: State, id: FireId, change: FireChange, now: Moment)
 
 fn status_after(change: FireChange) -> FireStatus {
   match change {
-    :started | :split(_) => :active
+    :started | :split(_) | :rekindled => :active
     :joined(into) => :joined(into)
     :went_out => :out
   }

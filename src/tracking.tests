@@ -38,6 +38,7 @@ fn outcome(pictures: [Str]) -> Text {
       :joined(into) => ", {event.fire} joined {into}"
       :split(from) => ", {event.fire} split from {from}"
       :went_out => ", {event.fire} went out"
+      :rekindled => ", {event.fire} rekindled"
     })
   }
 
@@ -65,6 +66,28 @@ test "when a fire splits, the largest piece keeps its name" {
 
 test "a name that was given up in a join isn't used again" {
   expect outcome(["#.#", ".#.", ".c."]) == "1.3, 1 started, 2 started, 2 joined 1, 3 split from 1"
+}
+
+test "ground that burns again brings back its fire" {
+  expect outcome(["##.", "cc.", ".##"]) == ".11, 1 started, 1 went out, 1 rekindled"
+  expect outcome(["#.", "c.", ".#"]) == ".2, 1 started, 1 went out, 2 started"
+  expect outcome(["###", ".cc", "..#"]) == "1.2, 1 started, 2 split from 1"
+  expect outcome(["###", "ccc", "#.#"]) == "1.2, 1 started, 1 went out, 1 rekindled, 2 split from 1"
+}
+
+test "a fire that joined another comes back as that one" {
+  expect outcome(["###..##", "......c", "...##..", "cccccc.", "......#"])
+    == "......1, 1 started, 2 started, 2 joined 1, 1 went out, 1 rekindled"
+}
+
+test "an active fire that spreads onto old ground doesn't bring the old fire back" {
+  expect outcome(["#.#", "c..", "##."]) == "222, 1 started, 2 started, 1 went out"
+}
+
+test "raising the number of checks reopens a fire under its own name" {
+  var state = after_uploads(["##", "cc"])
+  fire_map.set_policy(edit state, Policy { required_checks: 2 }, Moment.epoch())
+  expect state.fires.size() == 1 and state.fire(1).status is :active and state.fire_size(1) == 2
 }
 
 test "every fire has its own name" {
