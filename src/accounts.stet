@@ -1,4 +1,6 @@
-// Logging in and out. Nobody signs up by themselves.
+// Logging in and out, and changing one's password. Nobody signs up by themselves.
+import json { Json }
+import server/account { Password }
 import server/http { Anyone, NoLimit, Request, Response, SignedIn }
 import server/members
 import server/verbs { Verbs }
@@ -7,8 +9,11 @@ import ./state { database }
 pub fn add_routes(edit router: http.Router<Text>) {
   router.write("POST /logout", log_out)
 
-  // This hashes a password, so it gets a longer time limit.
-  router.with(members.slow, group => group.write("POST /login", log_in))
+  // These hash a password, so they get a longer time limit.
+  router.with(members.slow, group => {
+    group.write("POST /login", log_in)
+    group.write("PUT /password", change_password)
+  })
 }
 
 // server/members limits the rate of this itself.
@@ -18,4 +23,13 @@ fn log_in(_: Anyone<NoLimit>, request: Request) -> Response {
 
 fn log_out(caller: SignedIn<Text>, request: Request) -> Response {
   members.log_out(request, caller, database)
+}
+
+data PasswordChange is Json { old_password: Password, password: Password }
+
+// This ends the caller's sessions, and the library adds a new token to the reply.
+fn change_password(caller: SignedIn<Text>, request: Request, sent: PasswordChange) -> Response {
+  members.new_password(request, caller, sent.old_password, sent.password, database, (_, member) => {
+    http.json_of(200, member)
+  })
 }

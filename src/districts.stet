@@ -1,11 +1,15 @@
 // The routes for districts, which are the parts of the map that patrols download.
 import json { Json }
-import server/http { Request, Response, Staff }
+import server/http { Request, Response, SignedIn, Staff }
 import server/verbs { Verbs }
 import ./grid { Area }
+import ./paging { PageQuery }
 import ./state { database, District, DistrictName }
 
-pub fn add_routes(edit router: http.Router<Text>) { router.write("PUT /districts/:name", draw) }
+pub fn add_routes(edit router: http.Router<Text>) {
+  router.read("GET /districts", list)
+  router.write("PUT /districts/:name", draw)
+}
 
 data DistrictView is Json { name: Text, area: Area }
 
@@ -13,5 +17,18 @@ fn draw(commander: Staff<Text>, request: Request, name: DistrictName, area: Area
   database.write(request, commander, (state, _) => {
     state.districts.put(name, District { area })
     http.json_of(200, DistrictView { name, area })
+  })
+}
+
+data DistrictPage { districts: List<DistrictView>, next: Text? }
+DistrictPage is Json { writes_null = true }
+
+fn list(_: SignedIn<Text>, request: Request, query: PageQuery) -> DistrictPage {
+  database.read(request, state => {
+    page = state.districts.all().page(query.from, query.limit, (name, district) => {
+      DistrictView { name, area: district.area }
+    })
+
+    DistrictPage { districts: page.items, next: page.next }
   })
 }

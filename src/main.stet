@@ -12,6 +12,7 @@ import server/saved_state
 import ./accounts
 import ./districts
 import ./fires
+import ./patrols
 import ./policy
 import ./squares
 import ./state { commander_role, database }
@@ -19,6 +20,7 @@ import ./state { commander_role, database }
 fn add_routes(edit router: http.Router<Text>) {
   accounts.add_routes(edit router)
   districts.add_routes(edit router)
+  patrols.add_routes(edit router)
   policy.add_routes(edit router)
   squares.add_routes(edit router)
   fires.add_routes(edit router)

@@ -1,4 +1,5 @@
 // Helpers for tests that run the real server on a simulated network, disk and clock.
+import json
 import server/scenarios { Reply, TestClient, anonymous, as_user }
 import ./main
 
@@ -13,6 +14,16 @@ pub fn log_in(name: Str) -> TestClient {
 }
 
 pub const siak = `{"min_x":0,"min_y":0,"max_x":9,"max_y":9}`
+
+// Has the commander draw a district and add a patrol to it. Returns its client and its id.
+pub fn add_patrol(name: Str, district: Str, area: Str) -> (TestClient, Text) {
+  commander = log_in("dewi")
+  expect commander.put("/districts/{district}", area).status() == 200
+  body =
+    json.object().put("name", name).put("password", "{name} password").put("district", district)
+  id = commander.post("/patrols", body.finish()).text_at("id")
+  (log_in(name), id)
+}
 
 // A scene starts on 1 March 2027, so any day of February is in the past.
 pub fn seen(x: Int, y: Int, day: Int, finding: Str) -> Text {

@@ -16,6 +16,9 @@ fn is_name_byte(byte: u8) -> Bool { byte is 'a'..='z' | '0'..='9' | '-' }
 
 pub data District { area: Area }
 
+// Its key is its account's id.
+pub data Patrol { name: Text, district: Text }
+
 // An observation is its square, its time and its finding's name, so sending it again adds nothing.
 pub type ReportKey = (Position, Moment, Text)
 
@@ -72,6 +75,7 @@ pub Policy is Json
 pub type State {
   pub policy: Policy = Policy {},
   pub districts: store.Table<Text, District> = store.Table(),
+  pub patrols: store.Table<Text, Patrol> = store.Table(),
   pub reports: store.Table<ReportKey, Report> = store.Table(),
   pub squares: store.Table<Position, Square, store.InMemory, SquareIndexes> = store.Table(),
   pub fires: store.Table<FireId, Fire> = store.Table(),
@@ -102,13 +106,18 @@ pub State is saved_state.Stored {
 
   fn rules(before: State, after: State, edit tx: Tx) {
     // A new table won't compile until it's listed here.
-    State { policy, districts, reports, squares, fires, events } = after
+    State { policy, districts, patrols, reports, squares, fires, events } = after
 
     is_commander = tx.role >= commander_role
     tx.guard_rule("only a commander sets the policy", is_commander or policy == before.policy)
     tx.guard_rule(
       "only a commander draws a district",
       districts.all_changes(before.districts, (_, _, _) => is_commander),
+    )
+
+    tx.guard_rule(
+      "only a commander assigns a patrol",
+      patrols.all_changes(before.patrols, (_, _, _) => is_commander),
     )
 
     tx.guard_rule(

@@ -20,6 +20,15 @@ test "only a commander draws a district" {
   expect broken_rule(State {}, 0, draw_district) == "only a commander draws a district"
 }
 
+fn assign_patrol(edit state: State) {
+  state.patrols.put("ani", Patrol { name: "ani", district: "siak" })
+}
+
+test "only a commander assigns a patrol" {
+  expect broken_rule(State {}, commander_role, assign_patrol) is none
+  expect broken_rule(State {}, 0, assign_patrol) == "only a commander assigns a patrol"
+}
+
 test "only a commander sets the policy" {
   expect broken_rule(State {}, commander_role, state => { state.policy.required_checks = 1 })
     is none
