@@ -11,11 +11,12 @@ pub fn add_routes(edit router: http.Router<Text>) {
   router.write("PUT /districts/:name", draw)
 }
 
-data DistrictView is Json { name: Text, area: Area }
+pub data DistrictView { name: Text, area: Area }
+pub DistrictView is Json
 
 fn draw(commander: Staff<Text>, request: Request, name: DistrictName, area: Area) -> Response {
-  database.write(request, commander, (state, _) => {
-    state.districts.put(name, District { area })
+  database.write(request, commander, (state, tx) => {
+    state.districts.put(name, District { area, edition: tx.new_id() })
     http.json_of(200, DistrictView { name, area })
   })
 }

@@ -25,7 +25,7 @@ pub fn record(edit state: State, sightings: [Sighting], reporter: Str, now: Mome
   for position in observed {
     var square = state.square(position)
     square.evidence = evidence.summarize(observations_of(state, position))
-    state.squares.put(position, square)
+    state.put_square(position, square)
   }
 
   tracking.update_fires(edit state, observed.keys(), now)

@@ -15,6 +15,10 @@ pub data Area { min_x: Coordinate, min_y: Coordinate, max_x: Coordinate, max_y: 
 
 pub Area is Json
 
+pub fn Area.has(self, position: Position) -> Bool {
+  @min_x <= position.x <= @max_x and @min_y <= position.y <= @max_y
+}
+
 // Squares touch along a side or at a corner, since fire spreads through either.
 spec fn touches(a: Position, b: Position) -> Bool {
   a != b and -1 <= a.x - b.x <= 1 and -1 <= a.y - b.y <= 1

@@ -11,6 +11,7 @@ import server/members
 import server/saved_state
 import ./accounts
 import ./districts
+import ./downloads
 import ./fires
 import ./patrols
 import ./policy
@@ -24,6 +25,7 @@ fn add_routes(edit router: http.Router<Text>) {
   policy.add_routes(edit router)
   squares.add_routes(edit router)
   fires.add_routes(edit router)
+  downloads.add_routes(edit router)
   router.health("/healthz", () => true)
 }
 

@@ -14,7 +14,8 @@ pub type DistrictName = Text
 
 fn is_name_byte(byte: u8) -> Bool { byte is 'a'..='z' | '0'..='9' | '-' }
 
-pub data District { area: Area }
+// `edition` is new each time that the district is drawn, and ties a cursor to that area.
+pub data District { area: Area, edition: Text }
 
 // Its key is its account's id.
 pub data Patrol { name: Text, district: Text }
@@ -30,12 +31,14 @@ pub data Square {
   evidence: Evidence = Evidence {},
   fire: FireId? = none,
   former_fire: FireId? = none,  // the fire that it was in when it last went out
+  revision: Int = 0,            // the map's revision when this square last changed
 }
 
-pub data SquareIndexes { fire: store.Index<FireId> }
+pub data SquareIndexes { fire: store.Index<FireId>, revision: store.Index<Int> }
 
 pub SquareIndexes is store.Indexes<Position, Square> {
   fn add_keys(edit self, _position: Position, square: Square) {
+    @revision.add_unique(square.revision)
     if square.fire is some(id) { @fire.add(id) }
   }
 }
@@ -74,6 +77,7 @@ pub Policy is Json
 
 pub type State {
   pub policy: Policy = Policy {},
+  pub readonly revision: Int = 0,  // how many times any square has changed
   pub districts: store.Table<Text, District> = store.Table(),
   pub patrols: store.Table<Text, Patrol> = store.Table(),
   pub reports: store.Table<ReportKey, Report> = store.Table(),
@@ -84,8 +88,17 @@ pub type State {
 
 pub State is store.Tables
 
+pub fn State.new() -> State { State {} }
+
 // Ground with no row is unvisited.
 pub fn State.square(self, position: Position) -> Square { @squares.get(position) else Square {} }
+
+// Saves a square, and if it has changed, puts it in line for every patrol's next download.
+pub fn State.put_square(edit self, position: Position, square: Square) {
+  if square == @square(position) { return }
+  @revision += 1
+  @squares.put(position, Square { ..square, revision: @revision })
+}
 
 pub fn State.state_of(self, square: Square) -> SquareState {
   square.evidence.state(@policy.required_checks)
@@ -106,7 +119,7 @@ pub State is saved_state.Stored {
 
   fn rules(before: State, after: State, edit tx: Tx) {
     // A new table won't compile until it's listed here.
-    State { policy, districts, patrols, reports, squares, fires, events } = after
+    State { policy, revision, districts, patrols, reports, squares, fires, events } = after
 
     is_commander = tx.role >= commander_role
     tx.guard_rule("only a commander sets the policy", is_commander or policy == before.policy)
@@ -130,6 +143,13 @@ pub State is saved_state.Stored {
       squares.all_changes(before.squares, (position, _, _) => {
         squares.has(position) and reports.count_under(position) > 0
       }) and reports.all_changes(before.reports, ((position, _, _), _, _) => squares.has(position)),
+    )
+
+    tx.guard_rule(
+      "a changed square is after every cursor that was given out",
+      before.revision <= revision and squares.all_changes(before.squares, (_, _, square) => {
+        square is some(saved) and before.revision < saved.revision <= revision
+      }),
     )
 
     tx.guard_rule(

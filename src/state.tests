@@ -12,7 +12,8 @@ fn broken_rule(before: State, role: Int, make_edit: fn(edit State)) -> Text? {
 }
 
 fn draw_district(edit state: State) {
-  state.districts.put("siak", District { area: Area { min_x: 0, min_y: 0, max_x: 9, max_y: 9 } })
+  area = Area { min_x: 0, min_y: 0, max_x: 9, max_y: 9 }
+  state.districts.put("siak", District { area, edition: "first" })
 }
 
 test "only a commander draws a district" {
@@ -67,15 +68,26 @@ test "a square is on the map once it has been observed, and not before" {
   expect broken_rule(burning_row(1), 0, state => state.squares.remove(origin)) == rule
 }
 
+test "a changed square is after every cursor that was given out" {
+  rule = "a changed square is after every cursor that was given out"
+  expect broken_rule(burning_row(1), 0, state => { state.revision = 0 }) == rule
+  expect broken_rule(burning_row(1), 0, state => {
+    _ = state.squares.update(origin, square => { square.evidence.clear_checks = 1 })
+  }) == rule
+}
+
 fn set_fire(edit state: State, x: Coordinate, fire: FireId?) {
-  expect state.squares.update(Position { x, y: 0 }, square => { square.fire = fire })
+  position = Position { x, y: 0 }
+  state.put_square(position, Square { ..state.square(position), fire })
 }
 
 test "a square is in a fire exactly while it's on fire" {
   rule = "a square is in a fire exactly while it's on fire"
   expect broken_rule(burning_row(2), 0, state => set_fire(edit state, 0, none)) == rule
   expect broken_rule(burning_row(2), 0, state => {
-    _ = state.squares.update(origin, square => { square.evidence.clear_checks = 3 })
+    var square = state.square(origin)
+    square.evidence.clear_checks = 3
+    state.put_square(origin, square)
   }) == rule
 
   var cooling = burning_row(1)

@@ -21,7 +21,7 @@ pub fn update_fires(edit state: State, changed: [Position], now: Moment) {
   for position in went_out {
     square = state.square(position)
     id = square.fire else panic("it was in a fire above")
-    state.squares.put(position, Square { ..square, fire: none, former_fire: id })
+    state.put_square(position, Square { ..square, fire: none, former_fire: id })
     shrunk.add(id)
   }
 
@@ -94,7 +94,7 @@ fn set_fire(edit state: State, positions: [Position], fire: FireId) {
   for position in positions {
     var square = state.square(position)
     square.fire = fire
-    state.squares.put(position, square)
+    state.put_square(position, square)
   }
 }
 

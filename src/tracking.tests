@@ -4,7 +4,8 @@ import ./state { Policy }
 // Makes one upload for each picture of a row of squares, a day apart. A # is flames, and a c is a
 // clear check, of which one is enough.
 fn after_uploads(pictures: [Str]) -> State {
-  var state = State { policy: Policy { required_checks: 1 } }
+  var state = State.new()
+  state.policy.required_checks = 1
   for day, picture in pictures {
     var sightings = List<Sighting>()
     seen_at = Moment.epoch() + 24h * day

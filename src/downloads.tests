@@ -1,0 +1,88 @@
+import server/scenarios { Reply, TestClient, kill, start }
+import ./scenes { add_patrol, log_in, seen, siak, upload, with_server }
+
+with scenarios
+
+// The x of each place in one of a reply's lists.
+fn columns(reply: Reply, list: Str) -> List<Int> {
+  List.filled_by(reply.int_at("{list}.size"), i => reply.int_at("{list}.{i}.x"))
+}
+
+fn next_updates(client: TestClient, last: Reply) -> Reply {
+  client.get("/updates?cursor={last.text_at("cursor")}")
+}
+
+test "a patrol downloads just what has changed in its district, even after a crash" {
+  with_server(() => {
+    (ani, _) = add_patrol("ani", "siak", siak)
+    upload(ani, [seen(0, 0, 5, "burning"), seen(9, 9, 5, "clear"), seen(10, 0, 5, "burning")])
+    first = ani.get("/updates")
+    expect columns(first, "squares").sorted() == [0, 9]
+    expect first.json_at("is_fresh_start") == "true" and first.json_at("has_more") == "false"
+
+    kill()
+    start([])
+
+    // The first changes nothing.
+    upload(ani, [seen(0, 0, 1, "clear"), seen(5, 5, 1, "smoldering")])
+    second = next_updates(ani, first)
+    expect columns(second, "squares") == [5] and second.json_at("is_fresh_start") == "false"
+    expect columns(next_updates(ani, second), "squares") == []
+  })
+}
+
+test "a square that changes between two pages is sent again" {
+  with_server(() => {
+    (ani, _) = add_patrol("ani", "siak", siak)
+    for x in [0, 2, 4] { upload(ani, [seen(x, 0, 1, "burning")]) }
+    first = ani.get("/updates?limit=2")
+    expect columns(first, "squares") == [0, 2] and first.json_at("has_more") == "true"
+    upload(ani, [seen(0, 0, 2, "clear")])
+    expect columns(next_updates(ani, first), "squares") == [4, 0]
+  })
+}
+
+test "a square is sent again when a join over the border renames its fire, or the policy ends it" {
+  with_server(() => {
+    (ani, _) = add_patrol("ani", "siak", siak)
+    upload(ani, [9, 11, 12].map(x => seen(x, 0, 1, "burning")) + [seen(9, 0, 2, "clear")])
+    first = ani.get("/updates")
+    upload(ani, [seen(10, 0, 1, "burning")])
+    second = next_updates(ani, first)
+    expect first.int_at("squares.0.fire.id") == 2 and second.int_at("squares.0.fire.id") == 1
+
+    _ = log_in("dewi").patch("/policy", `{"required_checks":1}`)
+    expect next_updates(ani, second).text_at("squares.0.state") == "out"
+  })
+}
+
+test "a patrol starts afresh when it's moved, its district is redrawn, or its cursor is damaged" {
+  with_server(() => {
+    (ani, id) = add_patrol("ani", "siak", siak)
+    dewi = log_in("dewi")
+    _ = dewi.put("/districts/dumai", `{"min_x":10,"min_y":0,"max_x":19,"max_y":9}`)
+    upload(ani, [0, 10, 20].map(x => seen(x, 0, 1, "clear")))
+    in_siak = ani.get("/updates")
+
+    _ = dewi.put("/patrols/{id}/district", `{"district":"dumai"}`)
+    moved = next_updates(ani, in_siak)
+    expect columns(moved, "squares") == [10] and moved.json_at("is_fresh_start") == "true"
+
+    _ = dewi.put("/districts/dumai", `{"min_x":10,"min_y":0,"max_x":29,"max_y":9}`)
+    redrawn = next_updates(ani, moved)
+    expect columns(redrawn, "squares") == [10, 20] and redrawn.json_at("is_fresh_start") == "true"
+    for cursor in ["3", "{redrawn.text_at("cursor")}0", "{redrawn.text_at("cursor")}x"] {
+      expect ani.get("/updates?cursor={cursor}").body == redrawn.body
+    }
+  })
+}
+
+test "a commander has to name a district" {
+  with_server(() => {
+    _ = add_patrol("ani", "siak", siak)
+    dewi = log_in("dewi")
+    expect dewi.get("/updates").status() == 400
+    expect dewi.get("/updates?district=dumai").status() == 404
+    expect dewi.get("/updates?district=siak").text_at("district.name") == "siak"
+  })
+}

@@ -1,0 +1,40 @@
+// What a patrol's copy of its district is missing.
+import ./grid { Position }
+import ./state { District, Square, State }
+
+pub data Changes {
+  squares: List<(Position, Square)>,
+  cursor: Text,  // where the next download starts
+  has_more: Bool,
+  is_fresh_start: Bool,  // The cursor wasn't used, so the client has to drop its old copy.
+}
+
+// Returns up to `limit` of the district's squares that have changed since `cursor` was given out. A
+// square that changes during a download moves past the cursor, so it's repeated and never missed.
+pub fn changes_since(state: State, district: District, cursor: Str, limit: Int) -> Changes {
+  resumed = revision_in(state, district, cursor)
+  var squares = List<(Position, Square)>(), reached = state.revision
+  for row in state.squares.all_by(it => it.revision).after(resumed) {
+    if not district.area.has(row.key()) { continue }
+    if squares.size == limit {
+      reached = row.value().revision - 1
+      break
+    }
+
+    squares.push((row.key(), row.value()))
+  }
+
+  Changes {
+    squares,
+    cursor: "{district.edition}-{reached}",
+    has_more: reached < state.revision,
+    is_fresh_start: resumed is none,
+  }
+}
+
+// A cursor only says what a client has of one district, as it was drawn at the time. Following any
+// other would skip squares.
+fn revision_in(state: State, district: District, cursor: Str) -> Int? {
+  revision = try (try cursor.strip_prefix("{district.edition}-")).to_int()
+  if 0 <= revision <= state.revision { revision } else { none }
+}
