@@ -4,12 +4,16 @@ import json { Json }
 import server/http { Request, SignedIn }
 import server/verbs { Verbs }
 import ./districts { DistrictView }
-import ./paging { PageSize, default_page_size }
+import ./evidence { SquareState }
+import ./paging { PageQuery, PageSize, default_page_size }
 import ./state { database, District, State }
 import ./sync
-import ./views { SquareView }
+import ./views { FireLabel, SquareView }
 
-pub fn add_routes(edit router: http.Router<Text>) { router.read("GET /updates", download) }
+pub fn add_routes(edit router: http.Router<Text>) {
+  router.read("GET /updates", download)
+  router.read("GET /due", list_due)
+}
 
 // Returns the district that was asked for, or else the caller's own.
 fn choose_district(state: State, caller: SignedIn<Text>, asked_for: Text?) -> (Text, District) {
@@ -32,11 +36,13 @@ data Updates {
   squares: List<SquareView>,
   cursor: Text,
   has_more: Bool,
+  due: DuePage,
 }
 
 Updates is Json { writes_null = true }
 
 fn download(caller: SignedIn<Text>, request: Request, query: UpdatesQuery) -> Updates {
+  now = Clock.now()
   database.read(request, state => {
     (name, district) = choose_district(state, caller, query.district)
     changes = sync.changes_since(state, district, query.cursor, query.limit)
@@ -47,6 +53,48 @@ fn download(caller: SignedIn<Text>, request: Request, query: UpdatesQuery) -> Up
       squares: changes.squares.map(((position, square)) => views.square(state, position, square)),
       cursor: changes.cursor,
       has_more: changes.has_more,
+      due: due_page(state, district, now, "", query.limit),
     }
+  })
+}
+
+data DueView {
+  x: Int,
+  y: Int,
+  state: SquareState,
+  fire: FireLabel?,
+  due_at: Moment,
+  checks_needed: Int,
+}
+
+data DuePage { places: List<DueView>, next: Text? }
+DuePage is Json { writes_null = true }
+
+fn due_page(state: State, district: District, now: Moment, from: Str, limit: Int) -> DuePage {
+  page = sync.due_places(state, district.area, now, from, limit)
+  places = page.items.map(place => DueView {
+    x: place.position.x,
+    y: place.position.y,
+    state: state.state_of(place.square),
+    fire: place.square.fire.map(id => views.label(state, id)),
+    due_at: place.due_at,
+    checks_needed: state.policy.required_checks - place.square.evidence.clear_checks,
+  })
+
+  DuePage { places, next: page.next }
+}
+
+data DistrictQuery is http.Query { district: Text? }
+
+fn list_due(
+  caller: SignedIn<Text>,
+  request: Request,
+  query: PageQuery,
+  chosen: DistrictQuery,
+) -> DuePage {
+  now = Clock.now()
+  database.read(request, state => {
+    (_, district) = choose_district(state, caller, chosen.district)
+    due_page(state, district, now, query.from, query.limit)
   })
 }

@@ -1,4 +1,4 @@
-import server/scenarios { Reply, TestClient, kill, start }
+import server/scenarios { Reply, TestClient, kill, start, wait }
 import ./scenes { add_patrol, log_in, seen, siak, upload, with_server }
 
 with scenarios
@@ -84,5 +84,38 @@ test "a commander has to name a district" {
     expect dewi.get("/updates").status() == 400
     expect dewi.get("/updates?district=dumai").status() == 404
     expect dewi.get("/updates?district=siak").text_at("district.name") == "siak"
+  })
+}
+
+test "the district's squares that aren't out yet are due, longest overdue first" {
+  with_server(() => {
+    (ani, _) = add_patrol("ani", "siak", siak)
+    upload(ani, [0, 2, 4, 10].map(x => seen(x, 0, 1, "burning")) + [seen(6, 0, 1, "clear")])
+    upload(ani, [2, 3, 4].map(day => seen(4, 0, day, "clear")) + [seen(0, 0, 9, "clear")])
+    expect columns(ani.get("/updates"), "due.places") == [2, 0]
+
+    first = ani.get("/updates?limit=1")
+    rest = ani.get("/due?from={first.text_at("due.next")}")
+    expect columns(rest, "places") == [0] and rest.json_at("next") == "null"
+    expect rest.text_at("places.0.due_at") == "2027-02-10T08:00:00.000Z"
+    expect rest.int_at("places.0.checks_needed") == 2
+  })
+}
+
+test "a place falls due by the time that it was seen, though nothing has changed" {
+  with_server(() => {
+    (ani, _) = add_patrol("ani", "siak", siak)
+    dewi = log_in("dewi")
+    _ = dewi.patch("/policy", `{"revisit_hours":26}`)
+    upload(ani, [seen(3, 0, 28, "smoldering")])  // This was 25 hours ago.
+    first = ani.get("/updates")
+    expect columns(first, "due.places") == []
+
+    wait(1h)
+    later = next_updates(ani, first)
+    expect columns(later, "squares") == [] and columns(later, "due.places") == [3]
+
+    _ = dewi.patch("/policy", `{"revisit_hours":48}`)
+    expect columns(dewi.get("/due?district=siak"), "places") == []
   })
 }

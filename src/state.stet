@@ -34,12 +34,18 @@ pub data Square {
   revision: Int = 0,            // the map's revision when this square last changed
 }
 
-pub data SquareIndexes { fire: store.Index<FireId>, revision: store.Index<Int> }
+pub data SquareIndexes {
+  revision: store.Index<Int>,
+  fire: store.Index<FireId>,
+  last_seen_on_fire: store.Index<Moment>,
+}
 
 pub SquareIndexes is store.Indexes<Position, Square> {
   fn add_keys(edit self, _position: Position, square: Square) {
     @revision.add_unique(square.revision)
-    if square.fire is some(id) { @fire.add(id) }
+    id = square.fire else return
+    @fire.add(id)
+    if square.evidence.last_seen_at is some(time) { @last_seen_on_fire.add(time) }
   }
 }
 
@@ -72,7 +78,10 @@ pub EventIndexes is store.Indexes<Int, FireEvent> {
   }
 }
 
-pub data Policy { required_checks: RequiredChecks = 3 }
+pub type RevisitHours = Int where 1 <= it <= 365 * 24
+
+// A square that's on fire is due for another look `revisit_hours` after the last one.
+pub data Policy { required_checks: RequiredChecks = 3, revisit_hours: RevisitHours = 24 }
 pub Policy is Json
 
 pub type State {

@@ -1,5 +1,6 @@
-// What a patrol's copy of its district is missing.
-import ./grid { Position }
+// What a patrol needs to hear about its district: what has changed, and where to look next.
+import server/store
+import ./grid { Area, Position }
 import ./state { District, Square, State }
 
 pub data Changes {
@@ -37,4 +38,24 @@ pub fn changes_since(state: State, district: District, cursor: Str, limit: Int) 
 fn revision_in(state: State, district: District, cursor: Str) -> Int? {
   revision = try (try cursor.strip_prefix("{district.edition}-")).to_int()
   if 0 <= revision <= state.revision { revision } else { none }
+}
+
+pub data DuePlace { position: Position, square: Square, due_at: Moment }
+
+// Returns a page of the places that are due for another look, longest overdue first. Time alone
+// makes a place due, so this list can't be followed by a cursor as changes are.
+pub fn due_places(
+  state: State,
+  area: Area,
+  now: Moment,
+  from: Str,
+  limit: Int,
+) -> store.Page<DuePlace> {
+  interval = 1h * state.policy.revisit_hours
+  overdue = state.squares.all_by(it => it.last_seen_on_fire).through(now - interval)
+  overdue.page(from, limit, (position, square) => {
+    if not area.has(position) { return none }
+    last_seen_at = square.evidence.last_seen_at else panic("the index has only visited squares")
+    some(DuePlace { position, square, due_at: last_seen_at + interval })
+  })
 }
