@@ -1,0 +1,173 @@
+// Plays random uploads, policies and downloads on a small map, and compares it with a slow model.
+// The model is written from the spec, and calls nothing of the program's.
+import random
+import server/saved_state
+import ./grid { Area }
+import ./state { commander_role, District, FireId }
+import ./sync
+import ./views { SquareView }
+
+const width = 5
+const height = 3
+const last_day = 8
+
+fn all_positions() -> List<Position> {
+  List.filled_by(width * height, i => Position { x: i % width, y: i / width })
+}
+
+fn on_day(day: Int) -> Moment { Moment.epoch() + 24h * day }
+
+type Model { log: List<Sighting> = [], required: Int = 3 }
+
+// The findings at a square on a day.
+fn Model.found(self, at: Position, day: Int) -> List<Finding> {
+  @log
+    .filter(it => it.x == at.x and it.y == at.y and it.seen_at == on_day(day))
+    .map(it => it.finding)
+}
+
+// Goes through the days in order, as if every observation had arrived on time.
+fn Model.state(self, at: Position) -> Text {
+  var state: Text = "unvisited", checks = 0
+  for day in 0..=last_day {
+    found = @found(at, day)
+    if found.has(:burning) or found.has(:smoldering) {
+      state = if found.has(:burning) { "burning" } else { "smoldering" }
+      checks = 0
+    } else if found.has(:clear) and (state == "unvisited" or state == "clear") {
+      state = "clear"
+    } else if found.has(:clear) {
+      checks += 1
+      state = if checks >= @required { "out" } else { "cooling" }
+    }
+  }
+
+  state
+}
+
+fn Model.on_fire(self) -> List<Position> {
+  all_positions().filter(at => @state(at) is "burning" | "smoldering" | "cooling")
+}
+
+// Labels the squares so that two have the same label if there's a path between them.
+fn label_by_paths(squares: [Position]) -> List<Int> {
+  var labels = List.filled_by(squares.size, i => Int(i))
+  for i, a in squares {
+    for j, b in squares {
+      if (a.x - b.x).abs() > 1 or (a.y - b.y).abs() > 1 { continue }
+      (kept, dropped) = (labels[i], labels[j])
+      labels = labels.map(label => if label == dropped { kept } else { label })
+    }
+  }
+
+  labels
+}
+
+fn expect_same_map(state: State, model: Model) {
+  on_fire = model.on_fire()
+  for at in all_positions() {
+    shown = views.square(state, at, state.square(at))
+    expect shown.state.name == model.state(at)
+    expect (shown.fire is not none) == on_fire.has(at)
+  }
+
+  labels = label_by_paths(on_fire)
+  for i, a in on_fire {
+    for j, b in on_fire {
+      expect (state.square(a).fire == state.square(b).fire) == (labels[i] == labels[j])
+    }
+  }
+
+  expect state.fires.all().values().count(fire => fire.status is :active) == Set.of(labels).size
+}
+
+// A square only changes fires by the joins and splits that were just recorded.
+fn expect_history_explains(before: State, after: State) {
+  events = after.events.all().after(before.events.size()).values()
+  for at in all_positions() {
+    was = before.square(at).fire else continue
+    var heirs: List<FireId> = [was]
+    for event in events {
+      if event.change is :joined(into) and heirs.has(event.fire) { heirs.push(into) }
+      if event.change is :split(from) and heirs.has(from) { heirs.push(event.fire) }
+    }
+
+    if after.square(at).fire is some(id) { expect heirs.has(id) }
+  }
+}
+
+const area = Area { min_x: 1, min_y: 1, max_x: 3, max_y: 2 }
+
+fn is_in_district(at: Position) -> Bool { at.x is 1..=3 and at.y is 1..=2 }
+
+// A patrol's phone.
+type Phone { squares: Map<Position, SquareView> = Map(), cursor: Text = "" }
+
+// Downloads two squares at most. If that's the last page, the copy has to match the map.
+fn Phone.download(edit self, state: State) {
+  changes = sync.changes_since(state, District { area, edition: "first" }, @cursor, 2)
+  for (at, square) in changes.squares { @squares[at] = views.square(state, at, square) }
+  @cursor = changes.cursor
+  if changes.has_more { return }
+
+  for at in all_positions() {
+    current = views.square(state, at, state.square(at))
+    is_wanted = is_in_district(at) and current.state is not :unvisited
+    expect @squares.get(at) == if is_wanted { some(current) } else { none }
+  }
+}
+
+// On the last day, a place is due unless it was seen that day.
+fn expect_same_due_places(state: State, model: Model) {
+  due = sync.due_places(state, area, on_day(last_day), "", 100).items.map(it => it.position)
+  expected =
+    model.on_fire().filter(at => is_in_district(at) and model.found(at, last_day).is_empty())
+  expect due.sorted() == expected.sorted()
+}
+
+// Clear checks are common and tend to be late, so that fires go out as well as spread.
+fn random_sighting(edit rng: random.Rng) -> Sighting {
+  finding: Finding = match rng.below(6) {
+    0 => :burning
+    1 => :smoldering
+    else => :clear
+  }
+
+  day = rng.below(last_day + 1)
+  seen_at = on_day(if finding is :clear { day } else { rng.below(day + 1) })
+  Sighting { x: rng.below(width), y: rng.below(height), seen_at, finding }
+}
+
+test "the map, its history and its downloads agree with a slow model" (seed: u64) {
+  set_time_limit(120s)
+  var rng = random.new(seed), state = State.new(), model = Model {}, phone = Phone {}
+  for _ in 0..25 {
+    before = copy state
+    if rng.below(5) == 0 {
+      model.required = rng.below(3) + 1
+      set_policy(edit state, Policy { required_checks: model.required }, on_day(last_day))
+    } else {
+      sightings = List.filled_by(rng.below(8), _ => random_sighting(edit rng))
+      model.log.extend(sightings)
+      _ = record(edit state, sightings, "ani", on_day(last_day))
+    }
+
+    var tx = saved_state.fake_tx("dewi", on_day(last_day), commander_role)
+    saved_state.run_rules(before, state, edit tx)
+    expect tx.broken_rule is none
+    expect_same_map(state, model)
+    expect_history_explains(before, state)
+    expect_same_due_places(state, model)
+    for _ in 0..rng.below(3) { phone.download(state) }
+  }
+
+  // The same observations give the same map in another order, and in other batches.
+  var shuffled = copy model.log, replayed = State.new()
+  rng.shuffle(edit shuffled)
+  replayed.policy = state.policy
+  for batch in shuffled.chunks(rng.below(50) + 1) {
+    _ = record(edit replayed, batch, "budi", on_day(last_day))
+  }
+
+  expect_same_map(replayed, model)
+}
