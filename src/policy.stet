@@ -6,7 +6,7 @@ import ./state { database, Policy }
 
 pub fn add_routes(edit router: http.Router<Text>) {
   router.read("GET /policy", show)
-  router.write("PATCH /policy", change)
+  router.with(fire_map.route_options, group => group.write("PATCH /policy", change))
 }
 
 fn show(_: SignedIn<Text>, request: Request) -> Policy {

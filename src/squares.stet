@@ -11,10 +11,7 @@ import ./state { database }
 import ./views { SquareView }
 
 pub fn add_routes(edit router: http.Router<Text>) {
-  router.with(
-    http.Options { max_body: 1 << 20 },
-    group => group.write("POST /observations", accept_upload),
-  )
+  router.with(fire_map.route_options, group => group.write("POST /observations", accept_upload))
   router.read("GET /squares/:x/:y", show)
   router.read("GET /squares/:x/:y/observations", list_observations)
 }

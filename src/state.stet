@@ -175,12 +175,7 @@ pub State is saved_state.Stored {
 
     tx.guard_rule(
       "a fire is active exactly while it has squares",
-      fires.all_changes(before.fires, (id, _, _) => after.is_active_if_it_has_squares(id))
-        and squares.all_changes(before.squares, (_, old_square, new_square) => {
-          old_square?.fire == new_square?.fire
-            or (after.is_active_if_it_has_squares(old_square?.fire)
-              and after.is_active_if_it_has_squares(new_square?.fire))
-        }),
+      affected_fires(before, after).all(id => after.is_active_if_it_has_squares(id)),
     )
 
     tx.guard_rule(
@@ -205,7 +200,24 @@ fn State.shares_its_fire(self, position: Position) -> Bool {
   position.neighbors().all(neighbor => (@square(neighbor).fire else id) == id)
 }
 
-fn State.is_active_if_it_has_squares(self, fire: FireId?) -> Bool {
-  id = fire else return true
+// The fires that were edited, or gained or lost a square. Counting a large fire's squares is too
+// slow to repeat for each square.
+fn affected_fires(before: State, after: State) -> Set<FireId> {
+  var ids = Set<FireId>()
+  _ = after.fires.all_changes(before.fires, (id, _, _) => {
+    ids.add(id)
+    true
+  })
+
+  _ = after.squares.all_changes(before.squares, (_, old_square, new_square) => {
+    if old_square?.fire is some(id) { ids.add(id) }
+    if new_square?.fire is some(id) { ids.add(id) }
+    true
+  })
+
+  ids
+}
+
+fn State.is_active_if_it_has_squares(self, id: FireId) -> Bool {
   @fires.get(id) is some(found) and (found.status is :active) == (@fire_size(id) > 0)
 }

@@ -1,17 +1,101 @@
-// Tries the built server on real sockets and files. It's run in an empty folder, with the program's
-// path in PROGRAM, a free port in PORT, and its address in URL.
+// Tries the built server on a fire of 100,000 squares, which is 1,000 km² at a hectare each. It's
+// run in an empty folder, with the program's path in PROGRAM, a free port in PORT, and its address
+// in URL.
 import exec
+import json { Json }
 import settings
+import web
+
+data Login is Json { name: Text, password: Text }
+data Session is Json { token: Text }
+data Sighting is Json { x: Int, y: Int, seen_at: Text, finding: Text }
+data Upload is Json { observations: List<Sighting> }
+data Receipt is Json { added: Int }
+data Fire is Json { id: Int, size: Int }
+data Fires is Json { fires: List<Fire> }
+data Square is Json { state: Text }
+data Updates is Json { squares: List<Square>, cursor: Text, has_more: Bool }
+
+const login = Login { name: "dewi", password: "a long password" }
+
+// Each column is one upload of the largest size.
+const width = 100
+const height = 1_000
 
 // Starts the server, and waits until it says that it's ready.
 fn start() -> exec.Child {
   program = settings.program("PROGRAM") else panic("PROGRAM isn't set")
-  options = exec.Start { output: :pipe, error: :inherit, overrides: exec.any_environment() }
+  options = exec.Start {
+    output: :pipe,
+    error: :inherit,
+    overrides: exec.any_environment(),
+    settings: [
+      exec.EnvVar { name: "COMMANDER_NAME", value: "dewi" },
+      exec.EnvVar { name: "COMMANDER_PASSWORD", value: "a long password" },
+    ],
+  }
+
   :started(server) = exec.start(program, options) else panic("the server didn't start")
   if Exec.stream(server, :output)?.next() is none { panic("the server didn't start") }
   server
 }
 
+fn upload_column(api: web.Client, x: Int, day: Int, finding: Str) {
+  seen_at = "2025-09-0{day}T08:00:00+07:00"
+  observations = List.filled_by(height, y => Sighting { x, y, seen_at, finding })
+  receipt = api.post_json<Receipt>("/observations", json.encode(Upload { observations }))
+  if receipt.added != height { panic("part of an upload is missing") }
+}
+
+fn require_checks(api: web.Client, checks: Int) {
+  body = json.object().put("required_checks", checks).finish()
+  _ = api.request("/policy", web.Request { method: "PATCH", body: :json(body) })
+}
+
+// Each fire is its id and its width.
+fn expect_fires(api: web.Client, expected: [(Int, Int)]) {
+  fires = api.get_json<Fires>("/fires?status=active").fires
+  if fires != expected.map(((id, columns)) => Fire { id, size: columns * height }) {
+    panic("the active fires are wrong")
+  }
+}
+
+fn count_downloaded(api: web.Client, state: Str) -> Int {
+  var cursor = "", count = 0
+  loop {
+    updates = api.get_json<Updates>("/updates?district=siak&limit=5000&cursor={cursor}")
+    count += updates.squares.count(square => square.state == state)
+    cursor = updates.cursor
+    if not updates.has_more { return count }
+  }
+}
+
 fn main() {
-  if exec.stop(start(), :term, 10s) is not :exited(0) { panic("the server didn't stop cleanly") }
+  url = settings.url("URL") else panic("URL isn't set")
+  var api = web.Client { site: web.site(url), timeout: 2m }, server = start()
+  token = api.post_json<Session>("/login", json.encode(login)).token
+  api.auth = web.bearer_from_secret(copy token, url)
+  area = `{"min_x":0,"min_y":0,"max_x":999,"max_y":999}`
+  _ = api.request("/districts/siak", web.Request { method: "PUT", body: :json(area) })
+
+  require_checks(api, 1)
+  for x in 0..width { upload_column(api, x, 1, "burning") }
+  upload_column(api, 50, 2, "clear")
+  expect_fires(api, [(1, 50), (2, 49)])
+  upload_column(api, 50, 3, "smoldering")
+  expect_fires(api, [(1, width)])
+
+  // One policy puts the whole fire out, and the next brings it back.
+  require_checks(api, 2)
+  for x in 0..width { upload_column(api, x, 4, "clear") }
+  require_checks(api, 1)
+  expect_fires(api, [])
+  require_checks(api, 3)
+
+  // It's all really on the disk.
+  _ = exec.stop(server, :kill, 0s)
+  server = start()
+  expect_fires(api, [(1, width)])
+  if count_downloaded(api, "cooling") != width * height { panic("the download is incomplete") }
+  if exec.stop(server, :term, 10s) is not :exited(0) { panic("the server didn't stop cleanly") }
 }
