@@ -22,6 +22,14 @@ const max_upload_size = 1_000
 // fire that's seen today, and a sign of burning would keep its square from ever going out.
 const max_clock_lead = 5m
 
+// The start of 1990. A clock that was never set says 1970 or 1980, and a fire that it dated would
+// count as earlier than every check, and leave its square out.
+const earliest_time = Moment.from_seconds(631_152_000)
+
+fn is_believable(seen_at: Moment, now: Moment) -> Bool {
+  earliest_time <= seen_at <= now + max_clock_lead
+}
+
 type Sightings = List<Sighting>
   where it.size <= max_upload_size, "can have at most 1000 observations"
 
@@ -30,8 +38,8 @@ data Receipt is Json { added: Int, already_known: Int }
 
 fn accept_upload(caller: SignedIn<Text>, request: Request, sent: Upload) -> Response {
   database.write(request, caller, (state, tx) => {
-    if sent.observations.find_where(it => it.seen_at > tx.now + max_clock_lead) is some(index) {
-      refusal = error.bad_request("is in the future", code: "in_the_future")
+    if sent.observations.find_where(it => not is_believable(it.seen_at, tx.now)) is some(index) {
+      refusal = error.bad_request("is in the future, or before 1990", code: "bad_time")
       fail error.with_field(refusal, "observations[{index}].seen_at")
     }
 

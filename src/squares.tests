@@ -46,6 +46,8 @@ test "an upload with a bad observation is refused whole, and names it" {
     good = seen(0, 0, 1, "clear")
     for (bad, field) in [
       (good.replace("02-01T08:00", "03-01T09:06"), "seen_at"),
+      (good.replace("2027-02-01", "1989-12-31"), "seen_at"),
+      (good.replace("2027-02-01T08:00:00Z", "0000-01-01T00:00:00+23:59"), "seen_at"),
       (good.replace("T08:00:00Z", ""), "seen_at"),
       (seen(1_000_000, 0, 1, "clear"), "x"),
       (seen(0, -1, 1, "clear"), "y"),
@@ -58,6 +60,7 @@ test "an upload with a bad observation is refused whole, and names it" {
     expect try_upload(dewi, List.filled(1_001, good)).status() == 400
     expect state_at(dewi, 0, 0) == "unvisited"
     upload(dewi, [good.replace("02-01T08:00", "03-01T09:04")])  // a clock that's a little fast
+    upload(dewi, [good.replace("2027-02-01", "1990-01-01")])
   })
 }
 
