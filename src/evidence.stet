@@ -123,7 +123,6 @@ pub proof fn order_and_repeats_are_ignored(a: [Observation], b: [Observation]) {
   prove every it in signs(a) { signs(b).has(it) }
   prove every it in signs(b) { signs(a).has(it) }
   prove summarize(a).last_sign_at == summarize(b).last_sign_at
-  prove every time: Moment { is_check(a, time) == is_check(b, time) }
 
   same_times_same_size(times_of_checks(a), times_of_checks(b))
 }

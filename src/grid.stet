@@ -29,8 +29,6 @@ pub fn Position.neighbors(self) -> List<Position> {
 
   var found = List<Position>()
   for x in max(@x - 1, 0)..min(@x + 1, max_coordinate) + 1 {
-    invariant every other: Position { found.has(other) == (touches(self, other) and other.x < x) }
-
     for y in max(@y - 1, 0)..min(@y + 1, max_coordinate) + 1 {
       invariant every other: Position {
         found.has(other)
