@@ -25,3 +25,23 @@ The brief is silent on these. Each says what the program does until the owner de
 5. A patrol that keeps downloading misses no change in its district, and no place that's due.
 6. An observation that was accepted is never lost or altered.
 7. Only a commander decides how many checks are needed.
+
+## Other rules
+- An observation is refused, with the rest of its upload, if it's dated before 1990 or over five
+  minutes ahead of the server's clock. A wrong date could leave burning ground shown as out.
+- A check at the very time of a sign of burning doesn't count, and flames outrank smoldering in a tie.
+- Ground that has never shown a sign of burning is clear after one check, and is never due.
+- An observation that two patrols both send is kept once, under the name of the first.
+- In a join between fires of one size, the oldest keeps its name. In a split into pieces of one size,
+  the piece with the lowest x, and then y, does.
+- A name that's given up in a join is never used again, even if the fires separate.
+- Within one upload or change of policy, fires grow and join first, and then shrink and split. A square
+  that burns and goes out within one upload was never in a fire, and leaves no event.
+- Ground that burns again joins any active fire that it touches, and its old fire stays out. Otherwise
+  it goes back to its old fire, or the one which that had joined, or the oldest of several, however long
+  ago that was. If that fire is still active elsewhere, this is recorded as a split from it.
+- A download starts afresh if its cursor is damaged or from another district, or if the district has
+  been drawn again, even with the same edges.
+- A district can't be removed, and a dismissed patrol's name can't be used again.
+- A commander chooses a patrol's first password, and can reset it, so could log in as that patrol.
+  Commanders can't dismiss one another.
