@@ -1,8 +1,8 @@
 // Plays random uploads, policies and downloads on a small map, and compares it with a slow model.
-// The model is written from the spec, and calls nothing of the program's.
 import random
 import server/saved_state
 import ./grid { Area }
+import ./model { Ground, Model }
 import ./state { commander_role, District, FireId }
 import ./sync
 import ./views { SquareView }
@@ -16,38 +16,6 @@ fn all_positions() -> List<Position> {
 }
 
 fn on_day(day: Int) -> Moment { Moment.epoch() + 24h * day }
-
-type Model { log: List<Sighting> = [], required: Int = 3 }
-
-// The findings at a square on a day.
-fn Model.found(self, at: Position, day: Int) -> List<Finding> {
-  @log
-    .filter(it => it.x == at.x and it.y == at.y and it.seen_at == on_day(day))
-    .map(it => it.finding)
-}
-
-// Goes through the days in order, as if every observation had arrived on time.
-fn Model.state(self, at: Position) -> Text {
-  var state: Text = "unvisited", checks = 0
-  for day in 0..=last_day {
-    found = @found(at, day)
-    if found.has(:burning) or found.has(:smoldering) {
-      state = if found.has(:burning) { "burning" } else { "smoldering" }
-      checks = 0
-    } else if found.has(:clear) and (state == "unvisited" or state == "clear") {
-      state = "clear"
-    } else if found.has(:clear) {
-      checks += 1
-      state = if checks >= @required { "out" } else { "cooling" }
-    }
-  }
-
-  state
-}
-
-fn Model.on_fire(self) -> List<Position> {
-  all_positions().filter(at => @state(at) is "burning" | "smoldering" | "cooling")
-}
 
 // Labels the squares so that two have the same label if there's a path between them.
 fn label_by_paths(squares: [Position]) -> List<Int> {
@@ -63,14 +31,19 @@ fn label_by_paths(squares: [Position]) -> List<Int> {
   labels
 }
 
+fn expect_same_square(shown: SquareView, at: Position, model: Model) {
+  SquareView { x, y, state, fire, last_seen_at, last_burning_at, clear_checks } = shown
+  expect x == at.x and y == at.y
+  expect Ground { state, last_seen_at, last_burning_at, clear_checks } == model.ground(at)
+  expect (fire is not none) == (state is :burning | :smoldering | :cooling)
+}
+
 fn expect_same_map(state: State, model: Model) {
-  on_fire = model.on_fire()
   for at in all_positions() {
-    shown = views.square(state, at, state.square(at))
-    expect shown.state.name == model.state(at)
-    expect (shown.fire is not none) == on_fire.has(at)
+    expect_same_square(views.square(state, at, state.square(at)), at, model)
   }
 
+  on_fire = model.on_fire()
   labels = label_by_paths(on_fire)
   for i, a in on_fire {
     for j, b in on_fire {
@@ -104,24 +77,24 @@ fn is_in_district(at: Position) -> Bool { at.x is 1..=3 and at.y is 1..=2 }
 type Phone { squares: Map<Position, SquareView> = Map(), cursor: Text = "" }
 
 // Downloads two squares at most. If that's the last page, the copy has to match the map.
-fn Phone.download(edit self, state: State) {
+fn Phone.download(edit self, state: State, model: Model) {
   changes = sync.changes_since(state, District { area, edition: "first" }, @cursor, 2)
   for (at, square) in changes.squares { @squares[at] = views.square(state, at, square) }
   @cursor = changes.cursor
   if changes.has_more { return }
 
-  for at in all_positions() {
-    current = views.square(state, at, state.square(at))
-    is_wanted = is_in_district(at) and current.state is not :unvisited
-    expect @squares.get(at) == if is_wanted { some(current) } else { none }
+  expect @squares.keys().sorted() == model.visited().filter(is_in_district)
+  for at, kept in @squares {
+    expect_same_square(kept, at, model)
+    expect kept == views.square(state, at, state.square(at))
   }
 }
 
 // On the last day, a place is due unless it was seen that day.
 fn expect_same_due_places(state: State, model: Model) {
   due = sync.due_places(state, area, on_day(last_day), "", 100).items.map(it => it.position)
-  expected =
-    model.on_fire().filter(at => is_in_district(at) and model.found(at, last_day).is_empty())
+  expected = model.on_fire()
+    .filter(at => is_in_district(at) and model.ground(at).last_seen_at != on_day(last_day))
   expect due.sorted() == expected.sorted()
 }
 
@@ -158,7 +131,7 @@ test "the map, its history and its downloads agree with a slow model" (seed: u64
     expect_same_map(state, model)
     expect_history_explains(before, state)
     expect_same_due_places(state, model)
-    for _ in 0..rng.below(3) { phone.download(state) }
+    for _ in 0..rng.below(3) { phone.download(state, model) }
   }
 
   // The same observations give the same map in another order, and in other batches.
