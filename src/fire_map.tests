@@ -90,13 +90,28 @@ fn Phone.download(edit self, state: State, model: Model) {
   }
 }
 
-// On the last day, a place is due unless it was seen that day.
-fn expect_same_due_places(state: State, model: Model) {
-  due = sync.due_places(state, area, on_day(last_day), "", 100).items.map(it => it.position)
-  expected = model.on_fire()
-    .filter(at => is_in_district(at) and model.ground(at).last_seen_at != on_day(last_day))
-  expect due.sorted() == expected.sorted()
+// Follows the pages to their end. Places that fell due at the same time may come in any order.
+fn expect_same_due_places(state: State, model: Model, now: Moment, limit: Int) {
+  var due = List<(Moment, Position)>(), from = ""
+  loop {
+    page = sync.due_places(state, area, now, from, limit)
+    expect page.items.size <= limit
+    for place in page.items {
+      expect_same_square(views.square(state, place.position, place.square), place.position, model)
+      due.push((place.due_at, place.position))
+    }
+
+    from = page.next else break
+  }
+
+  expect due.map(((due_at, _)) => due_at).is_sorted()
+  expect due.sorted() == model.due(now).filter(((_, at)) => is_in_district(at))
 }
+
+// Observations are a whole number of days old, so these make places fall due just as they're
+// listed.
+const intervals: List<Int> = [1, 24, 25, 72, 8_760]
+const delays: List<Duration> = [0s, 1h - 1ms, 1h, 24h - 1ms, 24h, 8_760h]
 
 // Clear checks are common and tend to be late, so that fires go out as well as spread.
 fn random_sighting(edit rng: random.Rng) -> Sighting {
@@ -118,7 +133,9 @@ test "the map, its history and its downloads agree with a slow model" (seed: u64
     before = copy state
     if rng.below(5) == 0 {
       model.required = rng.below(3) + 1
-      set_policy(edit state, Policy { required_checks: model.required }, on_day(last_day))
+      model.revisit_hours = intervals[rng.below(intervals.size)]
+      policy = Policy { required_checks: model.required, revisit_hours: model.revisit_hours }
+      set_policy(edit state, policy, on_day(last_day))
     } else {
       sightings = List.filled_by(rng.below(8), _ => random_sighting(edit rng))
       model.log.extend(sightings)
@@ -130,7 +147,10 @@ test "the map, its history and its downloads agree with a slow model" (seed: u64
     expect tx.broken_rule is none
     expect_same_map(state, model)
     expect_history_explains(before, state)
-    expect_same_due_places(state, model)
+    for delay in delays {
+      expect_same_due_places(state, model, on_day(last_day) + delay, rng.below(7) + 1)
+    }
+
     for _ in 0..rng.below(3) { phone.download(state, model) }
   }
 

@@ -4,7 +4,7 @@ import ./evidence { Finding, SquareState }
 import ./fire_map { Sighting }
 import ./grid { Position }
 
-pub data Model { log: List<Sighting> = [], required: Int = 3 }
+pub data Model { log: List<Sighting> = [], required: Int = 3, revisit_hours: Int = 24 }
 
 // What a square's observations say about it.
 pub data Ground {
@@ -43,4 +43,12 @@ pub fn Model.visited(self) -> List<Position> {
 
 pub fn Model.on_fire(self) -> List<Position> {
   @visited().filter(at => @ground(at).state is :burning | :smoldering | :cooling)
+}
+
+// The places that are due for another look, each with the time that it fell due.
+pub fn Model.due(self, now: Moment) -> List<(Moment, Position)> {
+  @on_fire()
+    .map(at => ((@ground(at).last_seen_at else panic("it's on fire")) + 1h * @revisit_hours, at))
+    .filter(((due_at, _)) => due_at <= now)
+    .sorted()
 }
