@@ -32,11 +32,14 @@ The brief is silent on these. Each says what the program does until the owner de
 - A check at the very time of a sign of burning doesn't count, and flames outrank smoldering in a tie.
 - Ground that has never shown a sign of burning is clear after one check, and is never due.
 - An observation that two patrols both send is kept once, under the name of the first.
-- In a join between fires of one size, the oldest keeps its name. In a split into pieces of one size,
-  the piece with the lowest x, and then y, does.
+- In a join, sizes are those from before the upload or change of policy, and every other fire is
+  recorded as joining the largest. Between fires of one size, the oldest keeps its name. In a split
+  into pieces of one size, the piece with the lowest x, and then y, does.
 - A name that's given up in a join is never used again, even if the fires separate.
 - Within one upload or change of policy, fires grow and join first, and then shrink and split. A square
   that burns and goes out within one upload was never in a fire, and leaves no event.
+- One change records its joins, then the fires that appear, and then those that split or go out. Within
+  each of those, older fires come first, and new groups or pieces go largest first, then by x and y.
 - Ground that burns again joins any active fire that it touches, and its old fire stays out. Otherwise
   it goes back to its old fire, or the one which that had joined, or the oldest of several, however long
   ago that was. If that fire is still active elsewhere, this is recorded as a split from it.

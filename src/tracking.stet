@@ -15,7 +15,7 @@ pub fn update_fires(edit state: State, changed: [Position], now: Moment) {
   }
 
   // Growth comes first, so a fire that moves to the next square in one upload is still that fire.
-  for group in largest_first(caught) { add_group(edit state, group, now) }
+  grow(edit state, largest_first(caught), now)
 
   var shrunk = Set<FireId>()
   for position in went_out {
@@ -28,18 +28,47 @@ pub fn update_fires(edit state: State, changed: [Position], now: Moment) {
   for id in shrunk.keys().sorted() { divide(edit state, id, now) }
 }
 
-// Puts a group that has just caught into the largest fire that it touches, or the oldest in a tie.
-// Any other fires that it touches join that one.
-fn add_group(edit state: State, group: [Position], now: Moment) {
-  touched = fires_touching(state, group)
-  survivor = touched.min_by(id => (-state.fire_size(id), id))
-    else fire_for_lone_group(edit state, group, now)
-
-  set_fire(edit state, group, survivor)
-  for id in touched.filter(id => id != survivor) {
-    set_fire(edit state, state.squares_in(id), survivor)
-    record_change(edit state, id, :joined(survivor), now)
+// Puts each group that has just caught into a fire, and joins the fires that the groups connect.
+fn grow(edit state: State, groups: [List<Position>], now: Moment) {
+  touched = groups.map(group => fires_touching(state, group))
+  survivors = choose_survivors(state, touched)
+  for id in survivors.keys().sorted() {
+    if survivors[id] == id { continue }
+    set_fire(edit state, state.squares_in(id), survivors[id])
+    record_change(edit state, id, :joined(survivors[id]), now)
   }
+
+  for at, group in groups {
+    fire =
+      touched[at].first().map(id => survivors[id]) else fire_for_lone_group(edit state, group, now)
+
+    set_fire(edit state, group, fire)
+  }
+}
+
+// Given the fires that each group touches, returns the fire that each of those becomes part of: the
+// largest that it's now connected to, or the oldest in a tie. They're all chosen before any square
+// moves, so that the sizes are those that the map last showed.
+fn choose_survivors(state: State, touched: [List<FireId>]) -> Map<FireId, FireId> {
+  var links = Map<FireId, List<FireId>>()
+  for ids in touched {
+    for id in ids {
+      links.get_or_insert(id, []).push(ids[0])
+      links.get_or_insert(ids[0], []).push(id)
+    }
+  }
+
+  var survivors = Map<FireId, FireId>()
+  for (_, largest) in links.keys().map(id => (-state.fire_size(id), id)).sorted() {
+    var reached: List<FireId> = [largest]
+    while reached.pop() is some(id) {
+      if survivors.has(id) { continue }
+      survivors[id] = largest
+      reached.extend(links[id])
+    }
+  }
+
+  survivors
 }
 
 fn fires_touching(state: State, group: [Position]) -> List<FireId> {
@@ -50,7 +79,7 @@ fn fires_touching(state: State, group: [Position]) -> List<FireId> {
     }
   }
 
-  found.keys().sorted()
+  found.keys()
 }
 
 // Peat burns on underground, so ground that's on fire again is taken to be the fire that it was

@@ -60,6 +60,13 @@ test "when fires join, the largest keeps its name, or the oldest in a tie" {
     == "11111, 1 started, 2 started, 3 started, 2 joined 1, 3 joined 1"
 }
 
+test "what a fire gains in the upload that joins it doesn't help it to keep its name" {
+  expect outcome(["..#.#..", "...#.#."]) == "..1111., 1 started, 2 started, 2 joined 1"
+  expect outcome(["..#.#..", "...#.##"]) == "..11111, 1 started, 2 started, 2 joined 1"
+  expect outcome(["###.##.####", "...#..#...."])
+    == "11111111111, 1 started, 2 started, 3 started, 2 joined 1, 3 joined 1"
+}
+
 test "when a fire splits, the largest piece keeps its name" {
   expect outcome(["####", ".c.."]) == "2.11, 1 started, 2 split from 1"
   expect outcome(["#####", ".c.c."]) == "1.2.3, 1 started, 2 split from 1, 3 split from 1"
