@@ -2,7 +2,7 @@
 import random
 import server/saved_state
 import ./grid { Area }
-import ./model { Ground, Model }
+import ./model { Ground, Model, label_by_paths }
 import ./state { commander_role, District, FireId }
 import ./sync
 import ./views { SquareView }
@@ -16,20 +16,6 @@ fn all_positions() -> List<Position> {
 }
 
 fn on_day(day: Int) -> Moment { Moment.epoch() + 24h * day }
-
-// Labels the squares so that two have the same label if there's a path between them.
-fn label_by_paths(squares: [Position]) -> List<Int> {
-  var labels = List.filled_by(squares.size, i => Int(i))
-  for i, a in squares {
-    for j, b in squares {
-      if (a.x - b.x).abs() > 1 or (a.y - b.y).abs() > 1 { continue }
-      (kept, dropped) = (labels[i], labels[j])
-      labels = labels.map(label => if label == dropped { kept } else { label })
-    }
-  }
-
-  labels
-}
 
 fn expect_same_square(shown: SquareView, at: Position, model: Model) {
   SquareView { x, y, state, fire, last_seen_at, last_burning_at, clear_checks } = shown
@@ -52,6 +38,28 @@ fn expect_same_map(state: State, model: Model) {
   }
 
   expect state.fires.all().values().count(fire => fire.status is :active) == Set.of(labels).size
+}
+
+// The fires have exactly the model's squares, statuses and events, and no two share a name.
+fn expect_same_fires(state: State, model: Model) {
+  history = state.events.all().values().map(it => (it.fire, it.change, it.recorded_at))
+  expect history == model.history
+  expect state.fires.size() == model.fire_count
+  expect Set.of(state.fires.all().values().map(fire => fire.name)).size == model.fire_count
+  for id in 1..=model.fire_count {
+    expect state.fire(id).status == model.status(id)
+    expect state.squares_in(id) == model.squares_in(id)
+    for at in model.squares_in(id) {
+      expect views.square(state, at, state.square(at)).fire
+        == views.FireLabel { id, name: state.fire(id).name }
+    }
+  }
+}
+
+fn expect_rules_hold(before: State, after: State) {
+  var tx = saved_state.fake_tx("dewi", on_day(last_day), commander_role)
+  saved_state.run_rules(before, after, edit tx)
+  expect tx.broken_rule is none
 }
 
 // A square only changes fires by the joins and splits that were just recorded.
@@ -142,10 +150,10 @@ test "the map, its history and its downloads agree with a slow model" (seed: u64
       _ = record(edit state, sightings, "ani", on_day(last_day))
     }
 
-    var tx = saved_state.fake_tx("dewi", on_day(last_day), commander_role)
-    saved_state.run_rules(before, state, edit tx)
-    expect tx.broken_rule is none
+    model.track_fires(on_day(last_day))
+    expect_rules_hold(before, state)
     expect_same_map(state, model)
+    expect_same_fires(state, model)
     expect_history_explains(before, state)
     for delay in delays {
       expect_same_due_places(state, model, on_day(last_day) + delay, rng.below(7) + 1)
@@ -163,4 +171,34 @@ test "the map, its history and its downloads agree with a slow model" (seed: u64
   }
 
   expect_same_map(replayed, model)
+}
+
+// Above, few squares are left to change after the first steps. Here each day's findings are new, so
+// one change often joins, splits and rekindles several fires at once.
+test "fires that keep changing shape have the model's names and history" (seed: u64) {
+  set_time_limit(120s)
+  var rng = random.new(seed), state = State.new(), model = Model {}
+  (columns, rows) = (rng.below(8) + 3, rng.below(5) + 1)
+  for day in 0..16 {
+    before = copy state
+    if day == 0 or rng.below(6) == 0 {
+      model.required = if model.required == 1 { 2 } else { 1 }
+      set_policy(edit state, Policy { required_checks: model.required }, on_day(day))
+    } else {
+      sightings = List.filled_by(rng.below(columns * rows * 2), _ => Sighting {
+        x: rng.below(columns),
+        y: rng.below(rows),
+        seen_at: on_day(day),
+        finding: if rng.below(4) == 0 { :burning } else { :clear },
+      })
+
+      model.log.extend(sightings)
+      _ = record(edit state, sightings, "ani", on_day(day))
+    }
+
+    model.track_fires(on_day(day))
+    expect_rules_hold(before, state)
+    expect_same_fires(state, model)
+    expect_history_explains(before, state)
+  }
 }

@@ -3,8 +3,17 @@
 import ./evidence { Finding, SquareState }
 import ./fire_map { Sighting }
 import ./grid { Position }
+import ./state { FireChange, FireStatus }
 
-pub data Model { log: List<Sighting> = [], required: Int = 3, revisit_hours: Int = 24 }
+pub data Model {
+  log: List<Sighting> = [],
+  required: Int = 3,
+  revisit_hours: Int = 24,
+  fire_at: Map<Position, Int> = Map(),
+  last_fire_at: Map<Position, Int> = Map(),  // the fire that each square last went out in
+  fire_count: Int = 0,
+  history: List<(Int, FireChange, Moment)> = [],
+}
 
 // What a square's observations say about it.
 pub data Ground {
@@ -51,4 +60,92 @@ pub fn Model.due(self, now: Moment) -> List<(Moment, Position)> {
     .map(at => ((@ground(at).last_seen_at else panic("it's on fire")) + 1h * @revisit_hours, at))
     .filter(((due_at, _)) => due_at <= now)
     .sorted()
+}
+
+// A fire is whatever its last event made it.
+pub fn Model.status(self, id: Int) -> FireStatus {
+  match @history.last_where(event => event.0 == id)?.1 else panic("every fire has an event") {
+    :started | :split(_) | :rekindled => :active
+    :joined(into) => :joined(into)
+    :went_out => :out
+  }
+}
+
+pub fn Model.squares_in(self, id: Int) -> List<Position> {
+  @fire_at.keys().filter(at => @fire_at[at] == id).sorted()
+}
+
+// Brings the fires up to date after one upload or change of policy. It looks at the whole map.
+pub fn Model.track_fires(edit self, now: Moment) {
+  on_fire = @on_fire()
+
+  // Fires grow and join first, while they still have the squares that are about to go out.
+  patches = pieces(Set.of(@fire_at.keys() + on_fire).keys())
+  var joins = List<(Int, Int)>(), lone = List<List<Position>>()
+  for patch in patches {
+    ids = Set.of(patch.filter_map(at => @fire_at.get(at))).keys()
+    if ids.min_by(id => (-@squares_in(id).size, id)) is some(largest) {
+      for id in ids.filter(id => id != largest) { joins.push((id, largest)) }
+      for at in patch { @fire_at[at] = largest }
+    } else {
+      lone.push(patch)
+    }
+  }
+
+  for (id, largest) in joins.sorted() { @history.push((id, :joined(largest), now)) }
+  for patch in lone { @ignite(patch, now) }
+
+  for id in Set.of(@fire_at.values()).keys().sorted() {
+    for at in @squares_in(id).filter(at => not on_fire.has(at)) {
+      @last_fire_at[at] = id
+      _ = @fire_at.swap_remove(at)
+    }
+
+    left = pieces(@squares_in(id))
+    if left.is_empty() { @history.push((id, :went_out, now)) }
+    for rank, piece in left {
+      if rank > 0 { @add_fire(piece, :split(id), now) }
+    }
+  }
+}
+
+// A patch that touches no fire is a new one, unless its ground has burned before.
+fn Model.ignite(edit self, patch: [Position], now: Moment) {
+  oldest = patch.filter_map(at => @last_fire_at.get(at)).map(id => @known_as(id)).min()
+    else return @add_fire(patch, :started, now)
+
+  if @status(oldest) is :active { return @add_fire(patch, :split(oldest), now) }
+  for at in patch { @fire_at[at] = oldest }
+  @history.push((oldest, :rekindled, now))
+}
+
+fn Model.known_as(self, id: Int) -> Int {
+  if @status(id) is :joined(into) { @known_as(into) } else { id }
+}
+
+fn Model.add_fire(edit self, squares: [Position], origin: FireChange, now: Moment) {
+  @fire_count += 1
+  for at in squares { @fire_at[at] = @fire_count }
+  @history.push((@fire_count, origin, now))
+}
+
+// Labels the squares so that two have the same label if there's a path between them.
+pub fn label_by_paths(squares: [Position]) -> List<Int> {
+  var labels = List.filled_by(squares.size, i => Int(i))
+  for i, a in squares {
+    for j, b in squares {
+      if (a.x - b.x).abs() > 1 or (a.y - b.y).abs() > 1 { continue }
+      (kept, dropped) = (labels[i], labels[j])
+      labels = labels.map(label => if label == dropped { kept } else { label })
+    }
+  }
+
+  labels
+}
+
+// The connected pieces, largest first, and then by their lowest x and y.
+fn pieces(squares: [Position]) -> List<List<Position>> {
+  var by_label = Map<Int, List<Position>>()
+  for i, label in label_by_paths(squares) { by_label.get_or_insert(label, []).push(squares[i]) }
+  by_label.values().map(piece => piece.sorted()).sorted_by(piece => (-piece.size, piece[0]))
 }
