@@ -1,7 +1,7 @@
 // The changes that can be made to the map. Routes edit its tables only through these.
 import json { Json }
 import server/http
-import ./evidence { Finding, Observation }
+import ./evidence { Finding }
 import ./grid { Coordinate, Position }
 import ./state { Policy, Report, State }
 import ./tracking
@@ -35,7 +35,7 @@ pub fn record(edit state: State, sightings: [Sighting], reporter: Str, now: Mome
   // Starting again from all of a square's observations is what makes their order irrelevant.
   for position in observed {
     var square = state.square(position)
-    square.evidence = evidence.summarize(observations_of(state, position))
+    square.evidence = evidence.summarize(state.observations_of(position))
     state.put_square(position, square)
   }
 
@@ -55,10 +55,4 @@ pub fn set_policy(edit state: State, policy: Policy, now: Moment) {
   })
 
   tracking.update_fires(edit state, changed, now)
-}
-
-fn observations_of(state: State, position: Position) -> List<Observation> {
-  state.reports.all()
-    .under(position)
-    .map(row => Observation { seen_at: row.key().1, finding: row.value().finding })
 }

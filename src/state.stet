@@ -109,6 +109,12 @@ pub fn State.put_square(edit self, position: Position, square: Square) {
   @squares.put(position, Square { ..square, revision: @revision })
 }
 
+pub fn State.observations_of(self, position: Position) -> List<Observation> {
+  @reports.all()
+    .under(position)
+    .map(row => Observation { seen_at: row.key().1, finding: row.value().finding })
+}
+
 pub fn State.state_of(self, square: Square) -> SquareState {
   square.evidence.state(@policy.required_checks)
 }
@@ -148,6 +154,13 @@ pub State is saved_state.Stored {
     )
 
     tx.guard_rule(
+      "an observation is kept under its own finding",
+      reports.all_changes(before.reports, ((_, _, name), _, report) => {
+        report is some(saved) and saved.finding.name == name
+      }),
+    )
+
+    tx.guard_rule(
       "a square is on the map once it has been observed, and not before",
       squares.all_changes(before.squares, (position, _, _) => {
         squares.has(position) and reports.count_under(position) > 0
@@ -166,6 +179,13 @@ pub State is saved_state.Stored {
       squares.all_changes(before.squares, (position, _, _) => after.has_fire_if_on_fire(position))
         and (policy.required_checks == before.policy.required_checks
           or squares.all().all(row => after.has_fire_if_on_fire(row.key()))),
+    )
+
+    tx.guard_rule(
+      "a square's evidence is the summary of all its observations",
+      squares_with_new_evidence(before, after).all(position => {
+        after.square(position).evidence == evidence.summarize(after.observations_of(position))
+      }),
     )
 
     tx.guard_rule(
@@ -193,6 +213,22 @@ pub State is saved_state.Stored {
 fn State.has_fire_if_on_fire(self, position: Position) -> Bool {
   square = @square(position)
   (square.fire is not none) == @state_of(square).is_on_fire
+}
+
+// The squares that gained an observation, or whose summary was edited.
+fn squares_with_new_evidence(before: State, after: State) -> Set<Position> {
+  var positions = Set<Position>()
+  _ = after.reports.all_changes(before.reports, ((position, _, _), _, _) => {
+    positions.add(position)
+    true
+  })
+
+  _ = after.squares.all_changes(before.squares, (position, old_square, new_square) => {
+    if old_square?.evidence != new_square?.evidence { positions.add(position) }
+    true
+  })
+
+  positions
 }
 
 fn State.shares_its_fire(self, position: Position) -> Bool {

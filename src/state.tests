@@ -59,6 +59,14 @@ test "an observation is never altered or removed" {
   }) == rule
 }
 
+// Under another finding's name, it would make a true report of that finding look like a repeat.
+test "an observation is kept under its own finding" {
+  report = Report { finding: :burning, reporter: "ani", uploaded_at: Moment.epoch() }
+  key: ReportKey = (origin, Moment.epoch(), "smoldering")
+  expect broken_rule(burning_row(1), 0, state => state.reports.put(key, report))
+    == "an observation is kept under its own finding"
+}
+
 test "a square is on the map once it has been observed, and not before" {
   rule = "a square is on the map once it has been observed, and not before"
   report = Report { finding: :clear, reporter: "ani", uploaded_at: Moment.epoch() }
@@ -93,6 +101,26 @@ test "a square is in a fire exactly while it's on fire" {
   var cooling = burning_row(1)
   _ = cooling.squares.update(origin, square => { square.evidence.clear_checks = 2 })
   expect broken_rule(cooling, commander_role, state => { state.policy.required_checks = 2 }) == rule
+}
+
+test "a square's evidence is the summary of all its observations" {
+  rule = "a square's evidence is the summary of all its observations"
+  later = Moment.epoch() + 1h
+  report = Report { finding: :clear, reporter: "ani", uploaded_at: later }
+  key: ReportKey = (origin, later, "clear")
+  expect broken_rule(burning_row(1), 0, state => state.reports.put(key, report)) == rule
+
+  right = burning_row(1).square(origin)
+  wrong = each(
+    Evidence { ..right.evidence, last_seen_at: later },
+    Evidence { ..right.evidence, last_sign_at: later },
+    Evidence { ..right.evidence, had_flames: false },
+    Evidence { ..right.evidence, clear_checks: 1 },
+  )
+
+  expect broken_rule(burning_row(1), 0, state => {
+    state.put_square(origin, Square { ..right, evidence: wrong })
+  }) == rule
 }
 
 test "touching squares are in the same fire" {
