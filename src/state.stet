@@ -3,6 +3,7 @@ import json { Json }
 import server/saved_state { Tx }
 import server/store
 import ./evidence { Evidence, Finding, Observation, RequiredChecks, SquareState }
+import ./fire_rules
 import ./grid { Area, Position }
 
 pub const commander_role = 1
@@ -192,6 +193,8 @@ pub State is saved_state.Stored {
       "touching squares are in the same fire",
       squares.all_changes(before.squares, (position, _, _) => after.shares_its_fire(position)),
     )
+
+    tx.guard_rule("a fire is in one piece", fire_rules.are_in_one_piece(before, after))
 
     tx.guard_rule(
       "a fire is active exactly while it has squares",

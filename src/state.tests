@@ -128,6 +128,35 @@ test "touching squares are in the same fire" {
     == "touching squares are in the same fire"
 }
 
+// Saves a finding in the top row, as an upload would, but leaves the fires to the caller.
+fn observe(edit state: State, x: Coordinate, hour: Int, finding: Finding, fire: FireId?) {
+  (position, seen_at) = (Position { x, y: 0 }, Moment.epoch() + 1h * hour)
+  report = Report { finding, reporter: "ani", uploaded_at: seen_at }
+  state.reports.put((position, seen_at, finding.name), report)
+  summary = evidence.summarize(state.observations_of(position))
+  state.put_square(position, Square { evidence: summary, fire })
+}
+
+fn put_out(edit state: State, x: Coordinate) {
+  for hour in 1..=3 { observe(edit state, x, hour, :clear, none) }
+}
+
+test "a fire is in one piece" {
+  rule = "a fire is in one piece"
+  length = each(3, 9)  // A change to the longer fire is small enough to try the shortcut.
+  row = burning_row(length)
+  expect broken_rule(row, 0, state => put_out(edit state, 0)) is none
+  expect broken_rule(row, 0, state => put_out(edit state, 1)) == rule
+  expect broken_rule(row, 0, state => observe(edit state, length, 0, :burning, 1)) is none
+  expect broken_rule(row, 0, state => observe(edit state, length + 1, 0, :burning, 1)) == rule
+
+  // What it gains only touches what it loses.
+  expect broken_rule(row, 0, state => {
+    observe(edit state, length, 0, :burning, 1)
+    put_out(edit state, length - 1)
+  }) == rule
+}
+
 test "a fire is active exactly while it has squares" {
   rule = "a fire is active exactly while it has squares"
   expect broken_rule(burning_row(1), 0, state => set_fire(edit state, 0, 2)) == rule

@@ -1,0 +1,54 @@
+// The longer tests that `State.rules` makes of fires. They share no code with tracking.stet, apart
+// from the proved functions in grid.stet.
+import ./grid { Position }
+import ./state { FireId, State }
+
+// The squares that one change added to a fire, and took from it.
+data Shift { gained: Set<Position> = Set(), lost: Set<Position> = Set() }
+
+// Whether every fire is in one piece, given that they all were before.
+pub fn are_in_one_piece(before: State, after: State) -> Bool {
+  shifts(before, after).all((id, shift) => {
+    is_small = shift.gained.size + shift.lost.size < after.fire_size(id)
+    (is_small and is_joined_nearby(shift, position => after.square(position).fire == id))
+      or is_one_piece(Set.of(after.squares_in(id)))
+  })
+}
+
+fn shifts(before: State, after: State) -> Map<FireId, Shift> {
+  var found = Map<FireId, Shift>()
+  _ = after.squares.all_changes(before.squares, (position, old_square, new_square) => {
+    if old_square?.fire == new_square?.fire { return true }
+    if old_square?.fire is some(id) { found.get_or_insert(id, Shift {}).lost.add(position) }
+    if new_square?.fire is some(id) { found.get_or_insert(id, Shift {}).gained.add(position) }
+    true
+  })
+
+  found
+}
+
+fn is_one_piece(squares: Set<Position>) -> Bool { grid.connected_groups(squares).size <= 1 }
+
+// Spares most changes a walk over the whole of a large fire. A fire is still in one piece if
+// there's a way round each group that it lost, and each group that it gained touches a square that
+// it kept. False only means that this couldn't tell.
+fn is_joined_nearby(shift: Shift, is_in_fire: fn(Position) -> Bool) -> Bool {
+  grid.connected_groups(shift.lost).all(group => {
+    is_one_piece(Set.of(border(group, shift.lost).filter(is_in_fire)))
+  })
+    and grid.connected_groups(shift.gained).all(group => {
+      group.any(square => square.neighbors().any(it => not shift.gained.has(it) and is_in_fire(it)))
+    })
+}
+
+// The squares that touch a group, and aren't among the `changed` ones.
+fn border(group: [Position], changed: Set<Position>) -> List<Position> {
+  var found = Set<Position>()
+  for square in group {
+    for neighbor in square.neighbors() {
+      if not changed.has(neighbor) { found.add(neighbor) }
+    }
+  }
+
+  found.keys()
+}
