@@ -52,3 +52,36 @@ fn border(group: [Position], changed: Set<Position>) -> List<Position> {
 
   found.keys()
 }
+
+// Whether each square that went from one fire to another got there by this change's joins, and then
+// its splits.
+pub fn are_moves_recorded(before: State, after: State) -> Bool {
+  var joined_into = Map<FireId, FireId>(), split_from = Map<FireId, FireId>()
+  _ = after.events.all_changes(before.events, (_, _, added) => {
+    event = added else return true
+
+    // A fire that's still there hasn't joined another, and one that was there before hasn't split
+    // off.
+    if event.change is :joined(into) and after.fires.get(event.fire)?.status == :joined(into) {
+      joined_into[event.fire] = into
+    }
+
+    if event.change is :split(from) and not before.fires.has(event.fire) {
+      split_from[event.fire] = from
+    }
+
+    true
+  })
+
+  after.squares.all_changes(before.squares, (_, old_square, new_square) => {
+    (some(from), some(to)) = (old_square?.fire, new_square?.fire) else return true
+    from == to or chain(joined_into, from).any(id => chain(split_from, to).has(id))
+  })
+}
+
+// A fire, and each one that the links lead on to.
+fn chain(links: Map<FireId, FireId>, start: FireId) -> List<FireId> {
+  var ids: List<FireId> = [start]
+  while links.get(ids[ids.size - 1]) is some(next) and not ids.has(next) { ids.push(next) }
+  ids
+}

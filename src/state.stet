@@ -209,6 +209,16 @@ pub State is saved_state.Stored {
       }),
     )
 
+    tx.guard_rule(
+      "a square only changes fires by a join or a split that's on record",
+      fire_rules.are_moves_recorded(before, after),
+    )
+
+    tx.guard_rule(
+      "a fire that has joined another stays joined",
+      fires.all_old_rows(before.fires, fire => fire.status is not :joined(_)),
+    )
+
     tx.guard_rule("history is never rewritten", events.all_old_rows(before.events, _ => false))
   }
 }

@@ -175,6 +175,81 @@ test "a fire keeps its name, and has an event for each change" {
   }) == rule
 }
 
+fn add_event(edit state: State, fire: FireId, change: FireChange) {
+  state.events.insert(state.events.size() + 1, FireEvent {
+    fire,
+    change,
+    recorded_at: Moment.epoch(),
+  })
+}
+
+// Sets a fire's status, and records an event that needn't match it.
+fn set_status(edit state: State, id: FireId, status: FireStatus, change: FireChange) {
+  state.fires.put(id, Fire { name: state.fires.get(id)?.name else "New {id}", status })
+  add_event(edit state, id, change)
+}
+
+// The top row is 11.22, where each digit is a square's fire.
+fn two_fires() -> State {
+  var state = burning_row(2)
+  for x in [3, 4] { observe(edit state, x, 0, :burning, 2) }
+  set_status(edit state, 2, :active, :started)
+  state
+}
+
+const moves_rule = "a square only changes fires by a join or a split that's on record"
+
+test "a join has to be on record" {
+  (status, change, broken) = each<(FireStatus, FireChange, Text?)>(
+    (:joined(1), :joined(1), none),
+    (:out, :went_out, moves_rule),
+    (:joined(1), :went_out, moves_rule),
+    (:out, :joined(1), moves_rule),
+    (:joined(3), :joined(3), moves_rule),
+    (:joined(2), :joined(2), moves_rule),
+  )
+
+  expect broken_rule(two_fires(), 0, state => {
+    observe(edit state, 2, 0, :burning, 1)
+    for x in [3, 4] { set_fire(edit state, x, 1) }
+    set_status(edit state, 2, status, change)
+  }) == broken
+}
+
+test "a split has to be on record" {
+  (change, broken) =
+    each<(FireChange, Text?)>((:split(1), none), (:started, moves_rule), (:split(3), moves_rule))
+
+  expect broken_rule(burning_row(3), 0, state => {
+    put_out(edit state, 1)
+    set_fire(edit state, 2, 2)
+    set_status(edit state, 2, :active, change)
+  }) == broken
+}
+
+test "a square can't pass between two fires that both stay active" {
+  var before = two_fires()
+  observe(edit before, 5, 0, :burning, 2)
+  excuse = each<FireChange?>(none, :split(2))
+
+  // 11.222 becomes 1111.2.
+  expect broken_rule(before, 0, state => {
+    observe(edit state, 2, 0, :burning, 1)
+    set_fire(edit state, 3, 1)
+    put_out(edit state, 4)
+    if excuse is some(change) { add_event(edit state, 1, change) }
+  }) == moves_rule
+}
+
+test "a fire that has joined another stays joined" {
+  var before = burning_row(1)
+  set_status(edit before, 2, :joined(1), :joined(1))
+  expect broken_rule(before, 0, state => {
+    observe(edit state, 5, 0, :burning, 2)
+    set_status(edit state, 2, :active, :rekindled)
+  }) == "a fire that has joined another stays joined"
+}
+
 test "history is never rewritten" {
   expect broken_rule(burning_row(1), 0, state => state.events.remove(1))
     == "history is never rewritten"
