@@ -182,6 +182,15 @@ pub State is saved_state.Stored {
           or squares.all().all(row => after.has_fire_if_on_fire(row.key()))),
     )
 
+    // A square's state isn't stored, so a policy can change it without touching its row.
+    tx.guard_rule(
+      "a square that a policy changes is after every cursor too",
+      policy.required_checks == before.policy.required_checks or squares.all().all(row => {
+        square = row.value()
+        square.revision > before.revision or after.state_of(square) == before.state_of(square)
+      }),
+    )
+
     tx.guard_rule(
       "a square's evidence is the summary of all its observations",
       squares_with_new_evidence(before, after).all(position => {

@@ -103,6 +103,15 @@ test "a square is in a fire exactly while it's on fire" {
   expect broken_rule(cooling, commander_role, state => { state.policy.required_checks = 2 }) == rule
 }
 
+// While every square is in a fire exactly when it's on fire, a policy that changes a square's state
+// has to edit its row. So this one starts out without its fire.
+test "a square that a policy changes is after every cursor too" {
+  var cooling = burning_row(1)
+  observe(edit cooling, 0, 1, :clear, none)
+  expect broken_rule(cooling, commander_role, state => { state.policy.required_checks = 1 })
+    == "a square that a policy changes is after every cursor too"
+}
+
 test "a square's evidence is the summary of all its observations" {
   rule = "a square's evidence is the summary of all its observations"
   later = Moment.epoch() + 1h
