@@ -3,7 +3,7 @@ import json { Json }
 import server/http
 import ./evidence { Finding }
 import ./grid { Coordinate, Position }
-import ./state { Policy, Report, State }
+import ./state { Policy, Report, ReportKey, State }
 import ./tracking
 
 // The limits for a route that changes the map. One observation can split a huge fire, and one
@@ -20,17 +20,14 @@ pub const route_options = http.Options {
 pub data Sighting { x: Coordinate, y: Coordinate, seen_at: Moment, finding: Finding }
 pub Sighting is Json
 
+fn Sighting.key(self) -> ReportKey { (Position { x: @x, y: @y }, @seen_at, @finding.name) }
+
 // Merges an upload into the map, and returns how many of its observations were new.
 pub fn record(edit state: State, sightings: [Sighting], reporter: Str, now: Moment) -> Int {
-  var observed = Set<Position>(), added = 0
-  for Sighting { x, y, seen_at, finding } in sightings {
-    position = Position { x, y }
-    if state.reports.has((position, seen_at, finding.name)) { continue }
-    report = Report { finding, reporter, uploaded_at: now }
-    state.reports.insert((position, seen_at, finding.name), report)
-    observed.add(position)
-    added += 1
-  }
+  claim state.keeps_reports_of(old state)
+  claim every sighting in sightings { state.reports.row(sighting.key()) is not none }
+
+  (observed, added) = add_reports(edit state, sightings, reporter, now)
 
   // Starting again from all of a square's observations is what makes their order irrelevant.
   for position in observed {
@@ -41,6 +38,31 @@ pub fn record(edit state: State, sightings: [Sighting], reporter: Str, now: Mome
 
   tracking.update_fires(edit state, observed.keys(), now)
   added
+}
+
+// Saves the observations that are new, and returns their squares and their number.
+fn add_reports(
+  edit state: State,
+  sightings: [Sighting],
+  reporter: Str,
+  now: Moment,
+) -> (Set<Position>, Int) {
+  claim state.keeps_reports_of(old state)
+  claim every sighting in sightings { state.reports.row(sighting.key()) is not none }
+
+  var observed = Set<Position>(), added = 0
+  for at, sighting in sightings {
+    invariant state.keeps_reports_of(old state)
+    invariant every i in 0..at { state.reports.row(sightings[i].key()) is not none }
+
+    key = sighting.key()
+    if state.reports.has(key) { continue }
+    state.reports.insert(key, Report { finding: sighting.finding, reporter, uploaded_at: now })
+    observed.add(key.0)
+    added += 1
+  }
+
+  (observed, added)
 }
 
 // Applies a policy to the whole map, as if it had always been in force.

@@ -128,6 +128,14 @@ pub fn State.squares_in(self, id: FireId) -> List<Position> {
   @squares.all_with_key(it => it.fire, id).keys()
 }
 
+// Every report that `was` had is as it was, and any other is under its own finding.
+pub spec fn State.keeps_reports_of(self, was: State) -> Bool {
+  every key: ReportKey {
+    identical(@reports.row(key), was.reports.row(key))
+      or (was.reports.row(key) is none and @reports.row(key)?.finding.name == key.2)
+  }
+}
+
 pub const database = saved_state.Database<State>.new()
 
 pub State is saved_state.Stored {
@@ -138,28 +146,35 @@ pub State is saved_state.Stored {
     State { policy, revision, districts, patrols, reports, squares, fires, events } = after
 
     is_commander = tx.role >= commander_role
-    tx.guard_rule("only a commander sets the policy", is_commander or policy == before.policy)
-    tx.guard_rule(
+    kept_policy =
+      tx.keeps_rule("only a commander sets the policy", is_commander or policy == before.policy)
+    proved require kept_policy
+
+    kept_districts = tx.keeps_rule(
       "only a commander draws a district",
       districts.all_changes(before.districts, (_, _, _) => is_commander),
     )
+    proved require kept_districts
 
-    tx.guard_rule(
+    kept_patrols = tx.keeps_rule(
       "only a commander assigns a patrol",
       patrols.all_changes(before.patrols, (_, _, _) => is_commander),
     )
+    proved require kept_patrols
 
-    tx.guard_rule(
+    kept_reports = tx.keeps_rule(
       "an observation is never altered or removed",
       reports.all_old_rows(before.reports, _ => false),
     )
+    proved require kept_reports
 
-    tx.guard_rule(
+    kept_keys = tx.keeps_rule(
       "an observation is kept under its own finding",
       reports.all_changes(before.reports, ((_, _, name), _, report) => {
         report is some(saved) and saved.finding.name == name
       }),
     )
+    proved require kept_keys
 
     tx.guard_rule(
       "a square is on the map once it has been observed, and not before",
@@ -228,7 +243,9 @@ pub State is saved_state.Stored {
       fires.all_old_rows(before.fires, fire => fire.status is not :joined(_)),
     )
 
-    tx.guard_rule("history is never rewritten", events.all_old_rows(before.events, _ => false))
+    kept_history =
+      tx.keeps_rule("history is never rewritten", events.all_old_rows(before.events, _ => false))
+    proved require kept_history
   }
 }
 
