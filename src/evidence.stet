@@ -34,11 +34,7 @@ pub SquareState is Json
 
 // The observations may be in any order, and may repeat.
 pub fn summarize(observations: [Observation]) -> Evidence {
-  claim is_latest(result.last_seen_at, observations)
-  claim is_latest(result.last_sign_at, signs(observations))
-  claim result.had_flames
-    == any it in observations { it.finding is :burning and result.last_sign_at == it.seen_at }
-  claim result.clear_checks == times_of_checks(observations).size
+  claim result.summarizes(observations)
 
   last_seen_at = observations.map(it => it.seen_at).max()
   last_sign_at = observations.filter(it => it.finding is not :clear).map(it => it.seen_at).max()
@@ -61,6 +57,14 @@ pub fn Evidence.state(self, required: RequiredChecks) -> SquareState {
   if @clear_checks >= required { return :out }
   if @clear_checks > 0 { return :cooling }
   if @had_flames { :burning } else { :smoldering }
+}
+
+pub spec fn Evidence.summarizes(self, observations: [Observation]) -> Bool {
+  is_latest(@last_seen_at, observations)
+    and is_latest(@last_sign_at, signs(observations))
+    and @had_flames
+      == (any it in observations { it.finding is :burning and @last_sign_at == it.seen_at })
+    and @clear_checks == times_of_checks(observations).size
 }
 
 spec fn is_latest(latest: Moment?, observations: [Observation]) -> Bool {
@@ -125,6 +129,26 @@ pub proof fn order_and_repeats_are_ignored(a: [Observation], b: [Observation]) {
   prove summarize(a).last_sign_at == summarize(b).last_sign_at
 
   same_times_same_size(times_of_checks(a), times_of_checks(b))
+}
+
+// A summary of one list is also that of any other with the same observations.
+pub proof fn summary_is_shared(summary: Evidence, a: [Observation], b: [Observation]) {
+  require summary.summarizes(a), every it: Observation { a.has(it) == b.has(it) }
+
+  claim summary.summarizes(b)
+
+  prove every it in a { b.has(it) }
+  prove every it in b { a.has(it) }
+  prove every it in signs(a) { signs(b).has(it) }
+  prove every it in signs(b) { signs(a).has(it) }
+
+  same_times_same_size(times_of_checks(a), times_of_checks(b))
+}
+
+pub proof fn summary_is_unique(summary: Evidence, observations: [Observation]) {
+  require summary.summarizes(observations)
+
+  claim summary == summarize(observations)
 }
 
 // The harm: a crew is told that ground is safe, though nobody has looked since it was seen burning.

@@ -1,9 +1,9 @@
 // The changes that can be made to the map. Routes edit its tables only through these.
 import json { Json }
 import server/http
-import ./evidence { Finding }
+import ./evidence { Finding, Observation }
 import ./grid { Coordinate, Position }
-import ./state { Policy, Report, ReportKey, State }
+import ./state { Policy, Report, ReportKey, Square, State }
 import ./tracking
 
 // The limits for a route that changes the map. One observation can split a huge fire, and one
@@ -22,21 +22,41 @@ pub Sighting is Json
 
 fn Sighting.key(self) -> ReportKey { (Position { x: @x, y: @y }, @seen_at, @finding.name) }
 
+// Whether the stored observations are those that `was` had and those that were sent, and no others.
+spec fn has_just_added(state: State, was: State, sightings: [Sighting]) -> Bool {
+  every key: ReportKey {
+    (state.reports.row(key) is not none)
+      == (was.reports.row(key) is not none or any it in sightings {
+        key.0.x == it.x and key.0.y == it.y and key.1 == it.seen_at and key.2 == it.finding.name
+      })
+  }
+}
+
 // Merges an upload into the map, and returns how many of its observations were new.
 pub fn record(edit state: State, sightings: [Sighting], reporter: Str, now: Moment) -> Int {
   claim state.keeps_reports_of(old state)
-  claim every sighting in sightings { state.reports.row(sighting.key()) is not none }
+  claim has_just_added(state, old state, sightings)
+  claim if (old state).is_valid() { state.is_valid() }
 
   (observed, added) = add_reports(edit state, sightings, reporter, now)
+  positions = observed.keys()
+  spec reported = state
+  for at, position in positions {
+    invariant identical(state.reports, reported.reports)
+    invariant if reported.has_right_keys() {
+      every i in 0..at { state.is_summarized(positions[i]) }
+    }
 
-  // Starting again from all of a square's observations is what makes their order irrelevant.
-  for position in observed {
-    var square = state.square(position)
-    square.evidence = evidence.summarize(state.observations_of(position))
-    state.put_square(position, square)
+    invariant every other: Position {
+      if not positions.has(other) {
+        state.square(other).evidence == reported.square(other).evidence
+      }
+    }
+
+    summarize_square(edit state, position)
   }
 
-  tracking.update_fires(edit state, observed.keys(), now)
+  tracking.update_fires(edit state, positions, now)
   added
 }
 
@@ -48,12 +68,19 @@ fn add_reports(
   now: Moment,
 ) -> (Set<Position>, Int) {
   claim state.keeps_reports_of(old state)
-  claim every sighting in sightings { state.reports.row(sighting.key()) is not none }
+  claim has_just_added(state, old state, sightings)
+  claim identical(state.squares, (old state).squares)
+  claim every key: ReportKey {
+    result.0.has(key.0) or identical(state.reports.row(key), (old state).reports.row(key))
+  }
 
   var observed = Set<Position>(), added = 0
   for at, sighting in sightings {
     invariant state.keeps_reports_of(old state)
-    invariant every i in 0..at { state.reports.row(sightings[i].key()) is not none }
+    invariant has_just_added(state, old state, sightings[..at])
+    invariant every key: ReportKey {
+      observed.has(key.0) or identical(state.reports.row(key), (old state).reports.row(key))
+    }
 
     key = sighting.key()
     if state.reports.has(key) { continue }
@@ -65,8 +92,30 @@ fn add_reports(
   (observed, added)
 }
 
+// Starting again from all of a square's observations is what makes their order irrelevant.
+fn summarize_square(edit state: State, position: Position) {
+  claim identical(state.reports, (old state).reports)
+  claim if state.has_right_keys() { state.is_summarized(position) }
+  claim every other: Position {
+    other == position or state.square(other) == (old state).square(other)
+  }
+
+  observations = state.observations_of(position)
+  summary = evidence.summarize(observations)
+  state.put_square(position, Square { ..state.square(position), evidence: summary })
+  prove every list: List<Observation> {
+    if state.has_right_keys() and state.lists_observations(position, list) {
+      summary.summarizes(list)
+    }
+  } by {
+    evidence.summary_is_shared(summary, observations, list)
+  }
+}
+
 // Applies a policy to the whole map, as if it had always been in force.
 pub fn set_policy(edit state: State, policy: Policy, now: Moment) {
+  claim if (old state).is_valid() { state.is_valid() }
+
   (was_required, required) = (state.policy.required_checks, policy.required_checks)
   state.policy = policy
   if required == was_required { return }

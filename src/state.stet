@@ -111,9 +111,29 @@ pub fn State.put_square(edit self, position: Position, square: Square) {
 }
 
 pub fn State.observations_of(self, position: Position) -> List<Observation> {
-  @reports.all()
-    .under(position)
-    .map(row => Observation { seen_at: row.key().1, finding: row.value().finding })
+  claim if @has_right_keys() { @lists_observations(position, result) }
+
+  rows = @reports.all().under(position).to_list()
+  prove every (key, report) in rows {
+    key.0 == position and identical(@reports.row(key), some(report))
+  }
+
+  prove every key: ReportKey {
+    if key.0 == position and @reports.row(key) is not none {
+      any row in rows { row.0 == key }
+    }
+  }
+
+  found = rows.map((((_, seen_at, _), report)) => Observation { seen_at, finding: report.finding })
+  prove if @has_right_keys() {
+    every it in found { @has_observation(position, it) }
+  }
+
+  prove every it: Observation {
+    if @has_right_keys() and @has_observation(position, it) { found.has(it) }
+  }
+
+  found
 }
 
 pub fn State.state_of(self, square: Square) -> SquareState {
@@ -134,6 +154,49 @@ pub spec fn State.keeps_reports_of(self, was: State) -> Bool {
     identical(@reports.row(key), was.reports.row(key))
       or (was.reports.row(key) is none and @reports.row(key)?.finding.name == key.2)
   }
+}
+
+pub spec fn State.has_right_keys(self) -> Bool {
+  every key: ReportKey {
+    if @reports.row(key) is some(report) { report.finding.name == key.2 }
+  }
+}
+
+pub spec fn State.has_observation(self, position: Position, it: Observation) -> Bool {
+  @reports.row((position, it.seen_at, it.finding.name)) is not none
+}
+
+// Whether the list has all of a square's stored observations, and no others.
+pub spec fn State.lists_observations(self, position: Position, list: [Observation]) -> Bool {
+  every it: Observation { list.has(it) == @has_observation(position, it) }
+}
+
+// Whether the square's evidence summarizes its stored observations, however they're listed.
+pub spec fn State.is_summarized(self, position: Position) -> Bool {
+  every list: List<Observation> {
+    if @lists_observations(position, list) { @square(position).evidence.summarizes(list) }
+  }
+}
+
+pub spec fn State.is_valid(self) -> Bool {
+  @has_right_keys() and every position: Position { @is_summarized(position) }
+}
+
+pub proof fn new_state_is_valid() {
+  claim State {}.is_valid()
+
+  prove every position: Position {
+    every list: List<Observation> {
+      if State {}.lists_observations(position, list) { list.is_empty() }
+    }
+  }
+}
+
+// Whether the observations, their summaries and the policy are those of `was`.
+pub spec fn State.has_evidence_of(self, was: State) -> Bool {
+  identical(@reports, was.reports)
+    and @policy == was.policy
+    and every position: Position { @square(position).evidence == was.square(position).evidence }
 }
 
 pub const database = saved_state.Database<State>.new()
@@ -246,6 +309,11 @@ pub State is saved_state.Stored {
     kept_history =
       tx.keeps_rule("history is never rewritten", events.all_old_rows(before.events, _ => false))
     proved require kept_history
+
+    // Only a test that breaks a rule on purpose skips this.
+    if not tx.skips_proof {
+      proved require if before.is_valid() { after.is_valid() }
+    }
   }
 }
 

@@ -4,6 +4,8 @@ import ./state { Fire, FireChange, FireEvent, FireId, FireStatus, Square, State 
 
 // Brings the fires up to date, given each square whose state may have changed.
 pub fn update_fires(edit state: State, changed: [Position], now: Moment) {
+  claim state.has_evidence_of(old state)
+
   var caught = Set<Position>(), went_out = List<Position>()
   for position in changed {
     square = state.square(position)
@@ -30,6 +32,8 @@ pub fn update_fires(edit state: State, changed: [Position], now: Moment) {
 
 // Puts each group that has just caught into a fire, and joins the fires that the groups connect.
 fn grow(edit state: State, groups: [List<Position>], now: Moment) {
+  claim state.has_evidence_of(old state)
+
   touched = groups.map(group => fires_touching(state, group))
   survivors = choose_survivors(state, touched)
   for id in survivors.keys().sorted() {
@@ -85,6 +89,8 @@ fn fires_touching(state: State, group: [Position]) -> List<FireId> {
 // Peat burns on underground, so ground that's on fire again is taken to be the fire that it was
 // before, or the oldest if there were several. If that's still burning elsewhere, it has split.
 fn fire_for_lone_group(edit state: State, group: [Position], now: Moment) -> FireId {
+  claim state.has_evidence_of(old state)
+
   former_fires = Set.of(group.filter_map(position => state.square(position).former_fire))
   former = former_fires.map(id => after_joins(state, id)).min()
     else return new_fire(edit state, :started, now)
@@ -103,6 +109,8 @@ fn after_joins(state: State, id: FireId) -> FireId {
 
 // A fire that has lost squares is its largest remaining piece. Each other piece is a new fire.
 fn divide(edit state: State, id: FireId, now: Moment) {
+  claim state.has_evidence_of(old state)
+
   pieces = largest_first(Set.of(state.squares_in(id)))
   if pieces.is_empty() { return record_change(edit state, id, :went_out, now) }
   for piece in pieces[1..] {
@@ -120,6 +128,8 @@ fn largest_first(squares: Set<Position>) -> List<List<Position>> {
 }
 
 fn set_fire(edit state: State, positions: [Position], fire: FireId) {
+  claim state.has_evidence_of(old state)
+
   for position in positions {
     var square = state.square(position)
     square.fire = fire
@@ -131,6 +141,8 @@ fn set_fire(edit state: State, positions: [Position], fire: FireId) {
 const trees: List<Text> = ["Ramin", "Jelutung", "Meranti", "Kempas", "Pulai", "Tumih", "Gelam"]
 
 fn new_fire(edit state: State, origin: FireChange, now: Moment) -> FireId {
+  claim state.has_evidence_of(old state)
+
   id = state.fires.size() + 1
   state.fires.insert(id, Fire { name: "{trees[(id - 1) % trees.size]} {id}", status: :active })
   record_change(edit state, id, origin, now)
@@ -138,6 +150,8 @@ fn new_fire(edit state: State, origin: FireChange, now: Moment) -> FireId {
 }
 
 fn record_change(edit state: State, id: FireId, change: FireChange, now: Moment) {
+  claim state.has_evidence_of(old state)
+
   state.fires.put(id, Fire { ..state.fire(id), status: status_after(change) })
   state.events.insert(state.events.size() + 1, FireEvent { fire: id, change, recorded_at: now })
 }

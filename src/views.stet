@@ -1,6 +1,6 @@
 // How squares and fires' names appear in replies.
 import json { Json }
-import ./evidence { SquareState }
+import ./evidence { Observation, SquareState }
 import ./grid { Position }
 import ./state { FireId, Square, State }
 
@@ -30,6 +30,27 @@ pub fn square(state: State, position: Position, stored: Square) -> SquareView {
     last_burning_at: stored.evidence.last_sign_at,
     clear_checks: stored.evidence.clear_checks,
   }
+}
+
+// This carries what evidence.stet proves of a list over to what the server shows. `State.rules`
+// proves that every change leaves the state valid.
+pub proof fn shows_all_stored_observations(
+  state: State,
+  position: Position,
+  stored: List<Observation>,
+) {
+  require state.is_valid(), state.lists_observations(position, stored)
+
+  spec summary = evidence.summarize(stored)
+  claim state.square(position).evidence == summary
+  claim if square(state, position, state.square(position)) returns shown {
+    shown.state == summary.state(state.policy.required_checks)
+      and shown.last_seen_at == summary.last_seen_at
+      and shown.last_burning_at == summary.last_sign_at
+      and shown.clear_checks == summary.clear_checks
+  }
+
+  evidence.summary_is_unique(state.square(position).evidence, stored)
 }
 
 pub data SquarePage { squares: List<SquareView>, next: Text? }
