@@ -1,7 +1,7 @@
 // The changes that can be made to the map. Routes edit its tables only through these.
 import json { Json }
 import server/http
-import ./evidence { Finding, Observation }
+import ./evidence { Finding, Observation, RequiredChecks }
 import ./grid { Coordinate, Position }
 import ./state { Policy, Report, ReportKey, Square, State }
 import ./tracking
@@ -36,21 +36,21 @@ spec fn has_just_added(state: State, was: State, sightings: [Sighting]) -> Bool 
 pub fn record(edit state: State, sightings: [Sighting], reporter: Str, now: Moment) -> Int {
   claim state.keeps_reports_of(old state)
   claim has_just_added(state, old state, sightings)
-  claim if (old state).is_valid() { state.is_valid() }
+  claim state.queues_edits_since(old state)
+  claim if (old state).is_valid() { state.is_valid() and state.queues_news_since(old state) }
 
   (observed, added) = add_reports(edit state, sightings, reporter, now)
   positions = observed.keys()
   spec reported = state
   for at, position in positions {
     invariant identical(state.reports, reported.reports)
+    invariant state.queues_edits_since(reported)
     invariant if reported.has_right_keys() {
       every i in 0..at { state.is_summarized(positions[i]) }
     }
 
     invariant every other: Position {
-      if not positions.has(other) {
-        state.square(other).evidence == reported.square(other).evidence
-      }
+      if not positions.has(other) { state.square(other) == reported.square(other) }
     }
 
     summarize_square(edit state, position)
@@ -95,6 +95,7 @@ fn add_reports(
 // Starting again from all of a square's observations is what makes their order irrelevant.
 fn summarize_square(edit state: State, position: Position) {
   claim identical(state.reports, (old state).reports)
+  claim state.queues_edits_since(old state)
   claim if state.has_right_keys() { state.is_summarized(position) }
   claim every other: Position {
     other == position or state.square(other) == (old state).square(other)
@@ -114,16 +115,33 @@ fn summarize_square(edit state: State, position: Position) {
 
 // Applies a policy to the whole map, as if it had always been in force.
 pub fn set_policy(edit state: State, policy: Policy, now: Moment) {
-  claim if (old state).is_valid() { state.is_valid() }
+  claim state.queues_edits_since(old state)
+  claim if (old state).is_valid() { state.is_valid() and state.queues_news_since(old state) }
 
   (was_required, required) = (state.policy.required_checks, policy.required_checks)
   state.policy = policy
   if required == was_required { return }
 
-  changed = state.squares.all().filter_map(row => {
-    seen = row.value().evidence
-    if seen.state(required) != seen.state(was_required) { some(row.key()) } else { none }
-  })
+  tracking.update_fires(edit state, squares_that_differ(state, was_required, required), now)
+}
 
-  tracking.update_fires(edit state, changed, now)
+// The squares that have one state with `a` checks required, and another with `b`.
+fn squares_that_differ(state: State, a: RequiredChecks, b: RequiredChecks) -> List<Position> {
+  claim every position: Position {
+    seen = state.square(position).evidence
+    if seen.state(a) != seen.state(b) { result.has(position) }
+  }
+
+  var found = List<Position>()
+  for row in state.squares.all() {
+    invariant every position: Position {
+      seen = state.square(position).evidence
+      if seen.state(a) != seen.state(b) { found.has(position) or _rest.rows_left().has(position) }
+    }
+
+    seen = row.value().evidence
+    if seen.state(a) != seen.state(b) { found.push(row.key()) }
+  }
+
+  found
 }

@@ -105,6 +105,8 @@ pub fn State.square(self, position: Position) -> Square { @squares.get(position)
 
 // Saves a square, and if it has changed, puts it in line for every patrol's next download.
 pub fn State.put_square(edit self, position: Position, square: Square) {
+  claim @queues_edits_since(old self)
+
   if square == @square(position) { return }
   @revision += 1
   @squares.put(position, Square { ..square, revision: @revision })
@@ -145,6 +147,8 @@ pub fn State.fire(self, id: FireId) -> Fire { @fires.get(id) else panic("fires a
 pub fn State.fire_size(self, id: FireId) -> Int { @squares.count_by(it => it.fire, id) }
 
 pub fn State.squares_in(self, id: FireId) -> List<Position> {
+  claim every position in result { @square(position).fire == id }
+
   @squares.all_with_key(it => it.fire, id).keys()
 }
 
@@ -179,7 +183,9 @@ pub spec fn State.is_summarized(self, position: Position) -> Bool {
 }
 
 pub spec fn State.is_valid(self) -> Bool {
-  @has_right_keys() and every position: Position { @is_summarized(position) }
+  @has_right_keys()
+    and (every position: Position { @is_summarized(position) })
+    and every position: Position { @has_fire_if_on_fire(position) }
 }
 
 pub proof fn new_state_is_valid() {
@@ -197,6 +203,33 @@ pub spec fn State.has_evidence_of(self, was: State) -> Bool {
   identical(@reports, was.reports)
     and @policy == was.policy
     and every position: Position { @square(position).evidence == was.square(position).evidence }
+}
+
+// Whether each square's row that has been edited is after every cursor that `was` gave out.
+pub spec fn State.queues_edits_since(self, was: State) -> Bool {
+  was.revision <= @revision and every position: Position {
+    identical(@squares.row(position), was.squares.row(position))
+      or (@squares.row(position) is some(saved) and was.revision < saved.revision <= @revision)
+  }
+}
+
+// The harm: a phone goes on showing a square as it was. This is about what's shown, and not about
+// rows, since a policy changes states by itself.
+pub spec fn State.queues_news_since(self, was: State) -> Bool {
+  every position: Position {
+    (now, earlier) = (@square(position), was.square(position))
+    was.revision < now.revision <= @revision
+      or (now == earlier and @state_of(now) == was.state_of(earlier))
+  }
+}
+
+pub spec fn State.is_in_a_fire(self, position: Position) -> Bool {
+  @square(position).fire is not none
+}
+
+// Whether the same squares are in fires as in `was`, though not always in the same fires.
+pub spec fn State.has_extent_of(self, was: State) -> Bool {
+  every position: Position { @is_in_a_fire(position) == was.is_in_a_fire(position) }
 }
 
 pub const database = saved_state.Database<State>.new()
@@ -246,12 +279,13 @@ pub State is saved_state.Stored {
       }) and reports.all_changes(before.reports, ((position, _, _), _, _) => squares.has(position)),
     )
 
-    tx.guard_rule(
+    kept_cursors = tx.keeps_rule(
       "a changed square is after every cursor that was given out",
       before.revision <= revision and squares.all_changes(before.squares, (_, _, square) => {
         square is some(saved) and before.revision < saved.revision <= revision
       }),
     )
+    proved require kept_cursors
 
     tx.guard_rule(
       "a square is in a fire exactly while it's on fire",
@@ -313,11 +347,12 @@ pub State is saved_state.Stored {
     // Only a test that breaks a rule on purpose skips this.
     if not tx.skips_proof {
       proved require if before.is_valid() { after.is_valid() }
+      proved require if before.is_valid() { after.queues_news_since(before) }
     }
   }
 }
 
-fn State.has_fire_if_on_fire(self, position: Position) -> Bool {
+pub fn State.has_fire_if_on_fire(self, position: Position) -> Bool {
   square = @square(position)
   (square.fire is not none) == @state_of(square).is_on_fire
 }

@@ -2,12 +2,36 @@
 import ./grid { Position }
 import ./state { Fire, FireChange, FireEvent, FireId, FireStatus, Square, State }
 
+// Tracking leaves the evidence alone, and puts each square that it edits in line for download.
+spec fn only_moves_fires(state: State, was: State) -> Bool {
+  state.has_evidence_of(was) and state.queues_edits_since(was)
+}
+
 // Brings the fires up to date, given each square whose state may have changed.
 pub fn update_fires(edit state: State, changed: [Position], now: Moment) {
-  claim state.has_evidence_of(old state)
+  claim only_moves_fires(state, old state)
+  claim every position: Position {
+    if changed.has(position) {
+      state.has_fire_if_on_fire(position)
+    } else {
+      state.is_in_a_fire(position) == (old state).is_in_a_fire(position)
+    }
+  }
 
   var caught = Set<Position>(), went_out = List<Position>()
-  for position in changed {
+  for at, position in changed {
+    invariant every it: Position {
+      caught.has(it)
+        == (changed[..at].has(it)
+          and not state.is_in_a_fire(it)
+          and not state.has_fire_if_on_fire(it))
+    }
+
+    invariant every it: Position {
+      went_out.has(it)
+        == (changed[..at].has(it) and state.is_in_a_fire(it) and not state.has_fire_if_on_fire(it))
+    }
+
     square = state.square(position)
     match (square.fire, state.state_of(square).is_on_fire) {
       (none, true) => caught.add(position)
@@ -20,29 +44,54 @@ pub fn update_fires(edit state: State, changed: [Position], now: Moment) {
   grow(edit state, largest_first(caught), now)
 
   var shrunk = Set<FireId>()
-  for position in went_out {
+  spec grown = state
+  for at, position in went_out {
+    invariant only_moves_fires(state, old state)
+    invariant every it: Position {
+      state.is_in_a_fire(it) == (grown.is_in_a_fire(it) and not went_out[..at].has(it))
+    }
+
     square = state.square(position)
     id = square.fire else panic("it was in a fire above")
     state.put_square(position, Square { ..square, fire: none, former_fire: id })
     shrunk.add(id)
   }
 
-  for id in shrunk.keys().sorted() { divide(edit state, id, now) }
+  spec undivided = state
+  for id in shrunk.keys().sorted() {
+    invariant only_moves_fires(state, old state)
+    invariant state.has_extent_of(undivided)
+
+    divide(edit state, id, now)
+  }
 }
 
 // Puts each group that has just caught into a fire, and joins the fires that the groups connect.
 fn grow(edit state: State, groups: [List<Position>], now: Moment) {
-  claim state.has_evidence_of(old state)
+  claim only_moves_fires(state, old state)
+  claim every position: Position {
+    state.is_in_a_fire(position)
+      == ((old state).is_in_a_fire(position) or any group in groups { group.has(position) })
+  }
 
   touched = groups.map(group => fires_touching(state, group))
   survivors = choose_survivors(state, touched)
   for id in survivors.keys().sorted() {
+    invariant only_moves_fires(state, old state)
+    invariant state.has_extent_of(old state)
+
     if survivors[id] == id { continue }
     set_fire(edit state, state.squares_in(id), survivors[id])
     record_change(edit state, id, :joined(survivors[id]), now)
   }
 
   for at, group in groups {
+    invariant only_moves_fires(state, old state)
+    invariant every position: Position {
+      state.is_in_a_fire(position)
+        == ((old state).is_in_a_fire(position) or any i in 0..at { groups[i].has(position) })
+    }
+
     fire =
       touched[at].first().map(id => survivors[id]) else fire_for_lone_group(edit state, group, now)
 
@@ -89,7 +138,8 @@ fn fires_touching(state: State, group: [Position]) -> List<FireId> {
 // Peat burns on underground, so ground that's on fire again is taken to be the fire that it was
 // before, or the oldest if there were several. If that's still burning elsewhere, it has split.
 fn fire_for_lone_group(edit state: State, group: [Position], now: Moment) -> FireId {
-  claim state.has_evidence_of(old state)
+  claim only_moves_fires(state, old state)
+  claim identical(state.squares, (old state).squares)
 
   former_fires = Set.of(group.filter_map(position => state.square(position).former_fire))
   former = former_fires.map(id => after_joins(state, id)).min()
@@ -109,11 +159,15 @@ fn after_joins(state: State, id: FireId) -> FireId {
 
 // A fire that has lost squares is its largest remaining piece. Each other piece is a new fire.
 fn divide(edit state: State, id: FireId, now: Moment) {
-  claim state.has_evidence_of(old state)
+  claim only_moves_fires(state, old state)
+  claim state.has_extent_of(old state)
 
   pieces = largest_first(Set.of(state.squares_in(id)))
   if pieces.is_empty() { return record_change(edit state, id, :went_out, now) }
   for piece in pieces[1..] {
+    invariant only_moves_fires(state, old state)
+    invariant state.has_extent_of(old state)
+
     offshoot = new_fire(edit state, :split(id), now)
     set_fire(edit state, piece, offshoot)
   }
@@ -121,6 +175,10 @@ fn divide(edit state: State, id: FireId, now: Moment) {
 
 // Ties go by position, so names don't depend on the order of the observations within an upload.
 fn largest_first(squares: Set<Position>) -> List<List<Position>> {
+  claim every it: Position {
+    squares.has(it) == any group in result { group.has(it) }
+  }
+
   var groups = grid.connected_groups(squares)
   for edit group in groups { group.sort() }
   groups.sort_by(group => (-group.size, group[0]))
@@ -128,9 +186,17 @@ fn largest_first(squares: Set<Position>) -> List<List<Position>> {
 }
 
 fn set_fire(edit state: State, positions: [Position], fire: FireId) {
-  claim state.has_evidence_of(old state)
+  claim only_moves_fires(state, old state)
+  claim every position: Position {
+    state.is_in_a_fire(position) == ((old state).is_in_a_fire(position) or positions.has(position))
+  }
 
-  for position in positions {
+  for at, position in positions {
+    invariant only_moves_fires(state, old state)
+    invariant every it: Position {
+      state.is_in_a_fire(it) == ((old state).is_in_a_fire(it) or positions[..at].has(it))
+    }
+
     var square = state.square(position)
     square.fire = fire
     state.put_square(position, square)
@@ -141,7 +207,8 @@ fn set_fire(edit state: State, positions: [Position], fire: FireId) {
 const trees: List<Text> = ["Ramin", "Jelutung", "Meranti", "Kempas", "Pulai", "Tumih", "Gelam"]
 
 fn new_fire(edit state: State, origin: FireChange, now: Moment) -> FireId {
-  claim state.has_evidence_of(old state)
+  claim only_moves_fires(state, old state)
+  claim identical(state.squares, (old state).squares)
 
   id = state.fires.size() + 1
   state.fires.insert(id, Fire { name: "{trees[(id - 1) % trees.size]} {id}", status: :active })
@@ -150,7 +217,8 @@ fn new_fire(edit state: State, origin: FireChange, now: Moment) -> FireId {
 }
 
 fn record_change(edit state: State, id: FireId, change: FireChange, now: Moment) {
-  claim state.has_evidence_of(old state)
+  claim only_moves_fires(state, old state)
+  claim identical(state.squares, (old state).squares)
 
   state.fires.put(id, Fire { ..state.fire(id), status: status_after(change) })
   state.events.insert(state.events.size() + 1, FireEvent { fire: id, change, recorded_at: now })
