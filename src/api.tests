@@ -1,0 +1,157 @@
+// Compares the server's replies with the slow model. The proofs and fire_map.tests stop short of
+// the routes, their JSON and the disk, and this covers those.
+import json { Json }
+import random
+import server/scenarios { TestClient, kill, start, wait }
+import ./evidence { Finding, SquareState }
+import ./fire_map { Sighting }
+import ./grid { Position }
+import ./model { Ground, Model }
+import ./scenes { add_patrol, log_in, upload, with_server }
+
+// The replies are declared again here, so that renaming a field in a route is noticed.
+data Label { id: Int }
+
+data ShownSquare is Json {
+  x: Int,
+  y: Int,
+  state: SquareState,
+  fire: Label?,
+  last_seen_at: Moment?,
+  last_burning_at: Moment?,
+  clear_checks: Int,
+}
+
+data DuePlace {
+  x: Int,
+  y: Int,
+  state: SquareState,
+  fire: Label?,
+  due_at: Moment,
+  checks_needed: Int,
+}
+
+data DuePage is Json { places: List<DuePlace>, next: Text? }
+
+data Updates is Json {
+  required_checks: Int,
+  squares: List<ShownSquare>,
+  cursor: Text,
+  has_more: Bool,
+  due: DuePage,
+}
+
+data ShownEvent { fire: Label, kind: Text, other_fire: Label? }
+data EventPage is Json { events: List<ShownEvent> }
+
+// The map is 5 by 2, and the district leaves out its first column.
+const district = `{"min_x":1,"min_y":0,"max_x":4,"max_y":1}`
+
+fn expected_square(model: Model, at: Position) -> ShownSquare {
+  Ground { state, last_seen_at, last_burning_at, clear_checks } = model.ground(at)
+  fire = model.fire_at.get(at).map(id => Label { id })
+  ShownSquare { x: at.x, y: at.y, state, fire, last_seen_at, last_burning_at, clear_checks }
+}
+
+type Phone { squares: Map<(Int, Int), ShownSquare> = Map(), cursor: Text = "" }
+
+fn Phone.catch_up(edit self, patrol: TestClient, model: Model) {
+  loop {
+    updates = json.decode<Updates>(patrol.get("/updates?limit=2&cursor={@cursor}").body)
+    for square in updates.squares { @squares[(square.x, square.y)] = square }
+    @cursor = updates.cursor
+    if updates.has_more { continue }
+
+    expect updates.required_checks == model.required
+    expect @squares.values().sorted_by(it => (it.x, it.y))
+      == model.visited().filter(at => at.x >= 1).map(at => expected_square(model, at))
+    return expect_same_due_places(patrol, updates.due, model)
+  }
+}
+
+fn expect_same_due_places(patrol: TestClient, first: DuePage, model: Model) {
+  var places = copy first.places, next = copy first.next
+  while next is some(from) {
+    page = json.decode<DuePage>(patrol.get("/due?limit=2&from={from}").body)
+    places.extend(page.places)
+    next = page.next
+  }
+
+  expected = model.due(Clock.now()).filter(((_, at)) => at.x >= 1).map(((due_at, at)) => {
+    ShownSquare { x, y, state, fire, clear_checks, .. } = expected_square(model, at)
+    DuePlace { x, y, state, fire, due_at, checks_needed: model.required - clear_checks }
+  })
+
+  expect places.map(it => it.due_at).is_sorted()
+  expect places.sorted_by(it => (it.due_at, it.x, it.y)) == expected
+}
+
+fn expect_same_history(patrol: TestClient, model: Model) {
+  expected = model.history.reversed().map(((id, change, _)) => {
+    (kind, other): (Text, Int?) = match change {
+      :started => ("started", none)
+      :joined(into) => ("joined", into)
+      :split(from) => ("split", from)
+      :went_out => ("went_out", none)
+      :rekindled => ("rekindled", none)
+    }
+
+    ShownEvent { fire: Label { id }, kind, other_fire: other.map(it => Label { id: it }) }
+  })
+
+  expect json.decode<EventPage>(patrol.get("/events").body).events == expected
+}
+
+const opening_time = Moment.from_seconds(1_803_891_600)  // 09:00 on 1 March 2027
+
+// Later steps tend to report later times, so that squares go out and catch again.
+fn random_sighting(edit rng: random.Rng, step: Int) -> Sighting {
+  findings: List<Finding> = [:burning, :smoldering, :clear, :clear, :clear]
+  Sighting {
+    x: rng.below(5),
+    y: rng.below(2),
+    seen_at: opening_time - 1h * (30 - step - rng.below(6)),
+    finding: findings[rng.below(findings.size)],
+  }
+}
+
+test "the server's replies agree with the model, through policies and crashes" (seed: u64)
+    with scenarios {
+  set_time_limit(120s)
+  with_server(() => {
+    var rng = random.new(seed), model = Model {}, phone = Phone {}
+    (ani, _) = add_patrol("ani", "siak", district)
+    dewi = log_in("dewi")
+    for step in 0..20 {
+      match rng.below(10) {
+        0 => {
+          kill()
+          start([])
+        }
+        1 => wait(1h)
+        2 | 3 => {
+          (model.required, model.revisit_hours) = (rng.below(2) + 1, rng.below(30) + 1)
+          body = json.object()
+            .put("required_checks", model.required)
+            .put("revisit_hours", model.revisit_hours)
+          expect dewi.patch("/policy", body.finish()).status() == 200
+        }
+        else => {
+          sightings = List.filled_by(rng.below(8), _ => random_sighting(edit rng, step))
+          model.log.extend(sightings)
+          upload(ani, sightings.map(it => json.encode(it)))
+        }
+      }
+
+      model.track_fires(Clock.now())
+      if rng.below(2) == 0 { phone.catch_up(ani, model) }
+    }
+
+    phone.catch_up(ani, model)
+    expect_same_history(ani, model)
+    for x in 0..5 {
+      expect json.decode<ShownSquare>(ani.get("/squares/{x}/1").body)
+        == expected_square(model, Position { x, y: 1 })
+    }
+  })
+}
