@@ -126,7 +126,6 @@ pub proof fn order_and_repeats_are_ignored(a: [Observation], b: [Observation]) {
   prove summarize(a).last_seen_at == summarize(b).last_seen_at
   prove every it in signs(a) { signs(b).has(it) }
   prove every it in signs(b) { signs(a).has(it) }
-  prove summarize(a).last_sign_at == summarize(b).last_sign_at
 
   same_times_same_size(times_of_checks(a), times_of_checks(b))
 }

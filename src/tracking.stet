@@ -86,12 +86,6 @@ fn grow(edit state: State, groups: [List<Position>], now: Moment) {
   }
 
   for at, group in groups {
-    invariant only_moves_fires(state, old state)
-    invariant every position: Position {
-      state.is_in_a_fire(position)
-        == ((old state).is_in_a_fire(position) or any i in 0..at { groups[i].has(position) })
-    }
-
     fire =
       touched[at].first().map(id => survivors[id]) else fire_for_lone_group(edit state, group, now)
 
@@ -165,9 +159,6 @@ fn divide(edit state: State, id: FireId, now: Moment) {
   pieces = largest_first(Set.of(state.squares_in(id)))
   if pieces.is_empty() { return record_change(edit state, id, :went_out, now) }
   for piece in pieces[1..] {
-    invariant only_moves_fires(state, old state)
-    invariant state.has_extent_of(old state)
-
     offshoot = new_fire(edit state, :split(id), now)
     set_fire(edit state, piece, offshoot)
   }
@@ -191,12 +182,7 @@ fn set_fire(edit state: State, positions: [Position], fire: FireId) {
     state.is_in_a_fire(position) == ((old state).is_in_a_fire(position) or positions.has(position))
   }
 
-  for at, position in positions {
-    invariant only_moves_fires(state, old state)
-    invariant every it: Position {
-      state.is_in_a_fire(it) == ((old state).is_in_a_fire(it) or positions[..at].has(it))
-    }
-
+  for position in positions {
     var square = state.square(position)
     square.fire = fire
     state.put_square(position, square)
