@@ -88,6 +88,19 @@ test "a fire that joined another comes back as that one" {
     == "......1, 1 started, 2 started, 2 joined 1, 1 went out, 1 rekindled"
 }
 
+test "a fire comes back as the last of a chain of joins" {
+  joins = ["#####.###.##", "...........c", ".........#..", ".....#......"]
+  expect outcome(joins + ["ccccccccccc.", "...........#"])
+    == "...........1, 1 started, 2 started, 3 started, 3 joined 2, 2 joined 1, 1 went out, 1 rekindled"
+}
+
+test "a square brings back the last fire that it was in, and a group the oldest of those" {
+  expect outcome(["#.#", "..c", ".##", "ccc", "..#"])
+    == "..1, 1 started, 2 started, 2 went out, 1 went out, 1 rekindled"
+  expect outcome(["..#", "#..", "c.c", "###"])
+    == "111, 1 started, 2 started, 1 went out, 2 went out, 1 rekindled"
+}
+
 test "an active fire that spreads onto old ground doesn't bring the old fire back" {
   expect outcome(["#.#", "c..", "##."]) == "222, 1 started, 2 started, 1 went out"
 }
