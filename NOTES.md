@@ -30,7 +30,8 @@ The brief is silent on these. Each says what the program does until the owner de
 - An observation is refused, with the rest of its upload, if it's dated before 1990 or over five
   minutes ahead of the server's clock. A wrong date could leave burning ground shown as out.
 - A check at the very time of a sign of burning doesn't count, and flames outrank smoldering in a tie.
-- Ground that has never shown a sign of burning is clear after one check, and is never due.
+- Ground that has never shown a sign of burning is clear after one check, and is never due. Its
+  `clear_checks` counts all of its checks.
 - An observation that two patrols both send is kept once, under the name of the first.
 - In a join, sizes are those from before the upload or change of policy, and every other fire is
   recorded as joining the largest. Between fires of one size, the oldest keeps its name. In a split

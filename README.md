@@ -91,17 +91,37 @@ After restoring the server from a backup, draw each district again, so that ever
 - It's unvisited exactly when it has no observations, and clear exactly when it has some and all are clear.
 - Reordering or repeating the observations doesn't change its state.
 
-It's also proved that dividing a set of squares into groups puts each in exactly one, with just the
-squares that it's connected to. Storing the observations, and giving those functions the right ones and
-the right squares, is only tested.
+**Proved for every route,** including any that's added later:
+- Each square's stored summary is that of all its stored observations. So the three rules above hold
+  of the state that's worked out for a reply, under the current policy.
+- A square is in a fire exactly while it's on fire.
+- A square whose state, fire, times or count of checks changes is placed after every cursor that was
+  given out, even if only the policy changed.
+- Observations and fire events are never altered or removed.
+- Only a commander changes the policy, the districts or the patrols' assignments.
 
-**Checked on every change,** which is refused otherwise: observations and history are never altered, a
-square is in a fire exactly while it's on fire, touching squares share a fire, a fire that starts, joins
-or ends gets an event, a changed square is after every cursor, and only a commander changes the policy,
-districts or patrols.
+It's also proved that merging an upload stores each of its observations and no others, and that
+dividing a set of squares into groups puts each in exactly one, with just the squares that it's
+connected to.
 
-**Only tested:** random uploads and policies against a slow model, for states, upload order, fires,
-history, downloads and due places. Examples cover names, rekindling, who may call each route,
+**Where the proofs stop.** They take the store's word for its tables, and sign-in's for who is a
+commander. The first three for every route start from an empty server, and rows that an earlier release
+saved aren't checked again. They don't say that a request is accepted, and don't cover reading it,
+choosing the squares for a download, or writing a reply.
+
+**Checked on every change,** which is refused otherwise. These aren't proved:
+- Touching squares share a fire, and each fire is in one piece.
+- A square only passes from one fire to another by the joins and splits that the same change records.
+- A fire is active exactly while it has squares, keeps its name, and gets an event when its status
+  changes. One that has joined another stays joined.
+- A square has a row once it has been observed, and not before.
+
+The rules that are proved for every route are checked then too, on the rows that a change affects.
+
+**Only tested:** which fire keeps its name, rekindling, that no event is recorded without cause, paging
+through a download, and due places. Random uploads and policies are compared with a slow model that
+gives every field of a square, the exact fires and events, and the due places in order. That's done on
+the code itself, and through the HTTP API with crashes. Examples cover names, who may call each route,
 simultaneous uploads, and crashes and disk faults during an upload.
 
 ## Size
@@ -111,9 +131,9 @@ transaction, which other writes wait for. These were measured on four cores:
 
 | With one fire of | 100,000 squares | 1,000,000 squares |
 |-|-|-|
-| An upload of 1,000 observations | 25 ms, and 50 ms more if any square goes out | 25 ms, and 0.5 s more |
+| An upload of 1,000 observations | 30 ms, and 50 ms more if any square goes out | 30 ms, and 0.5 s more |
 | Cutting it in half, or joining the halves | 1 s | 11 s |
-| A policy that ends or reopens all of it | 2.5 s | 26 s |
+| A policy that ends or reopens all of it | 2.5 s | 30 s |
 | Peak memory | 150 MB | 1.1 GB |
 
 A change that needs over a minute of CPU or 1 GiB, or writes over 64 MiB, is refused and saves nothing.

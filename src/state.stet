@@ -152,6 +152,8 @@ pub fn State.squares_in(self, id: FireId) -> List<Position> {
   @squares.all_with_key(it => it.fire, id).keys()
 }
 
+// ## Terms for claims
+
 // Every report that `was` had is as it was, and any other is under its own finding.
 pub spec fn State.keeps_reports_of(self, was: State) -> Bool {
   every key: ReportKey {
@@ -182,6 +184,7 @@ pub spec fn State.is_summarized(self, position: Position) -> Bool {
   }
 }
 
+// What's proved of a new server, and kept by every change. Nothing tests this as the server starts.
 pub spec fn State.is_valid(self) -> Bool {
   @has_right_keys()
     and (every position: Position { @is_summarized(position) })
@@ -231,6 +234,8 @@ pub spec fn State.is_in_a_fire(self, position: Position) -> Bool {
 pub spec fn State.has_extent_of(self, was: State) -> Bool {
   every position: Position { @is_in_a_fire(position) == was.is_in_a_fire(position) }
 }
+
+// ## Rules for every change
 
 pub const database = saved_state.Database<State>.new()
 
