@@ -41,8 +41,15 @@ data Updates is Json {
   due: DuePage,
 }
 
-data ShownEvent { fire: Label, kind: Text, other_fire: Label? }
-data EventPage is Json { events: List<ShownEvent> }
+data ShownFire is Json { id: Int, status: Text, size: Int, joined_into: Label? }
+
+data ShownEvent is Json {
+  number: Int,
+  recorded_at: Moment,
+  fire: Label,
+  kind: Text,
+  other_fire: Label?,
+}
 
 // The map is 5 by 2, and the district leaves out its first column.
 const district = `{"min_x":1,"min_y":0,"max_x":4,"max_y":1}`
@@ -86,8 +93,61 @@ fn expect_same_due_places(patrol: TestClient, first: DuePage, model: Model) {
   expect places.sorted_by(it => (it.due_at, it.x, it.y)) == expected
 }
 
+// Follows a list's pages to their end. `path` may have a query of its own.
+fn read_pages<T: Json + Owned>(patrol: TestClient, path: Str, list: Str) -> List<T> {
+  first_page = if path.contains("?") { "{path}&limit=2" } else { "{path}?limit=2" }
+  var items = List<T>(), from = ""
+  loop {
+    reply = patrol.get("{first_page}&from={from}")
+    items.append(json.decode<List<T>>(reply.json_at(list)))
+    if reply.json_at("next") == "null" { return items }
+    from = reply.text_at("next")
+  }
+}
+
+fn expected_fire(model: Model, id: Int) -> ShownFire {
+  (status, joined_into): (Text, Label?) = match model.status(id) {
+    :active => ("active", none)
+    :out => ("out", none)
+    :joined(into) => ("joined", Label { id: into })
+  }
+
+  ShownFire { id, status, size: model.squares_in(id).size, joined_into }
+}
+
+fn expect_same_fires(patrol: TestClient, model: Model) {
+  fires = List.filled_by(model.fire_count, i => expected_fire(model, i + 1))
+  expect read_pages<ShownFire>(patrol, "/fires", "fires") == fires
+  for status in ["active", "out", "joined"] {
+    expect read_pages<ShownFire>(patrol, "/fires?status={status}", "fires")
+      == fires.filter(fire => fire.status == status)
+  }
+
+  for fire in fires {
+    expect json.decode<ShownFire>(patrol.get("/fires/{fire.id}").body) == fire
+    expect read_pages<ShownSquare>(patrol, "/fires/{fire.id}/squares", "squares")
+      == model.squares_in(fire.id).map(at => expected_square(model, at))
+  }
+}
+
+// The server dates a change at some point during its request. Each step starts on a whole second,
+// so that the second says which step a time belongs to.
+fn whole_second(time: Moment) -> Moment { Moment.from_seconds(time.seconds()) }
+
+fn wait_for_next_second() -> Moment {
+  next = whole_second(Clock.now()) + 1s
+  wait(next - Clock.now() + 1ms)  // `wait` drops a fraction of a millisecond.
+  next
+}
+
+fn read_events(patrol: TestClient, path: Str) -> List<ShownEvent> {
+  read_pages<ShownEvent>(patrol, path, "events")
+    .map(event => ShownEvent { ..event, recorded_at: whole_second(event.recorded_at) })
+}
+
 fn expect_same_history(patrol: TestClient, model: Model) {
-  expected = model.history.reversed().map(((id, change, _)) => {
+  oldest_first = List.filled_by(model.history.size, i => {
+    (id, change, recorded_at) = model.history[i]
     (kind, other): (Text, Int?) = match change {
       :started => ("started", none)
       :joined(into) => ("joined", into)
@@ -96,10 +156,16 @@ fn expect_same_history(patrol: TestClient, model: Model) {
       :rekindled => ("rekindled", none)
     }
 
-    ShownEvent { fire: Label { id }, kind, other_fire: other.map(it => Label { id: it }) }
+    other_fire = other.map(it => Label { id: it })
+    ShownEvent { number: i + 1, recorded_at, fire: Label { id }, kind, other_fire }
   })
 
-  expect json.decode<EventPage>(patrol.get("/events").body).events == expected
+  events = oldest_first.reversed()
+  expect read_events(patrol, "/events") == events
+  for id in 1..=model.fire_count {
+    expect read_events(patrol, "/fires/{id}/events")
+      == events.filter(event => event.fire.id == id or event.other_fire?.id == id)
+  }
 }
 
 const opening_time = Moment.from_seconds(1_803_891_600)  // 09:00 on 1 March 2027
@@ -123,6 +189,7 @@ test "the server's replies agree with the model, through policies and crashes" (
     (ani, _) = add_patrol("ani", "siak", district)
     dewi = log_in("dewi")
     for step in 0..20 {
+      now = wait_for_next_second()
       match rng.below(10) {
         0 => {
           kill()
@@ -143,11 +210,12 @@ test "the server's replies agree with the model, through policies and crashes" (
         }
       }
 
-      model.track_fires(Clock.now())
+      model.track_fires(now)
       if rng.below(2) == 0 { phone.catch_up(ani, model) }
     }
 
     phone.catch_up(ani, model)
+    expect_same_fires(ani, model)
     expect_same_history(ani, model)
     for x in 0..5 {
       expect json.decode<ShownSquare>(ani.get("/squares/{x}/1").body)

@@ -31,6 +31,23 @@ test "a join and a split are shown on both fires, and outlast a crash" {
   })
 }
 
+test "a fire is shown as out until it's rekindled" {
+  with_server(() => {
+    dewi = log_in("dewi")
+    upload(dewi, [seen(0, 0, 1, "burning")])
+    upload(dewi, [2, 3, 4].map(day => seen(0, 0, day, "clear")))
+    out = `{"id":1,"name":"Ramin 1","status":"out","size":0,"joined_into":null}`
+    expect dewi.get("/fires/1").body == out
+    expect dewi.get("/fires?status=out").json_at("fires") == "[{out}]"
+
+    upload(dewi, [seen(0, 0, 5, "smoldering")])
+    expect dewi.get("/fires/1").text_at("status") == "active"
+    expect dewi.get("/fires?status=out").json_at("fires") == "[]"
+    history = dewi.get("/fires/1/events")
+    expect [0, 1].map(i => history.text_at("events.{i}.kind")) == ["rekindled", "went_out"]
+  })
+}
+
 test "patrols that upload parts of one fire at the same time end up with one fire" {
   with_server(() => {
     dewi = log_in("dewi")
