@@ -7,7 +7,7 @@ import ./evidence { Finding, SquareState }
 import ./fire_map { Sighting }
 import ./grid { Position }
 import ./model { Ground, Model }
-import ./scenes { add_patrol, log_in, upload, with_server }
+import ./scenes { add_patrol, log_in, try_upload, with_server }
 
 // The replies are declared again here, so that renaming a field in a route is noticed.
 data Label { id: Int }
@@ -50,6 +50,8 @@ data ShownEvent is Json {
   kind: Text,
   other_fire: Label?,
 }
+
+data ShownReport is Json { seen_at: Moment, finding: Finding, reporter: Text, uploaded_at: Moment }
 
 // The map is 5 by 2, and the district leaves out its first column.
 const district = `{"min_x":1,"min_y":0,"max_x":4,"max_y":1}`
@@ -168,6 +170,38 @@ fn expect_same_history(patrol: TestClient, model: Model) {
   }
 }
 
+// Each observation that was accepted, as it should be shown from then on.
+type Ledger { reports: Map<Sighting, ShownReport> = Map() }
+
+fn Ledger.upload(edit self, sender: TestClient, name: Str, sightings: [Sighting], now: Moment) {
+  known = @reports.size
+  for it in sightings {
+    if @reports.has(it) { continue }
+    @reports[it] = ShownReport {
+      seen_at: it.seen_at,
+      finding: it.finding,
+      reporter: name,
+      uploaded_at: now,
+    }
+  }
+
+  receipt = try_upload(sender, sightings.map(it => json.encode(it)))
+  added = @reports.size - known
+  expect receipt.status() == 200 and receipt.int_at("added") == added
+  expect receipt.int_at("already_known") == sightings.size - added
+}
+
+// They're listed newest first. Those that were seen at the same time may come in any order.
+fn expect_same_reports(patrol: TestClient, ledger: Ledger, at: Position) {
+  shown = read_pages<ShownReport>(patrol, "/squares/{at.x}/{at.y}/observations", "observations")
+    .map(report => ShownReport { ..report, uploaded_at: whole_second(report.uploaded_at) })
+
+  expected =
+    ledger.reports.keys().filter(it => it.x == at.x and it.y == at.y).map(it => ledger.reports[it])
+  expect shown.reversed().map(it => it.seen_at).is_sorted()
+  expect shown.size == expected.size and expected.all(it => shown.has(it))
+}
+
 const opening_time = Moment.from_seconds(1_803_891_600)  // 09:00 on 1 March 2027
 
 // Later steps tend to report later times, so that squares go out and catch again.
@@ -185,7 +219,7 @@ test "the server's replies agree with the model, through policies and crashes" (
     with scenarios {
   set_time_limit(120s)
   with_server(() => {
-    var rng = random.new(seed), model = Model {}, phone = Phone {}
+    var rng = random.new(seed), model = Model {}, phone = Phone {}, ledger = Ledger {}
     (ani, _) = add_patrol("ani", "siak", district)
     dewi = log_in("dewi")
     for step in 0..20 {
@@ -204,9 +238,11 @@ test "the server's replies agree with the model, through policies and crashes" (
           expect dewi.patch("/policy", body.finish()).status() == 200
         }
         else => {
-          sightings = List.filled_by(rng.below(8), _ => random_sighting(edit rng, step))
+          var sightings = List.filled_by(rng.below(8), _ => random_sighting(edit rng, step))
+          if rng.choice(model.log) is some(sent_before) { sightings.push(sent_before) }
           model.log.extend(sightings)
-          upload(ani, sightings.map(it => json.encode(it)))
+          (sender, name) = if rng.below(2) == 0 { (ani, "ani") } else { (dewi, "dewi") }
+          ledger.upload(sender, name, sightings, now)
         }
       }
 
@@ -217,6 +253,7 @@ test "the server's replies agree with the model, through policies and crashes" (
     phone.catch_up(ani, model)
     expect_same_fires(ani, model)
     expect_same_history(ani, model)
+    for at in model.visited() { expect_same_reports(ani, ledger, at) }
     for x in 0..5 {
       expect json.decode<ShownSquare>(ani.get("/squares/{x}/1").body)
         == expected_square(model, Position { x, y: 1 })
