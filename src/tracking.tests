@@ -72,6 +72,21 @@ test "when a fire splits, the largest piece keeps its name" {
   expect outcome(["#####", ".c.c."]) == "1.2.3, 1 started, 2 split from 1, 3 split from 1"
 }
 
+test "a fire that spreads up to ground that goes out in the same upload joins nothing" {
+  expect outcome(["###.##", "..c#.."]) == "11.222, 1 started, 2 started"
+  expect outcome(["#.##", "c#.."]) == ".222, 1 started, 2 started, 1 went out"
+  expect outcome(["##.#", "cc#c"]) == "..1., 1 started, 2 started, 2 went out"
+}
+
+test "only the piece of a fire that reaches another one joins it" {
+  expect outcome(["#####.##", "...c.#.."])
+    == "111.2222, 1 started, 2 started, 3 split from 1, 3 joined 2"
+}
+
+test "a name stays on its own ground, however much catches beside the ground that goes out" {
+  expect outcome(["###...", "..c###"]) == "11.222, 1 started, 2 split from 1"
+}
+
 test "a name that was given up in a join isn't used again" {
   expect outcome(["#.#", ".#.", ".c."]) == "1.3, 1 started, 2 started, 2 joined 1, 3 split from 1"
 }
