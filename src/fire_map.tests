@@ -59,7 +59,7 @@ fn expect_same_fires(state: State, model: Model) {
 fn expect_rules_hold(before: State, after: State) {
   var tx = saved_state.fake_tx("dewi", on_day(last_day), commander_role)
   saved_state.run_rules(before, after, edit tx)
-  expect tx.broken_rule is none
+  expect tx.broken_rule.map(rule => "{rule.text()}") == none
 }
 
 // A square only changes fires by the joins and splits that were just recorded.

@@ -53,9 +53,53 @@ fn border(group: [Position], changed: Set<Position>) -> List<Position> {
   found.keys()
 }
 
+// Whether each fire that's recorded as joining another now shares a fire with it. A piece that has
+// just split off stands for the fire that it came from.
+pub fn are_joins_real(before: State, after: State) -> Bool {
+  (joined_into, split_from) = links(before, after)
+  heirs = heirs_of_fires(before, after)
+  joined_into.all((id, into) => {
+    [id, into].all(side => has_passed(heirs, split_from.get(side) else side, into))
+  })
+}
+
+// Whether each fire that's still burning somewhere has kept some of that ground, or has joined
+// another.
+pub fn do_names_stay(before: State, after: State) -> Bool {
+  heirs_of_fires(before, after).all((id, heirs) => {
+    heirs.is_empty() or heirs.has(id) or after.fires.get(id)?.status is some(:joined(_))
+  })
+}
+
+// For each fire that lost squares, the fires that its squares are in now, which may include itself.
+fn heirs_of_fires(before: State, after: State) -> Map<FireId, Set<FireId>> {
+  var found = Map<FireId, Set<FireId>>()
+  for id, shift in shifts(before, after) {
+    if shift.lost.is_empty() { continue }
+    var heirs = Set.of(shift.lost.filter_map(position => after.square(position).fire))
+    if shift.lost.size < before.fire_size(id) { heirs.add(id) }
+    found[id] = heirs
+  }
+
+  found
+}
+
+fn has_passed(heirs: Map<FireId, Set<FireId>>, from: FireId, to: FireId) -> Bool {
+  if heirs.get(from) is some(ids) { ids.has(to) } else { from == to }
+}
+
 // Whether each square that went from one fire to another got there by this change's joins, and then
 // its splits.
 pub fn are_moves_recorded(before: State, after: State) -> Bool {
+  (joined_into, split_from) = links(before, after)
+  after.squares.all_changes(before.squares, (_, old_square, new_square) => {
+    (some(from), some(to)) = (old_square?.fire, new_square?.fire) else return true
+    from == to or chain(joined_into, from).any(id => chain(split_from, to).has(id))
+  })
+}
+
+// The joins and the splits that a change records.
+fn links(before: State, after: State) -> (Map<FireId, FireId>, Map<FireId, FireId>) {
   var joined_into = Map<FireId, FireId>(), split_from = Map<FireId, FireId>()
   _ = after.events.all_changes(before.events, (_, _, added) => {
     event = added else return true
@@ -73,15 +117,12 @@ pub fn are_moves_recorded(before: State, after: State) -> Bool {
     true
   })
 
-  after.squares.all_changes(before.squares, (_, old_square, new_square) => {
-    (some(from), some(to)) = (old_square?.fire, new_square?.fire) else return true
-    from == to or chain(joined_into, from).any(id => chain(split_from, to).has(id))
-  })
+  (joined_into, split_from)
 }
 
-// A fire, and each one that the links lead on to.
-fn chain(links: Map<FireId, FireId>, start: FireId) -> List<FireId> {
+// A fire, and each one that the steps lead on to.
+fn chain(steps: Map<FireId, FireId>, start: FireId) -> List<FireId> {
   var ids: List<FireId> = [start]
-  while links.get(ids[ids.size - 1]) is some(next) and not ids.has(next) { ids.push(next) }
+  while steps.get(ids[ids.size - 1]) is some(next) and not ids.has(next) { ids.push(next) }
   ids
 }

@@ -340,6 +340,9 @@ pub State is saved_state.Stored {
       fire_rules.are_moves_recorded(before, after),
     )
 
+    tx.guard_rule("fires that join end up as one", fire_rules.are_joins_real(before, after))
+    tx.guard_rule("a name stays on its own ground", fire_rules.do_names_stay(before, after))
+
     tx.guard_rule(
       "a fire that has joined another stays joined",
       fires.all_old_rows(before.fires, fire => fire.status is not :joined(_)),

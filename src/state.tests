@@ -250,6 +250,34 @@ test "a square can't pass between two fires that both stay active" {
   }) == moves_rule
 }
 
+test "fires that join end up as one" {
+  rule = "fires that join end up as one"
+
+  // 11.22 becomes 11..., and the fire that went out is said to have joined.
+  expect broken_rule(two_fires(), 0, state => {
+    for x in [3, 4] { put_out(edit state, x) }
+    set_status(edit state, 2, :joined(1), :joined(1))
+  }) == rule
+
+  // 11.22 becomes ..111, which has none of the ground that 1 had.
+  expect broken_rule(two_fires(), 0, state => {
+    for x in [0, 1] { put_out(edit state, x) }
+    observe(edit state, 2, 0, :burning, 1)
+    for x in [3, 4] { set_fire(edit state, x, 1) }
+    set_status(edit state, 2, :joined(1), :joined(1))
+  }) == rule
+}
+
+test "a name stays on its own ground" {
+  // 11 becomes 2.1.
+  expect broken_rule(burning_row(2), 0, state => {
+    set_fire(edit state, 0, 2)
+    put_out(edit state, 1)
+    observe(edit state, 2, 0, :burning, 1)
+    set_status(edit state, 2, :active, :split(1))
+  }) == "a name stays on its own ground"
+}
+
 test "a fire that has joined another stays joined" {
   var before = burning_row(1)
   set_status(edit before, 2, :joined(1), :joined(1))
