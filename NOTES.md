@@ -21,7 +21,8 @@ The brief is silent on these. Each says what the program does until the owner de
 2. Ground that nobody has visited is never shown as clear.
 3. The same observations give the same square states, in whatever order and batches they arrive.
 4. Every square that has burned and isn't out is in exactly one fire, along with just the squares
-   that it's connected to. No fire joins or splits without a record of it.
+   that it's connected to. No fire joins or splits without a record of it. Fires are only recorded as
+   joining if they become one, and a name never leaves its own burning ground for another's.
 5. A patrol that keeps downloading misses no change in its district, and no place that's due.
 6. An observation that was accepted is never lost or altered.
 7. Only a commander decides how many checks are needed.
@@ -34,12 +35,18 @@ The brief is silent on these. Each says what the program does until the owner de
   `clear_checks` counts all of its checks.
 - An observation that two patrols both send is kept once, under the name of the first.
 - In a join, sizes are those from before the upload or change of policy, and every other fire is
-  recorded as joining the largest. Between fires of one size, the oldest keeps its name. In a split
-  into pieces of one size, the piece with the lowest x, and then y, does.
+  recorded as joining the largest. Between fires of one size, the oldest keeps its name.
+- In a split, a piece's size is the squares that it has left of the fire. Between pieces of one size,
+  the one with the lowest x, and then y, keeps the name.
 - A name that's given up in a join is never used again, even if the fires separate.
-- Within one upload or change of policy, fires grow and join first, and then shrink and split. A square
-  that burns and goes out within one upload was never in a fire, and leaves no event.
-- One change records its joins, then the fires that appear, and then those that split or go out. Within
+- Joins and splits compare the maps before and after one upload or change of policy. So ground that goes
+  out in it connects nothing, and a fire that's cut but reconnected in it hasn't split. A square that
+  burns and goes out within one upload was never in a fire, and leaves no event.
+- A piece that leaves one fire and reaches another in one change is recorded as a split and then a join.
+  It counts as having no size, so the name that patrols already know is kept.
+- A group that catches beside ground that goes out in the same change, and touches no other, is that
+  ground's fire, or the largest of several. If that fire is burning elsewhere, this is a split from it.
+- One change records its splits, its joins, the fires that appear, and then those that go out. Within
   each of those, older fires come first, and new groups or pieces go largest first, then by x and y.
 - Ground that burns again joins any active fire that it touches, and its old fire stays out. Otherwise
   it goes back to its old fire, or the one which that had joined, or the oldest of several, however long

@@ -112,14 +112,16 @@ choosing the squares for a download, or writing a reply.
 **Checked on every change,** which is refused otherwise. These aren't proved:
 - Touching squares share a fire, and each fire is in one piece.
 - A square only passes from one fire to another by the joins and splits that the same change records.
+- Fires that are recorded as joining end up as one, with ground from each. A fire that hasn't joined
+  another keeps its name on some of its own ground, if any of that is still on fire.
 - A fire is active exactly while it has squares, keeps its name, and gets an event when its status
   changes. One that has joined another stays joined.
 - A square has a row once it has been observed, and not before.
 
 The rules that are proved for every route are checked then too, on the rows that a change affects.
 
-**Only tested:** which fire keeps its name, rekindling, that no event is recorded without cause, paging
-through a download, and due places. Random uploads and policies are compared with a slow model that
+**Only tested:** which fire keeps its name, rekindling, that no other event is recorded without cause,
+paging through a download, and due places. Random uploads and policies are compared with a slow model that
 gives every field of a square, the exact fires and events, and the due places in order. That's done on
 the code itself, and through the HTTP API with crashes. There the lists of fires and events are read
 back too, and so is each accepted observation, with who sent it first and when. Examples cover names,

@@ -73,28 +73,37 @@ pub fn do_names_stay(before: State, after: State) -> Bool {
 
 // For each fire that lost squares, the fires that its squares are in now, which may include itself.
 fn heirs_of_fires(before: State, after: State) -> Map<FireId, Set<FireId>> {
-  var found = Map<FireId, Set<FireId>>()
-  for id, shift in shifts(before, after) {
-    if shift.lost.is_empty() { continue }
-    var heirs = Set.of(shift.lost.filter_map(position => after.square(position).fire))
-    if shift.lost.size < before.fire_size(id) { heirs.add(id) }
-    found[id] = heirs
+  var heirs = Map<FireId, Set<FireId>>(), lost = Map<FireId, Int>()
+  _ = after.squares.all_changes(before.squares, (_, old_square, new_square) => {
+    id = old_square?.fire else return true
+    if new_square?.fire == id { return true }
+    lost.increment(id)
+    edit ids = heirs.get_or_insert(id, Set())
+    if new_square?.fire is some(heir) { ids.add(heir) }
+    true
+  })
+
+  for id, count in lost {
+    if count < before.fire_size(id) { heirs[id].add(id) }
   }
 
-  found
+  heirs
 }
 
 fn has_passed(heirs: Map<FireId, Set<FireId>>, from: FireId, to: FireId) -> Bool {
   if heirs.get(from) is some(ids) { ids.has(to) } else { from == to }
 }
 
-// Whether each square that went from one fire to another got there by this change's joins, and then
-// its splits.
+// Whether each square that went from one fire to another got there by one of this change's splits,
+// one of its joins, or a split and then a join.
 pub fn are_moves_recorded(before: State, after: State) -> Bool {
   (joined_into, split_from) = links(before, after)
+  var recorded = Set.of(joined_into.map((id, into) => (id, into)))
+  for piece, from in split_from { recorded.add((from, joined_into.get(piece) else piece)) }
+
   after.squares.all_changes(before.squares, (_, old_square, new_square) => {
     (some(from), some(to)) = (old_square?.fire, new_square?.fire) else return true
-    from == to or chain(joined_into, from).any(id => chain(split_from, to).has(id))
+    from == to or recorded.has((from, to))
   })
 }
 
@@ -118,11 +127,4 @@ fn links(before: State, after: State) -> (Map<FireId, FireId>, Map<FireId, FireI
   })
 
   (joined_into, split_from)
-}
-
-// A fire, and each one that the steps lead on to.
-fn chain(steps: Map<FireId, FireId>, start: FireId) -> List<FireId> {
-  var ids: List<FireId> = [start]
-  while steps.get(ids[ids.size - 1]) is some(next) and not ids.has(next) { ids.push(next) }
-  ids
 }

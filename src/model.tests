@@ -78,13 +78,27 @@ pub fn Model.squares_in(self, id: Int) -> List<Position> {
 // Brings the fires up to date after one upload or change of policy. It looks at the whole map.
 pub fn Model.track_fires(edit self, now: Moment) {
   on_fire = @on_fire()
+  (was, patches) = (copy self, pieces(on_fire))
+  for at in was.fire_at.keys().filter(at => not on_fire.has(at)) {
+    @last_fire_at[at] = was.fire_at[at]
+    _ = @fire_at.swap_remove(at)
+  }
 
-  // Fires grow and join first, while they still have the squares that are about to go out.
-  patches = pieces(Set.of(@fire_at.keys() + on_fire).keys())
+  // A fire splits if what's left of it is in several patches of the new map.
+  old_fires = Set.of(was.fire_at.values()).keys().sorted()
+  for id in old_fires {
+    shares = patches.map(patch => patch.filter(at => was.fire_at.get(at) == id))
+    left = shares.filter(it => not it.is_empty()).sorted_by(it => (-it.size, it[0]))
+    for rank, share in left {
+      if rank > 0 { @add_fire(share, :split(id), now) }
+    }
+  }
+
+  // Fires join if they're in the same patch.
   var joins = List<(Int, Int)>(), lone = List<List<Position>>()
   for patch in patches {
     ids = Set.of(patch.filter_map(at => @fire_at.get(at))).keys()
-    if ids.min_by(id => (-@squares_in(id).size, id)) is some(largest) {
+    if was.largest_of(ids) is some(largest) {
       for id in ids.filter(id => id != largest) { joins.push((id, largest)) }
       for at in patch { @fire_at[at] = largest }
     } else {
@@ -93,20 +107,25 @@ pub fn Model.track_fires(edit self, now: Moment) {
   }
 
   for (id, largest) in joins.sorted() { @history.push((id, :joined(largest), now)) }
-  for patch in lone { @ignite(patch, now) }
-
-  for id in Set.of(@fire_at.values()).keys().sorted() {
-    for at in @squares_in(id).filter(at => not on_fire.has(at)) {
-      @last_fire_at[at] = id
-      _ = @fire_at.swap_remove(at)
-    }
-
-    left = pieces(@squares_in(id))
-    if left.is_empty() { @history.push((id, :went_out, now)) }
-    for rank, piece in left {
-      if rank > 0 { @add_fire(piece, :split(id), now) }
+  for patch in lone {
+    beside = old_fires.filter(id => was.squares_in(id).any(a => patch.any(b => are_close(a, b))))
+    if was.largest_of(beside) is some(source) {
+      @move_fire(@known_as(source), patch, now)
+    } else {
+      @ignite(patch, now)
     }
   }
+
+  for id in old_fires {
+    if @known_as(id) == id and @squares_in(id).is_empty() { @history.push((id, :went_out, now)) }
+  }
+}
+
+fn Model.largest_of(self, ids: [Int]) -> Int? { ids.min_by(id => (-@squares_in(id).size, id)) }
+
+fn Model.move_fire(edit self, id: Int, patch: [Position], now: Moment) {
+  if not @squares_in(id).is_empty() { return @add_fire(patch, :split(id), now) }
+  for at in patch { @fire_at[at] = id }
 }
 
 // A patch that touches no fire is a new one, unless its ground has burned before.
@@ -129,12 +148,14 @@ fn Model.add_fire(edit self, squares: [Position], origin: FireChange, now: Momen
   @history.push((@fire_count, origin, now))
 }
 
+fn are_close(a: Position, b: Position) -> Bool { (a.x - b.x).abs() <= 1 and (a.y - b.y).abs() <= 1 }
+
 // Labels the squares so that two have the same label if there's a path between them.
 pub fn label_by_paths(squares: [Position]) -> List<Int> {
   var labels = List.filled_by(squares.size, i => Int(i))
   for i, a in squares {
     for j, b in squares {
-      if (a.x - b.x).abs() > 1 or (a.y - b.y).abs() > 1 { continue }
+      if not are_close(a, b) { continue }
       (kept, dropped) = (labels[i], labels[j])
       labels = labels.map(label => if label == dropped { kept } else { label })
     }

@@ -40,34 +40,108 @@ pub fn update_fires(edit state: State, changed: [Position], now: Moment) {
     }
   }
 
-  // Growth comes first, so a fire that moves to the next square in one upload is still that fire.
-  grow(edit state, largest_first(caught), now)
+  // Only ground that stays on fire can connect two fires, and only a piece that's really cut off
+  // can split from one. So the splits and joins are worked out once the squares that went out are
+  // gone.
+  groups = largest_first(caught)
+  nearby = groups.map(group => fires_touching(state, group))
+  sizes = Map.of(Set.of(nearby.flat_map(ids => ids)).keys(), id => (id, state.fire_size(id)))
+  shrunk = put_out(edit state, went_out)
+  divide(edit state, shrunk, groups, now)
+  grow(edit state, groups, nearby, sizes, now)
+
+  // This comes last, so a fire that moves to the next square in one upload is still that fire.
+  spec grown = state
+  for id in shrunk {
+    invariant only_moves_fires(state, old state)
+    invariant state.has_extent_of(grown)
+
+    if state.fire(id).status is :active and state.fire_size(id) == 0 {
+      record_change(edit state, id, :went_out, now)
+    }
+  }
+}
+
+// Takes the squares out of their fires, and returns those fires, oldest first.
+fn put_out(edit state: State, positions: [Position]) -> List<FireId> {
+  claim only_moves_fires(state, old state)
+  claim every it: Position {
+    state.is_in_a_fire(it) == ((old state).is_in_a_fire(it) and not positions.has(it))
+  }
 
   var shrunk = Set<FireId>()
-  spec grown = state
-  for at, position in went_out {
+  for at, position in positions {
     invariant only_moves_fires(state, old state)
     invariant every it: Position {
-      state.is_in_a_fire(it) == (grown.is_in_a_fire(it) and not went_out[..at].has(it))
+      state.is_in_a_fire(it) == ((old state).is_in_a_fire(it) and not positions[..at].has(it))
     }
 
     square = state.square(position)
-    id = square.fire else panic("it was in a fire above")
+    id = square.fire else panic("only a square that's in a fire goes out")
     state.put_square(position, Square { ..square, fire: none, former_fire: id })
     shrunk.add(id)
   }
 
-  spec undivided = state
-  for id in shrunk.keys().sorted() {
-    invariant only_moves_fires(state, old state)
-    invariant state.has_extent_of(undivided)
+  shrunk.keys().sorted()
+}
 
-    divide(edit state, id, now)
+// A fire that has lost squares is its largest remaining piece, and each other piece is a new fire.
+// Pieces count as one if the `groups` that have just caught connect them again.
+fn divide(edit state: State, shrunk: [FireId], groups: [List<Position>], now: Moment) {
+  claim only_moves_fires(state, old state)
+  claim state.has_extent_of(old state)
+
+  broken = shrunk.filter(id => grid.connected_groups(Set.of(state.squares_in(id))).size > 1)
+  if broken.is_empty() { return }
+
+  patch_at = number_patches(state, broken, groups)
+  for id in broken {
+    invariant only_moves_fires(state, old state)
+    invariant state.has_extent_of(old state)
+
+    pieces = state.squares_in(id).group_by(position => patch_at[position]).values()
+    for piece in pieces.sorted_by(piece => (-piece.size, piece[0]))[1..] {
+      offshoot = new_fire(edit state, :split(id), now)
+      set_fire(edit state, piece, offshoot)
+    }
   }
 }
 
+// Numbers the squares of these fires so that two have the same number if they'll be connected once
+// the groups are on fire, even by way of another fire.
+fn number_patches(state: State, fires: [FireId], groups: [List<Position>]) -> Map<Position, Int> {
+  var ids = Set.of(fires), squares = Set<Position>()
+  for group in groups {
+    ids.extend(fires_touching(state, group))
+    squares.extend(group)
+  }
+
+  for id in ids { squares.extend(state.squares_in(id)) }
+
+  var numbers = Map<Position, Int>()
+  for number, patch in grid.connected_groups(squares) {
+    for position in patch { numbers[position] = number }
+  }
+
+  numbers
+}
+
+// The sizes that the map last showed for some fires.
+type Sizes = Map<FireId, Int>
+
+// Puts the largest fire first, or the oldest in a tie. A piece that has only just split off has no
+// size there, so its name, which nobody has heard, gives way to any other.
+fn seniority(sizes: Sizes, id: FireId) -> (Int, FireId) { (-(sizes.get(id) else 0), id) }
+
 // Puts each group that has just caught into a fire, and joins the fires that the groups connect.
-fn grow(edit state: State, groups: [List<Position>], now: Moment) {
+// `nearby` has the fires that each group touched before any square went out.
+fn grow(
+  edit state: State,
+  groups: [List<Position>],
+  nearby: [List<FireId>],
+  sizes: Sizes,
+  now: Moment,
+) {
   claim only_moves_fires(state, old state)
   claim every position: Position {
     state.is_in_a_fire(position)
@@ -75,7 +149,7 @@ fn grow(edit state: State, groups: [List<Position>], now: Moment) {
   }
 
   touched = groups.map(group => fires_touching(state, group))
-  survivors = choose_survivors(state, touched)
+  survivors = choose_survivors(touched, sizes)
   for id in survivors.keys().sorted() {
     invariant only_moves_fires(state, old state)
     invariant state.has_extent_of(old state)
@@ -86,17 +160,21 @@ fn grow(edit state: State, groups: [List<Position>], now: Moment) {
   }
 
   for at, group in groups {
-    fire =
-      touched[at].first().map(id => survivors[id]) else fire_for_lone_group(edit state, group, now)
+    fire = if touched[at].first() is some(id) {
+      survivors[id]
+    } else if nearby[at].min_by(id => seniority(sizes, id)) is some(source) {
+      fire_that_moved(edit state, source, now)
+    } else {
+      fire_for_lone_group(edit state, group, now)
+    }
 
     set_fire(edit state, group, fire)
   }
 }
 
-// Given the fires that each group touches, returns the fire that each of those becomes part of: the
-// largest that it's now connected to, or the oldest in a tie. They're all chosen before any square
-// moves, so that the sizes are those that the map last showed.
-fn choose_survivors(state: State, touched: [List<FireId>]) -> Map<FireId, FireId> {
+// Given the fires that each group touches, returns the fire that each of those becomes part of,
+// which is the most senior that it's now connected to.
+fn choose_survivors(touched: [List<FireId>], sizes: Sizes) -> Map<FireId, FireId> {
   var links = Map<FireId, List<FireId>>()
   for ids in touched {
     for id in ids {
@@ -106,7 +184,7 @@ fn choose_survivors(state: State, touched: [List<FireId>]) -> Map<FireId, FireId
   }
 
   var survivors = Map<FireId, FireId>()
-  for (_, largest) in links.keys().map(id => (-state.fire_size(id), id)).sorted() {
+  for largest in links.keys().sorted_by(id => seniority(sizes, id)) {
     var reached: List<FireId> = [largest]
     while reached.pop() is some(id) {
       if survivors.has(id) { continue }
@@ -129,6 +207,16 @@ fn fires_touching(state: State, group: [Position]) -> List<FireId> {
   found.keys()
 }
 
+// A group beside ground that has just gone out is that ground's fire, which has moved. If that's
+// still burning elsewhere, it has split.
+fn fire_that_moved(edit state: State, source: FireId, now: Moment) -> FireId {
+  claim only_moves_fires(state, old state)
+  claim identical(state.squares, (old state).squares)
+
+  id = after_joins(state, source)
+  if state.fire_size(id) == 0 { id } else { new_fire(edit state, :split(id), now) }
+}
+
 // Peat burns on underground, so ground that's on fire again is taken to be the fire that it was
 // before, or the oldest if there were several. If that's still burning elsewhere, it has split.
 fn fire_for_lone_group(edit state: State, group: [Position], now: Moment) -> FireId {
@@ -149,19 +237,6 @@ fn after_joins(state: State, id: FireId) -> FireId {
   var current = id
   while state.fire(current).status is :joined(into) { current = into }
   current
-}
-
-// A fire that has lost squares is its largest remaining piece. Each other piece is a new fire.
-fn divide(edit state: State, id: FireId, now: Moment) {
-  claim only_moves_fires(state, old state)
-  claim state.has_extent_of(old state)
-
-  pieces = largest_first(Set.of(state.squares_in(id)))
-  if pieces.is_empty() { return record_change(edit state, id, :went_out, now) }
-  for piece in pieces[1..] {
-    offshoot = new_fire(edit state, :split(id), now)
-    set_fire(edit state, piece, offshoot)
-  }
 }
 
 // Ties go by position, so names don't depend on the order of the observations within an upload.

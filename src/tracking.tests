@@ -74,13 +74,22 @@ test "when a fire splits, the largest piece keeps its name" {
 
 test "a fire that spreads up to ground that goes out in the same upload joins nothing" {
   expect outcome(["###.##", "..c#.."]) == "11.222, 1 started, 2 started"
-  expect outcome(["#.##", "c#.."]) == ".222, 1 started, 2 started, 1 went out"
+  expect outcome(["#.##", "c#.."]) == ".111, 1 started, 2 started, 2 went out"
   expect outcome(["##.#", "cc#c"]) == "..1., 1 started, 2 started, 2 went out"
 }
 
 test "only the piece of a fire that reaches another one joins it" {
   expect outcome(["#####.##", "...c.#.."])
     == "111.2222, 1 started, 2 started, 3 split from 1, 3 joined 2"
+}
+
+test "a fire that's cut and reconnected in one upload hasn't split" {
+  var state = after_uploads(["###"])
+  now = Moment.epoch() + 24h
+  cut = Sighting { x: 1, y: 0, seen_at: now, finding: :clear }
+  bridge = Sighting { x: 1, y: 1, seen_at: now, finding: :burning }
+  _ = fire_map.record(edit state, [cut, bridge], "ani", now)
+  expect state.fire_size(1) == 3 and state.events.size() == 1
 }
 
 test "a name stays on its own ground, however much catches beside the ground that goes out" {
