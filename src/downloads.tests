@@ -1,5 +1,5 @@
 import server/scenarios { Reply, TestClient, kill, start, wait }
-import ./scenes { add_patrol, log_in, seen, siak, upload, with_server }
+import ./scenes { add_patrol, back_up, log_in, restore, seen, siak, upload, with_server }
 
 with scenarios
 
@@ -74,6 +74,27 @@ test "a patrol starts afresh when it's moved, its district is redrawn, or its cu
     for cursor in ["3", "{redrawn.text_at("cursor")}0", "{redrawn.text_at("cursor")}x"] {
       expect ani.get("/updates?cursor={cursor}").body == redrawn.body
     }
+  })
+}
+
+test "after a restore, a patrol that was ahead of the backup starts afresh, and sees new fires" {
+  with_server(() => {
+    (ani, _) = add_patrol("ani", "siak", siak)
+    upload(ani, [seen(1, 1, 1, "clear")])
+    behind = ani.get("/updates")
+    backup = back_up()
+    upload(ani, [3, 4, 5].map(x => seen(x, 0, 1, "clear")))
+    ahead = next_updates(ani, behind)
+
+    restore(backup)
+    upload(ani, [seen(1, 1, 2, "burning")])
+    upload(ani, [20, 21, 22].map(x => seen(x, 0, 1, "clear")))
+    afresh = next_updates(ani, ahead)
+    expect columns(afresh, "squares") == [1] and afresh.text_at("squares.0.state") == "burning"
+    expect afresh.json_at("is_fresh_start") == "true"
+
+    resumed = next_updates(ani, behind)
+    expect columns(resumed, "squares") == [1] and resumed.json_at("is_fresh_start") == "false"
   })
 }
 

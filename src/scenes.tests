@@ -1,6 +1,6 @@
 // Helpers for tests that run the real server on a simulated network, disk and clock.
 import json
-import server/scenarios { Reply, TestClient, anonymous, as_user }
+import server/scenarios { Reply, TestClient, anonymous, as_user, kill, start }
 import ./main
 
 pub fn with_server(scene: fn()) {
@@ -42,4 +42,27 @@ pub fn upload(client: TestClient, observations: [Text]) {
 
 pub fn state_at(client: TestClient, x: Int, y: Int) -> Text {
   client.get("/squares/{x}/{y}").text_at("state")
+}
+
+// A copy of the store's files, such as an operator would keep. Some may not exist yet.
+pub type Backup { files: List<(Text, List<u8>?)> }
+
+const store_files: List<Text> = ["0", "1", "end", "repeats"]
+
+pub fn back_up() -> Backup {
+  paths = store_files.map(suffix => "data/state.{suffix}")
+  Backup { files: paths.map(path => (path, scenarios.read_file_bytes(path))) }
+}
+
+pub fn restore(backup: Backup) {
+  kill()
+  for (path, contents) in backup.files {
+    if contents is some(bytes) {
+      scenarios.write_file(path, bytes)
+    } else if scenarios.read_file_bytes(path) is not none {
+      scenarios.remove_file(path)
+    }
+  }
+
+  start([])
 }
