@@ -7,7 +7,7 @@ import ./evidence { Finding, SquareState }
 import ./fire_map { Sighting }
 import ./grid { Position }
 import ./model { Ground, Model }
-import ./scenes { add_patrol, log_in, try_upload, with_server }
+import ./scenes { add_patrol, back_up, log_in, restore, try_upload, upload, with_server }
 
 // The replies are declared again here, so that renaming a field in a route is noticed.
 data Label { id: Int }
@@ -35,6 +35,7 @@ data DuePage is Json { places: List<DuePlace>, next: Text? }
 
 data Updates is Json {
   required_checks: Int,
+  is_fresh_start: Bool,
   squares: List<ShownSquare>,
   cursor: Text,
   has_more: Bool,
@@ -62,13 +63,25 @@ fn expected_square(model: Model, at: Position) -> ShownSquare {
   ShownSquare { x: at.x, y: at.y, state, fire, last_seen_at, last_burning_at, clear_checks }
 }
 
-type Phone { squares: Map<(Int, Int), ShownSquare> = Map(), cursor: Text = "" }
+type Phone {
+  squares: Map<(Int, Int), ShownSquare> = Map(),
+  cursor: Text = "",
+  may_start_afresh: Bool = true,  // Only a restore excuses that, after the first download.
+}
+
+fn Phone.download_page(edit self, patrol: TestClient) -> Updates {
+  updates = json.decode<Updates>(patrol.get("/updates?limit=2&cursor={@cursor}").body)
+  expect @may_start_afresh or not updates.is_fresh_start
+  if updates.is_fresh_start { @squares = Map() }
+  for square in updates.squares { @squares[(square.x, square.y)] = square }
+  @cursor = updates.cursor
+  @may_start_afresh = false
+  updates
+}
 
 fn Phone.catch_up(edit self, patrol: TestClient, model: Model) {
   loop {
-    updates = json.decode<Updates>(patrol.get("/updates?limit=2&cursor={@cursor}").body)
-    for square in updates.squares { @squares[(square.x, square.y)] = square }
-    @cursor = updates.cursor
+    updates = @download_page(patrol)
     if updates.has_more { continue }
 
     expect updates.required_checks == model.required
@@ -258,5 +271,43 @@ test "the server's replies agree with the model, through policies and crashes" (
       expect json.decode<ShownSquare>(ani.get("/squares/{x}/1").body)
         == expected_square(model, Position { x, y: 1 })
     }
+  })
+}
+
+// A backup may be older or newer than a phone's copy, or from a history that was since abandoned.
+test "whatever is restored, a phone that catches up has the server's map" (seed: u64)
+    with scenarios {
+  set_time_limit(120s)
+  with_server(() => {
+    var rng = random.new(seed), model = Model {}, phones = List.filled(3, Phone {})
+    (ani, _) = add_patrol("ani", "siak", district)
+    var backups = List.filled(1, (back_up(), copy model))
+    for step in 0..24 {
+      match rng.below(6) {
+        0 => backups.push((back_up(), copy model))
+        1 => {
+          (backup, as_it_was) = backups[rng.below(backups.size)]
+          restore(backup)
+          model = copy as_it_was
+          for edit phone in phones { phone.may_start_afresh = true }
+        }
+        else => {
+          sightings = List.filled_by(rng.below(6), _ => random_sighting(edit rng, step))
+          upload(ani, sightings.map(it => json.encode(it)))
+          model.log.extend(sightings)
+          model.track_fires(Clock.now())
+        }
+      }
+
+      for edit phone in phones {
+        match rng.below(6) {
+          0 => phone.catch_up(ani, model)
+          1 => { _ = phone.download_page(ani) }
+          else => {}
+        }
+      }
+    }
+
+    for edit phone in phones { phone.catch_up(ani, model) }
   })
 }
