@@ -23,7 +23,8 @@ The brief is silent on these. Each says what the program does until the owner de
 4. Every square that has burned and isn't out is in exactly one fire, along with just the squares
    that it's connected to. No fire joins or splits without a record of it. Fires are only recorded as
    joining if they become one, and a name never leaves its own burning ground for another's.
-5. A patrol that keeps downloading misses no change in its district, and no place that's due.
+5. A patrol that keeps downloading misses no change in its district, and no place that's due, even
+   if the server is restored from a backup.
 6. An observation that was accepted is never lost or altered.
 7. Only a commander decides how many checks are needed.
 
@@ -51,8 +52,9 @@ The brief is silent on these. Each says what the program does until the owner de
 - Ground that burns again joins any active fire that it touches, and its old fire stays out. Otherwise
   it goes back to its old fire, or the one which that had joined, or the oldest of several, however long
   ago that was. If that fire is still active elsewhere, this is recorded as a split from it.
-- A download starts afresh if its cursor is damaged or from another district, or if the district has
-  been drawn again, even with the same edges.
+- A download starts afresh if its cursor can't be read or is from another district, or if the district
+  has been drawn again, even with the same edges. A cursor has no checksum, so keep it as it's given.
+- A restore loses all that came after its backup, and the names of later fires are given out again.
 - A district can't be removed, and a dismissed patrol's name can't be used again.
 - A commander chooses a patrol's first password, and can reset it, so could log in as that patrol.
   Commanders can't dismiss one another.

@@ -81,7 +81,7 @@ to give. `GET /healthz` needs no login.
 
 **To keep a copy of a district,** call `/updates` with the last reply's `cursor` until `has_more` is
 false. If `is_fresh_start` is true, drop the old copy first. Ground that's never listed is unvisited.
-After restoring the server from a backup, draw each district again, so that every patrol starts afresh.
+If the server is restored from a backup, a patrol that had downloaded from a later map starts afresh.
 
 ## How sure it is
 
@@ -123,7 +123,7 @@ The rules that are proved for every route are checked then too, on the rows that
 **Only tested:** which fire keeps its name, rekindling, that no other event is recorded without cause,
 paging through a download, and due places. Random uploads and policies are compared with a slow model that
 gives every field of a square, the exact fires and events, and the due places in order. That's done on
-the code itself, and through the HTTP API with crashes. There the lists of fires and events are read
+the code itself, and through the HTTP API with crashes and restored backups. There the lists of fires and events are read
 back too, and so is each accepted observation, with who sent it first and when. Examples cover names,
 who may call each route, simultaneous uploads, and crashes and disk faults during an upload.
 

@@ -98,6 +98,20 @@ test "after a restore, a patrol that was ahead of the backup starts afresh, and 
   })
 }
 
+test "a restore doesn't hide a square that a half-finished download had yet to reach" {
+  with_server(() => {
+    (ani, _) = add_patrol("ani", "siak", siak)
+    for x in [0, 2, 4] { upload(ani, [seen(x, 0, 1, "burning")]) }
+    backup = back_up()
+    upload(ani, [seen(0, 0, 2, "clear")])
+    first = ani.get("/updates?limit=1")
+    expect columns(first, "squares") == [2]
+
+    restore(backup)
+    expect columns(next_updates(ani, first), "squares") == [0, 2, 4]
+  })
+}
+
 test "a commander has to name a district" {
   with_server(() => {
     _ = add_patrol("ani", "siak", siak)

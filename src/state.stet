@@ -88,6 +88,8 @@ pub Policy is Json
 pub type State {
   pub policy: Policy = Policy {},
   pub readonly revision: Int = 0,  // how many times any square has changed
+  pub readonly version: Text = "",  // Unlike a revision, this isn't used again after a restore.
+  pub readonly past_versions: store.Table<Text, Int> = store.Table(),  // each with its revision
   pub districts: store.Table<Text, District> = store.Table(),
   pub patrols: store.Table<Text, Patrol> = store.Table(),
   pub reports: store.Table<ReportKey, Report> = store.Table(),
@@ -110,6 +112,11 @@ pub fn State.put_square(edit self, position: Position, square: Square) {
   if square == @square(position) { return }
   @revision += 1
   @squares.put(position, Square { ..square, revision: @revision })
+}
+
+// Returns none for a version that this map never had, such as one that was lost in a restore.
+pub fn State.revision_of(self, version: Str) -> Int? {
+  if version == @version { @revision } else { @past_versions.get(version) }
 }
 
 pub fn State.observations_of(self, position: Position) -> List<Observation> {
@@ -242,9 +249,26 @@ pub const database = saved_state.Database<State>.new()
 pub State is saved_state.Stored {
   keeps_members = true
 
+  fn add_to_change(before: State, edit after: State, edit tx: Tx) {
+    if after.revision == before.revision { return }
+    after.past_versions.insert(before.version, before.revision)
+    after.version = tx.new_id()
+  }
+
   fn rules(before: State, after: State, edit tx: Tx) {
     // A new table won't compile until it's listed here.
-    State { policy, revision, districts, patrols, reports, squares, fires, events } = after
+    State {
+      policy,
+      revision,
+      version: _,
+      past_versions: _,
+      districts,
+      patrols,
+      reports,
+      squares,
+      fires,
+      events,
+    } = after
 
     is_commander = tx.role >= commander_role
     kept_policy =

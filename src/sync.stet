@@ -27,17 +27,19 @@ pub fn changes_since(state: State, district: District, cursor: Str, limit: Int) 
 
   Changes {
     squares,
-    cursor: "{district.edition}-{reached}",
+    cursor: "{district.edition}{state.version}-{reached}",
     has_more: reached < state.revision,
     is_fresh_start: resumed is none,
   }
 }
 
-// A cursor only says what a client has of one district, as it was drawn at the time. Following any
-// other would skip squares.
+// A cursor only says what a client has of one district, as it was drawn at the time, and of one
+// version of the map. Following any other would skip squares. That's so even if it stops short of
+// what a restore lost, since it may have passed over a square that had moved to a lost revision.
 fn revision_in(state: State, district: District, cursor: Str) -> Int? {
-  revision = try (try cursor.strip_prefix("{district.edition}-")).to_int()
-  if 0 <= revision <= state.revision { revision } else { none }
+  (version, number) = (try cursor.strip_prefix(district.edition)).cut_last('-')
+  revision = try (try number).to_int()
+  if 0 <= revision <= (try state.revision_of(version)) { revision } else { none }
 }
 
 pub data DuePlace { position: Position, square: Square, due_at: Moment }
