@@ -36,6 +36,7 @@ spec fn has_just_added(state: State, was: State, sightings: [Sighting]) -> Bool 
 pub fn record(edit state: State, sightings: [Sighting], reporter: Str, now: Moment) -> Int {
   claim state.keeps_reports_of(old state)
   claim has_just_added(state, old state, sightings)
+  claim state.policy == (old state).policy
   claim state.queues_edits_since(old state)
   claim if (old state).is_valid() { state.is_valid() and state.queues_news_since(old state) }
 
@@ -115,6 +116,7 @@ fn summarize_square(edit state: State, position: Position) {
 
 // Applies a policy to the whole map, as if it had always been in force.
 pub fn set_policy(edit state: State, policy: Policy, now: Moment) {
+  claim state.policy == policy
   claim state.queues_edits_since(old state)
   claim if (old state).is_valid() { state.is_valid() and state.queues_news_since(old state) }
 
