@@ -14,6 +14,15 @@ The brief is silent on these. Each says what the program does until the owner de
 - **Should a patrol be confined to its district?** Today anyone who is signed in may report on, and
   read, any square, since fires cross borders. A patrol's district chooses what it downloads.
 - **Is a rectangle enough for a district?** Today each is one rectangle, and they may overlap.
+- **Is five minutes the right allowance for a fast clock?** Today a check dated four minutes ahead counts
+  as later than flames that are seen just after it arrives, and can leave them shown as out. With no
+  allowance, a phone that's a second fast would have its whole upload refused, and have to retry.
+- **Should a fire that's out be recorded as joining one that takes over its ground?** Today it stays
+  `out`, with no link to the other, even if a late report or a new policy shows that it never was out.
+- **How is a commander removed?** Today none can be, so one who leaves, or whose password is stolen,
+  keeps full access. A rank above commander, or a setting at startup, could dismiss one.
+- **How large may the map get, and should a patrol have a quota?** Today there's no bound, and README.md
+  says what slows down or is refused. Going further means archiving old seasons, or indexing by area.
 
 ## What must always hold
 1. A square is never called out until it has the required clear checks, all later than its last sign

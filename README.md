@@ -47,7 +47,8 @@ other sign, such as smoke or hot ground) or `clear`. Only `seen_at` orders the o
 
 A fire is a group of burning, smoldering or cooling squares that touch, by a side or a corner. When
 fires join, the largest keeps its name. When one splits, its largest piece does. If a fire is out and
-its ground turns out to be burning again, it's rekindled under the same name.
+its ground turns out to be burning again, it's rekindled under the same name, unless that ground
+touches a fire that's active.
 
 ## API
 
@@ -137,6 +138,10 @@ transaction, which other writes wait for. These were measured on four cores:
 | An upload of 1,000 observations | 30 ms, and 50 ms more if any square goes out | 30 ms, and 0.5 s more |
 | Cutting it in half, or joining the halves | 1 s | 11 s |
 | A policy that ends or reopens all of it | 2.5 s | 30 s |
+| A district's first download, or a later one, if that fire is overdue elsewhere | 0.1 s, or 0.05 s | 1 s, or 0.5 s |
 | Peak memory | 150 MB | 1.1 GB |
 
 A change that needs over a minute of CPU or 1 GiB, or writes over 64 MiB, is refused and saves nothing.
+A policy that would end a fire of 1,500,000 squares gets 413. With 1,000,000 squares overdue elsewhere,
+about a quarter of 400 simultaneous requests for due places get 503. An upload reads the whole history of
+each square that it adds to, which takes 0.15 s for 300,000 observations.
