@@ -1,22 +1,21 @@
+import ./evidence { Finding }
 import ./fire_map { Sighting }
 import ./state { Policy }
 
-// Makes one upload for each picture of a row of squares, a day apart. A # is flames, and a c is a
-// clear check, of which one is enough.
+// Makes one upload for each picture of some squares, a day apart. A # is flames, and a c is a clear
+// check, of which one is enough. A / starts the next row.
 fn after_uploads(pictures: [Str]) -> State {
   var state = State.new()
   state.policy.required_checks = 1
   for day, picture in pictures {
     var sightings = List<Sighting>()
     seen_at = Moment.epoch() + 24h * day
-    for x, byte in picture.bytes {
-      if byte == '.' { continue }
-      sightings.push(Sighting {
-        x,
-        y: 0,
-        seen_at,
-        finding: if byte == '#' { :burning } else { :clear },
-      })
+    for y, row in picture.split('/').list() {
+      for x, byte in row.bytes {
+        if byte == '.' { continue }
+        finding: Finding = if byte == '#' { :burning } else { :clear }
+        sightings.push(Sighting { x, y, seen_at, finding })
+      }
     }
 
     _ = fire_map.record(edit state, sightings, "ani", seen_at)
@@ -25,11 +24,11 @@ fn after_uploads(pictures: [Str]) -> State {
   state
 }
 
-// Shows the id of each square's fire, and then the history.
+// Shows the id of each square's fire in the top row, and then the history.
 fn outcome(pictures: [Str]) -> Text {
   state = after_uploads(pictures)
   var text = ""
-  for x in 0..pictures[0].size {
+  for x in 0..pictures[0].cut('/').0.size {
     text.add(if state.square(Position { x, y: 0 }).fire is some(id) { "{id}" } else { "." })
   }
 
@@ -83,13 +82,19 @@ test "only the piece of a fire that reaches another one joins it" {
     == "111.2222, 1 started, 2 started, 3 split from 1, 3 joined 2"
 }
 
-test "a fire that's cut and reconnected in one upload hasn't split" {
-  var state = after_uploads(["###"])
-  now = Moment.epoch() + 24h
-  cut = Sighting { x: 1, y: 0, seen_at: now, finding: :clear }
-  bridge = Sighting { x: 1, y: 1, seen_at: now, finding: :burning }
-  _ = fire_map.record(edit state, [cut, bridge], "ani", now)
-  expect state.fire_size(1) == 3 and state.events.size() == 1
+test "a piece that has only just split off gives way to a smaller fire that has a name" {
+  expect outcome(["######.#", "...c..#."])
+    == "111.2222, 1 started, 2 started, 3 split from 1, 3 joined 2"
+}
+
+test "a fire that's cut and reconnected in one upload hasn't split, even if that's by another fire" {
+  expect outcome(["###", ".c./.#."]) == "1.1, 1 started"
+  expect outcome(["###/.../###", ".c./#.#"]) == "1.1, 1 started, 2 started, 2 joined 1"
+}
+
+test "ground that catches behind a fire as it joins another splits from that one" {
+  expect outcome([".##.###", "#c.#..."])
+    == "3.11111, 1 started, 2 started, 2 joined 1, 3 split from 1"
 }
 
 test "a name stays on its own ground, however much catches beside the ground that goes out" {
