@@ -37,6 +37,7 @@ pub fn record(edit state: State, sightings: [Sighting], reporter: Str, now: Mome
   claim state.keeps_reports_of(old state)
   claim has_just_added(state, old state, sightings)
   claim state.policy == (old state).policy
+  claim state.keeps_history_of(old state)
   claim state.queues_edits_since(old state)
   claim if (old state).is_valid() { state.is_valid() and state.queues_news_since(old state) }
 
@@ -117,6 +118,7 @@ fn summarize_square(edit state: State, position: Position) {
 // Applies a policy to the whole map, as if it had always been in force.
 pub fn set_policy(edit state: State, policy: Policy, now: Moment) {
   claim state.policy == policy
+  claim state.keeps_history_of(old state)
   claim state.queues_edits_since(old state)
   claim if (old state).is_valid() { state.is_valid() and state.queues_news_since(old state) }
 

@@ -169,6 +169,13 @@ pub spec fn State.keeps_reports_of(self, was: State) -> Bool {
   }
 }
 
+// Every event that `was` had is as it was.
+pub spec fn State.keeps_history_of(self, was: State) -> Bool {
+  every number: Int {
+    was.events.row(number) is none or identical(@events.row(number), was.events.row(number))
+  }
+}
+
 pub spec fn State.has_right_keys(self) -> Bool {
   every key: ReportKey {
     if @reports.row(key) is some(report) { report.finding.name == key.2 }

@@ -2,9 +2,10 @@
 import ./grid { Position }
 import ./state { Fire, FireChange, FireEvent, FireId, FireStatus, Square, State }
 
-// Tracking leaves the evidence alone, and puts each square that it edits in line for download.
+// Tracking leaves the evidence and past events alone, and puts each square that it edits in line
+// for download.
 spec fn only_moves_fires(state: State, was: State) -> Bool {
-  state.has_evidence_of(was) and state.queues_edits_since(was)
+  state.has_evidence_of(was) and state.keeps_history_of(was) and state.queues_edits_since(was)
 }
 
 // Brings the fires up to date, given each square whose state may have changed.
