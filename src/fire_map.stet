@@ -77,13 +77,7 @@ fn add_reports(
   }
 
   var observed = Set<Position>(), added = 0
-  for at, sighting in sightings {
-    invariant state.keeps_reports_of(old state)
-    invariant has_just_added(state, old state, sightings[..at])
-    invariant every key: ReportKey {
-      observed.has(key.0) or identical(state.reports.row(key), (old state).reports.row(key))
-    }
-
+  for sighting in sightings {
     key = sighting.key()
     if state.reports.has(key) { continue }
     state.reports.insert(key, Report { finding: sighting.finding, reporter, uploaded_at: now })

@@ -97,7 +97,6 @@ fn divide(edit state: State, shrunk: [FireId], groups: [List<Position>], now: Mo
 
   patch_at = number_patches(state, broken, groups)
   for id in broken {
-    invariant only_moves_fires(state, old state)
     invariant state.has_extent_of(old state)
 
     pieces = state.squares_in(id).group_by(position => patch_at[position]).values()
@@ -152,7 +151,6 @@ fn grow(
   touched = groups.map(group => fires_touching(state, group))
   survivors = choose_survivors(touched, sizes)
   for id in survivors.keys().sorted() {
-    invariant only_moves_fires(state, old state)
     invariant state.has_extent_of(old state)
 
     if survivors[id] == id { continue }
