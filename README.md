@@ -122,11 +122,12 @@ choosing the squares for a download, or writing a reply.
 The rules that are proved for every route are checked then too, on the rows that a change affects.
 
 **Only tested:** which fire keeps its name, rekindling, that no other event is recorded without cause,
-paging through a download, and due places. Random uploads and policies are compared with a slow model that
-gives every field of a square, the exact fires and events, and the due places in order. That's done on
-the code itself, and through the HTTP API with crashes and restored backups. There the lists of fires and events are read
-back too, and so is each accepted observation, with who sent it first and when. Examples cover names,
-who may call each route, simultaneous uploads, and crashes and disk faults during an upload.
+paging through a download, and due places. Random uploads and policies are compared with a slow model
+that gives every field of a square, the exact fires and events, and the due places in order. That's done
+on the code itself, and through the HTTP API with crashes. There the lists of fires and events are read
+back too, and so is each accepted observation, with who sent it first and when. Downloads are also
+compared through restored backups. Examples cover names, who may call each route, simultaneous uploads,
+and crashes and disk faults during an upload.
 
 ## Size
 
