@@ -2,27 +2,11 @@
 
 ## Open questions
 The brief is silent on these. Each says what the program does until the owner decides.
-- **Should clear checks have to be some time apart?** Today any two at different times count as two,
-  even a minute apart. Checks of one square at the very same time count as one, whoever made them.
-- **Should a new number of checks apply to ground that's already out?** Today it applies to the whole
-  map at once, so raising it reopens every square that has too few, however old its fire is.
-- **Should fire history be rewritten when a late observation arrives?** Today it isn't. It records
-  what the map showed and when, so a name that was given out keeps its meaning. Square states, and
-  which squares share a fire, don't depend on upload order, but names and history do.
-- **Should a mistaken observation be withdrawable?** Today none is. A false sign of burning is
-  cleared by checks, and a false check is undone by reporting a later sign of burning.
-- **Should a patrol be confined to its district?** Today anyone who is signed in may report on, and
-  read, any square, since fires cross borders. A patrol's district chooses what it downloads.
-- **Is a rectangle enough for a district?** Today each is one rectangle, and they may overlap.
 - **Is five minutes the right allowance for a fast clock?** Today a check dated four minutes ahead counts
   as later than flames that are seen just after it arrives, and can leave them shown as out. With no
   allowance, a phone that's a second fast would have its whole upload refused, and have to retry.
 - **Should a fire that's out be recorded as joining one that takes over its ground?** Today it stays
   `out`, with no link to the other, even if a late report or a new policy shows that it never was out.
-- **How is a commander removed?** Today none can be, so one who leaves, or whose password is stolen,
-  keeps full access. A rank above commander, or a setting at startup, could dismiss one.
-- **How large may the map get, and should a patrol have a quota?** Today there's no bound, and README.md
-  says what slows down or is refused. Going further means archiving old seasons, or indexing by area.
 
 ## What must always hold
 1. A square is never called out until it has the required clear checks, all later than its last sign
@@ -36,8 +20,21 @@ The brief is silent on these. Each says what the program does until the owner de
    if the server is restored from a backup.
 6. An observation that was accepted is never lost or altered.
 7. Only a commander decides how many checks are needed.
+8. Only a commander of higher rank dismisses a commander, who then can do nothing.
 
 ## Other rules
+- Checks at different times count separately, however close together. Checks of one square at the very
+  same time count as one, whoever made them.
+- The number of checks applies to the whole map at once, so raising it reopens every square that has
+  too few, however old its fire is.
+- History isn't rewritten when a late observation arrives. It records what the map showed and when, so
+  names and history depend on upload order, though square states and which squares share a fire don't.
+- An observation can't be withdrawn. A false sign of burning is cleared by checks, and a false check is
+  undone by reporting a later sign of burning.
+- Anyone who is signed in may report on, and read, any square. A patrol's district only chooses what it
+  downloads.
+- A district is one rectangle, and districts may overlap.
+- There's no quota, and no bound on the map's size. README.md says what slows down or is refused.
 - An observation is refused, with the rest of its upload, if it's dated before 1990 or over five
   minutes ahead of the server's clock. A wrong date could leave burning ground shown as out.
 - A check at the very time of a sign of burning doesn't count, and flames outrank smoldering in a tie.
@@ -66,4 +63,7 @@ The brief is silent on these. Each says what the program does until the owner de
 - A restore loses all that came after its backup, and the names of later fires are given out again.
 - A district can't be removed, and a dismissed patrol's name can't be used again.
 - A commander chooses a patrol's first password, and can reset it, so could log in as that patrol.
-  Commanders can't dismiss one another.
+- A commander's rank, from 1 to 100, is set when they're added and never changes. Those who were added
+  before there were ranks have rank 1. It only decides whom they may dismiss.
+- A dismissed commander's name can't be used again, even at startup. Their observations, policy,
+  districts and patrols stay.
