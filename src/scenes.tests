@@ -32,6 +32,21 @@ pub fn seen(x: Int, y: Int, day: Int, finding: Str) -> Text {
     + "\"finding\":\"{finding}\"}"
 }
 
+// The same at a given time in September 2026, such as "01T09:04:00".
+pub fn seen_at(x: Int, y: Int, time: Str, finding: Str) -> Text {
+  json.object()
+    .put("x", x)
+    .put("y", y)
+    .put("seen_at", "2026-09-{time}Z")
+    .put("finding", finding)
+    .finish()
+}
+
+pub fn require_checks(commander: TestClient, checks: Int) {
+  body = json.object().put("required_checks", checks).finish()
+  expect commander.patch("/policy", body).status() == 200
+}
+
 pub fn try_upload(client: TestClient, observations: [Text]) -> Reply {
   client.post("/observations", `{"observations":[` + observations.join(",") + "]}")
 }

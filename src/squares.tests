@@ -1,6 +1,9 @@
 import tasks
 import server/scenarios
-import ./scenes { log_in, seen, state_at, try_upload, upload, with_server }
+import ./scenes {
+  add_patrol, log_in, require_checks, seen, seen_at, siak, state_at, try_upload, upload,
+  with_server,
+}
 
 with scenarios
 
@@ -26,6 +29,38 @@ test "a square goes out after three checks, and a late report of smoke reopens i
     expect first.text_at("observations.1.reporter") == "dewi"
     rest = dewi.get("/squares/4/5/observations?from={first.text_at("next")}")
     expect rest.int_at("observations.size") == 3
+  })
+}
+
+test "a check from a fast phone doesn't hide flames, whichever arrives first" {
+  with_server(() => {
+    dewi = log_in("dewi")
+    require_checks(dewi, 1)
+    reports = [seen_at(1, 1, "01T09:04:00", "clear"), seen_at(1, 1, "01T09:00:00", "burning")]
+    first = each(0, 1)
+    upload(dewi, [reports[first]])
+    upload(dewi, [reports[1 - first]])
+
+    square = dewi.get("/squares/1/1")
+    expect square.text_at("state") == "burning" and square.text_at("fire.name") == "Ramin 1"
+    expect square.int_at("clear_checks") == 0
+    expect square.text_at("last_seen_at") == "2026-09-01T09:04:00.000Z"
+    expect dewi.get("/squares/1/1/observations").int_at("observations.size") == 2
+  })
+}
+
+test "a check counts once it's more than five minutes after the last sign" {
+  with_server(() => {
+    (ani, _) = add_patrol("ani", "siak", siak)
+    upload(ani, [seen_at(1, 1, "01T09:00:00", "smoldering")])
+    upload(ani, [seen_at(1, 1, "01T09:05:00", "clear")])
+    expect state_at(ani, 1, 1) == "smoldering"
+    expect ani.get("/squares/1/1").int_at("clear_checks") == 0
+    expect ani.get("/due").int_at("places.0.checks_needed") == 3
+
+    upload(ani, [seen_at(1, 1, "01T09:05:01", "clear")])
+    expect state_at(ani, 1, 1) == "cooling"
+    expect ani.get("/squares/1/1").int_at("clear_checks") == 1
   })
 }
 
