@@ -6,7 +6,7 @@ import server/scenarios { TestClient, kill, start, wait }
 import ./evidence { Finding, SquareState }
 import ./fire_map { Sighting }
 import ./grid { Position }
-import ./model { Ground, Model }
+import ./model { Ground, Model, random_offset }
 import ./scenes { add_patrol, back_up, log_in, restore, try_upload, upload, with_server }
 
 // The replies are declared again here, so that renaming a field in a route is noticed.
@@ -223,7 +223,7 @@ fn random_sighting(edit rng: random.Rng, step: Int) -> Sighting {
   Sighting {
     x: rng.below(5),
     y: rng.below(2),
-    seen_at: opening_time - 1h * (30 - step - rng.below(6)),
+    seen_at: opening_time - 1h * (30 - step - rng.below(6)) + random_offset(edit rng),
     finding: findings[rng.below(findings.size)],
   }
 }

@@ -77,10 +77,10 @@ spec fn signs(observations: [Observation]) -> [Observation] {
   observations.filter(it => it.finding is not :clear)
 }
 
-// Whether the square was found clear at this time, which is later than every sign of burning.
+// Whether the square was found clear at this time, over five minutes after every sign of burning.
 spec fn is_check(observations: [Observation], time: Moment) -> Bool {
   (any it in observations { it.finding is :clear and it.seen_at == time })
-    and every it in observations { it.finding is :clear or it.seen_at < time }
+    and every it in observations { it.finding is :clear or time - it.seen_at > 5m }
 }
 
 // Each such time, once.
@@ -151,13 +151,14 @@ pub proof fn summary_is_unique(summary: Evidence, observations: [Observation]) {
 }
 
 // The harm: a crew is told that ground is safe, though nobody has looked since it was seen burning.
+// A phone that's five minutes fast can date an earlier look that much after the sign.
 pub proof fn unanswered_sign_is_on_fire(
   observations: [Observation],
   sign: Observation,
   required: RequiredChecks,
 ) {
   require observations.has(sign), sign.finding is not :clear
-  require every it in observations { it.seen_at <= sign.seen_at }
+  require every it in observations { it.seen_at <= sign.seen_at + 5m }
 
   claim summarize(observations).state(required) is :burning | :smoldering
 }

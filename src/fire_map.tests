@@ -2,7 +2,7 @@
 import random
 import server/saved_state
 import ./grid { Area }
-import ./model { Ground, Model, label_by_paths }
+import ./model { Ground, Model, label_by_paths, random_offset }
 import ./state { commander_role, District, FireId }
 import ./sync
 import ./views { SquareView }
@@ -116,7 +116,7 @@ fn expect_same_due_places(state: State, model: Model, now: Moment, limit: Int) {
   expect due.sorted() == model.due(now).filter(((_, at)) => is_in_district(at))
 }
 
-// Observations are a whole number of days old, so these make places fall due just as they're
+// Many observations are a whole number of days old, so these make places fall due just as they're
 // listed.
 const intervals: List<Int> = [1, 24, 25, 72, 8_760]
 const delays: List<Duration> = [0s, 1h - 1ms, 1h, 24h - 1ms, 24h, 8_760h]
@@ -130,7 +130,8 @@ fn random_sighting(edit rng: random.Rng) -> Sighting {
   }
 
   day = rng.below(last_day + 1)
-  seen_at = on_day(if finding is :clear { day } else { rng.below(day + 1) })
+  seen_at =
+    on_day(if finding is :clear { day } else { rng.below(day + 1) }) + random_offset(edit rng)
   Sighting { x: rng.below(width), y: rng.below(height), seen_at, finding }
 }
 

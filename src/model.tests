@@ -1,5 +1,6 @@
 // A slow model of the map, for tests to compare it with. It's written from README.md and NOTES.md,
 // and uses the program's types but calls none of its code.
+import random
 import ./evidence { Finding, SquareState }
 import ./fire_map { Sighting }
 import ./grid { Position }
@@ -14,6 +15,11 @@ pub data Model {
   fire_count: Int = 0,
   history: List<(Int, FireChange, Moment)> = [],
 }
+
+// For random observations, so that some are just either side of five minutes apart.
+const offsets: List<Duration> = [0s, 0s, 0s, 0s, 1ms, 4m, 5m, 5m + 1ms]
+
+pub fn random_offset(edit rng: random.Rng) -> Duration { offsets[rng.below(offsets.size)] }
 
 // What a square's observations say about it.
 pub data Ground {
@@ -34,6 +40,8 @@ pub fn Model.ground(self, at: Position) -> Ground {
       ground.state = if found.has(:burning) { :burning } else { :smoldering }
       ground.last_burning_at = time
       ground.clear_checks = 0
+    } else if ground.last_burning_at is some(sign) and time <= sign + 5m {
+      continue
     } else {
       ground.clear_checks += 1
       ground.state = match ground.state {

@@ -3,7 +3,7 @@ import error
 import json { Json }
 import server/http { Request, Response, SignedIn }
 import server/verbs { Verbs }
-import ./evidence { Finding }
+import ./evidence { Finding, Observation, RequiredChecks }
 import ./fire_map { Sighting }
 import ./grid { Coordinate, Position }
 import ./paging { PageQuery }
@@ -28,6 +28,22 @@ const earliest_time = Moment.from_seconds(631_152_000)
 
 fn is_believable(seen_at: Moment, now: Moment) -> Bool {
   earliest_time <= seen_at <= now + max_clock_lead
+}
+
+// However fast a clock is let be, nothing that was accepted by `now` hides what's seen from then
+// on.
+pub proof fn accepted_checks_never_hide_later_signs(
+  accepted: [Observation],
+  now: Moment,
+  sign: Observation,
+  required: RequiredChecks,
+) {
+  require every it in accepted { is_believable(it.seen_at, now) }
+  require sign.finding is not :clear, sign.seen_at >= now
+
+  claim evidence.summarize(accepted + [sign]).state(required) is :burning | :smoldering
+
+  evidence.unanswered_sign_is_on_fire(accepted + [sign], sign, required)
 }
 
 type Sightings = List<Sighting>
