@@ -2,15 +2,12 @@
 
 ## Open questions
 The brief is silent on these. Each says what the program does until the owner decides.
-- **Is five minutes the right allowance for a fast clock?** Today a check dated four minutes ahead counts
-  as later than flames that are seen just after it arrives, and can leave them shown as out. With no
-  allowance, a phone that's a second fast would have its whole upload refused, and have to retry.
 - **Should a fire that's out be recorded as joining one that takes over its ground?** Today it stays
   `out`, with no link to the other, even if a late report or a new policy shows that it never was out.
 
 ## What must always hold
-1. A square is never called out until it has the required clear checks, all later than its last sign
-   of burning. Sending a check twice doesn't make it two.
+1. A square is never called out until it has the required clear checks, all dated more than five
+   minutes after its last sign of burning. Sending a check twice doesn't make it two.
 2. Ground that nobody has visited is never shown as clear.
 3. The same observations give the same square states, in whatever order and batches they arrive.
 4. Every square that has burned and isn't out is in exactly one fire, along with just the squares
@@ -37,7 +34,7 @@ The brief is silent on these. Each says what the program does until the owner de
 - There's no quota, and no bound on the map's size. README.md says what slows down or is refused.
 - An observation is refused, with the rest of its upload, if it's dated before 1990 or over five
   minutes ahead of the server's clock. A wrong date could leave burning ground shown as out.
-- A check at the very time of a sign of burning doesn't count, and flames outrank smoldering in a tie.
+- Flames outrank smoldering that's seen at the same time.
 - Ground that has never shown a sign of burning is clear after one check, and is never due. Its
   `clear_checks` counts all of its checks.
 - An observation that two patrols both send is kept once, under the name of the first.

@@ -41,9 +41,14 @@ other sign, such as smoke or hot ground) or `clear`. Only `seen_at` orders the o
 |-|-|
 | `unvisited` | Nobody has reported on it |
 | `clear` | It has been visited, and has never shown a sign of burning |
-| `burning`, `smoldering` | That was its last sign, and it has had no clear check since |
-| `cooling` | It has had clear checks since its last sign, but not enough |
-| `out` | It has had the required clear checks, all later than its last sign |
+| `burning`, `smoldering` | That was its last sign, and no clear check counts yet |
+| `cooling` | It has clear checks that count, but not enough |
+| `out` | It has the required clear checks |
+
+A phone's clock may be up to five minutes fast. So on ground that has burned, a clear check counts only
+if it's dated more than five minutes after the last sign of burning. One that doesn't count is still
+kept and listed, and can be the square's `last_seen_at`. **A clock that's further wrong can still
+mislead,** by dating a check after flames that really came later, so keep phones' clocks right.
 
 A fire is a group of burning, smoldering or cooling squares that touch, by a side or a corner. When
 fires join, the largest keeps its name. When one splits, its largest piece does. If a fire is out and
@@ -87,13 +92,15 @@ If the server is restored from a backup, a patrol that had downloaded from a lat
 ## How sure it is
 
 **Proved,** for any list of one square's observations:
-- It's out exactly when it has burned and has the required clear checks, at different times, all later
-  than every sign of burning. With fewer, it's still on fire.
+- It's out exactly when it has burned and has the required clear checks, at different times, all more
+  than five minutes after every sign of burning. With fewer, it's still on fire.
 - It's unvisited exactly when it has no observations, and clear exactly when it has some and all are clear.
 - Reordering or repeating the observations doesn't change its state.
+- A sign of burning leaves it burning or smoldering if its other observations had all passed the
+  upload's test of dates by the time that the sign is dated.
 
 **Proved for every route,** including any that's added later:
-- Each square's stored summary is that of all its stored observations. So the three rules above hold
+- Each square's stored summary is that of all its stored observations. So the rules above hold
   of the state that's worked out for a reply, under the current policy.
 - A square is in a fire exactly while it's on fire.
 - A square whose state, fire, times or count of checks changes is placed after every cursor that was

@@ -11,12 +11,16 @@ pub const max_required_checks = 100
 
 pub type RequiredChecks = Int where 1 <= it <= max_required_checks
 
+// How fast a device's clock may be. A check that's dated no more than this after a sign of burning
+// may really have come before it, so it doesn't count.
+pub const max_clock_lead = 5m
+
 // A summary of a square's observations. The default is that of ground that nobody has visited.
 pub data Evidence {
   last_seen_at: Moment? = none,
   last_sign_at: Moment? = none,  // the last sign of burning
   had_flames: Bool = false,      // at that last sign
-  clear_checks: Size = 0,        // at different times, all later than that sign
+  clear_checks: Size = 0,        // at different times, all surely later than that sign
 }
 
 // `clear` ground has never shown a sign of burning. A `cooling` square has some of the checks that
@@ -39,16 +43,16 @@ pub fn summarize(observations: [Observation]) -> Evidence {
   last_seen_at = observations.map(it => it.seen_at).max()
   last_sign_at = observations.filter(it => it.finding is not :clear).map(it => it.seen_at).max()
   had_flames = observations.any(it => it.finding is :burning and last_sign_at == it.seen_at)
-  checks = observations.filter(it => it.finding is :clear and is_after(it.seen_at, last_sign_at))
+  checks =
+    observations.filter(it => it.finding is :clear and is_surely_after(it.seen_at, last_sign_at))
   check_times = Set.of(checks.map(it => it.seen_at))
   prove every time: Moment { check_times.has(time) == is_check(observations, time) }
   proof same_times_same_size(check_times.keys(), times_of_checks(observations))
   Evidence { last_seen_at, last_sign_at, had_flames, clear_checks: check_times.size }
 }
 
-// A check at the very time of a sign isn't after it.
-fn is_after(time: Moment, sign_at: Moment?) -> Bool {
-  if sign_at is some(sign) { time > sign } else { true }
+fn is_surely_after(time: Moment, sign_at: Moment?) -> Bool {
+  if sign_at is some(sign) { time - sign > max_clock_lead } else { true }
 }
 
 pub fn Evidence.state(self, required: RequiredChecks) -> SquareState {

@@ -3,7 +3,7 @@ import error
 import json { Json }
 import server/http { Request, Response, SignedIn }
 import server/verbs { Verbs }
-import ./evidence { Finding, Observation, RequiredChecks }
+import ./evidence { Finding, max_clock_lead, Observation, RequiredChecks }
 import ./fire_map { Sighting }
 import ./grid { Coordinate, Position }
 import ./paging { PageQuery }
@@ -18,32 +18,29 @@ pub fn add_routes(edit router: http.Router<Text>) {
 
 const max_upload_size = 1_000
 
-// How fast a device's clock may be. A check that's dated in the future would count as later than a
-// fire that's seen today, and a sign of burning would keep its square from ever going out.
-const max_clock_lead = 5m
-
 // The start of 1990. A clock that was never set says 1970 or 1980, and a fire that it dated would
 // count as earlier than every check, and leave its square out.
 const earliest_time = Moment.from_seconds(631_152_000)
 
+// A check that's dated further ahead would count as later than a fire that's seen today, and a sign
+// of burning would keep its square from ever going out.
 fn is_believable(seen_at: Moment, now: Moment) -> Bool {
   earliest_time <= seen_at <= now + max_clock_lead
 }
 
-// However fast a clock is let be, nothing that was accepted by `now` hides what's seen from then
-// on.
+// Whatever lead a clock is allowed, nothing that was accepted by `now` hides a later sign.
 pub proof fn accepted_checks_never_hide_later_signs(
-  accepted: [Observation],
+  observations: [Observation],
   now: Moment,
   sign: Observation,
   required: RequiredChecks,
 ) {
-  require every it in accepted { is_believable(it.seen_at, now) }
-  require sign.finding is not :clear, sign.seen_at >= now
+  require observations.has(sign), sign.finding is not :clear, sign.seen_at >= now
+  require every it in observations { it == sign or is_believable(it.seen_at, now) }
 
-  claim evidence.summarize(accepted + [sign]).state(required) is :burning | :smoldering
+  claim evidence.summarize(observations).state(required) is :burning | :smoldering
 
-  evidence.unanswered_sign_is_on_fire(accepted + [sign], sign, required)
+  evidence.unanswered_sign_is_on_fire(observations, sign, required)
 }
 
 type Sightings = List<Sighting>
