@@ -32,6 +32,11 @@ In another shell, draw a district, add a patrol, and report a fire:
 
 That shows two squares of the fire "Ramin 1", one cooling and one smoldering. Both are due.
 
+**Upgrading from a release without the five-minute rule** (below): the first start applies that rule to
+every saved square, before it answers any request. That's one change to the map, with its events, and
+phones download it like any other. Take a backup first, since the earlier release can't open the data
+afterward.
+
 ## Squares and fires
 
 A square is an `x` and a `y` from 0 to 999,999. A finding is `burning` (flames), `smoldering` (any

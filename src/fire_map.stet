@@ -43,23 +43,27 @@ pub fn record(edit state: State, sightings: [Sighting], reporter: Str, now: Mome
 
   (observed, added) = add_reports(edit state, sightings, reporter, now)
   positions = observed.keys()
-  spec reported = state
-  for at, position in positions {
-    invariant identical(state.reports, reported.reports)
-    invariant state.queues_edits_since(reported)
-    invariant if reported.has_right_keys() {
-      every i in 0..at { state.is_summarized(positions[i]) }
-    }
-
-    invariant every other: Position {
-      if not positions.has(other) { state.square(other) == reported.square(other) }
-    }
-
-    summarize_square(edit state, position)
-  }
-
+  summarize_squares(edit state, positions)
   tracking.update_fires(edit state, positions, now)
   added
+}
+
+// Works out every square again from its observations, whatever an earlier release made of them.
+pub fn recount_checks(edit state: State, now: Moment) {
+  claim identical(state.reports, (old state).reports)
+  claim state.policy == (old state).policy
+  claim state.keeps_history_of(old state)
+  claim state.queues_edits_since(old state)
+  claim if (old state).has_a_square_for_each_report() and (old state).has_right_keys() {
+    state.is_valid()
+  }
+
+  claim if (old state).is_valid() { state.is_valid() }
+  claim state.queues_news_since(old state)
+
+  positions = state.squares.all().keys()
+  summarize_squares(edit state, positions)
+  tracking.update_fires(edit state, positions, now)
 }
 
 // Saves the observations that are new, and returns their squares and their number.
@@ -86,6 +90,32 @@ fn add_reports(
   }
 
   (observed, added)
+}
+
+fn summarize_squares(edit state: State, positions: [Position]) {
+  claim identical(state.reports, (old state).reports)
+  claim state.queues_edits_since(old state)
+  claim if state.has_right_keys() {
+    every position in positions { state.is_summarized(position) }
+  }
+
+  claim every other: Position {
+    positions.has(other) or state.square(other) == (old state).square(other)
+  }
+
+  for at, position in positions {
+    invariant identical(state.reports, (old state).reports)
+    invariant state.queues_edits_since(old state)
+    invariant if state.has_right_keys() {
+      every i in 0..at { state.is_summarized(positions[i]) }
+    }
+
+    invariant every other: Position {
+      positions.has(other) or state.square(other) == (old state).square(other)
+    }
+
+    summarize_square(edit state, position)
+  }
 }
 
 // Starting again from all of a square's observations is what makes their order irrelevant.

@@ -1,6 +1,7 @@
 // Plays random uploads, policies and downloads on a small map, and compares it with a slow model.
 import random
 import server/saved_state
+import ./evidence { Evidence }
 import ./grid { Area }
 import ./model { Ground, Model, label_by_paths, random_offset }
 import ./state { commander_role, District, FireId }
@@ -202,4 +203,45 @@ test "fires that keep changing shape have the model's names and history" (seed: 
     expect_same_fires(state, model)
     expect_history_explains(before, state)
   }
+}
+
+// Saves an upload as an earlier release did, by taking each summary from a model with no margin.
+fn record_without_margin(edit state: State, edit model: Model, sightings: [Sighting]) {
+  now = on_day(last_day)
+  model.log.extend(sightings)
+  model.track_fires(now)
+  positions = add_reports(edit state, sightings, "ani", now).0.keys()
+  for at in positions {
+    Ground { last_seen_at, last_burning_at, clear_checks, .. } = model.ground(at)
+    had_flames = evidence.summarize(state.observations_of(at)).had_flames
+    summary = Evidence { last_seen_at, last_sign_at: last_burning_at, had_flames, clear_checks }
+    state.put_square(at, Square { ..state.square(at), evidence: summary })
+  }
+
+  tracking.update_fires(edit state, positions, now)
+}
+
+test "recounting an earlier release's map is one change, as in the model" (seed: u64) {
+  set_time_limit(120s)
+  var rng = random.new(seed), state = State.new(), phone = Phone {}
+  var model = Model { required: rng.below(2) + 1, margin: 0s }
+  state.policy.required_checks = model.required
+  for _ in 0..8 {
+    sightings = List.filled_by(rng.below(12), _ => Sighting {
+      ..random_sighting(edit rng),
+      seen_at: on_day(0) + 1m * rng.below(12),
+    })
+
+    record_without_margin(edit state, edit model, sightings)
+    for _ in 0..rng.below(3) { phone.download(state, model) }
+  }
+
+  before = copy state
+  recount_checks(edit state, on_day(last_day + 1))
+  model.margin = 5m
+  model.track_fires(on_day(last_day + 1))
+  expect_rules_hold(before, state)
+  expect_same_map(state, model)
+  expect_same_fires(state, model)
+  for _ in all_positions() { phone.download(state, model) }
 }

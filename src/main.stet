@@ -17,6 +17,7 @@ import ./patrols
 import ./policy
 import ./squares
 import ./state { commander_role, database }
+import ./upgrade
 
 fn add_routes(edit router: http.Router<Text>) {
   accounts.add_routes(edit router)
@@ -41,7 +42,7 @@ pub fn main() {
 
   // Check the settings first, since opening the data may upgrade it, and that can't be undone.
   http_config.validate(host)
-  with saved_state.Store = database.open() {
+  with saved_state.Store = upgrade.open_database() {
     members.add_admin_from_env("COMMANDER_NAME", "COMMANDER_PASSWORD", database, commander_role)
     cores.each(config.core_count(port), _ => {
       http.serve(

@@ -10,6 +10,7 @@ pub data Model {
   log: List<Sighting> = [],
   required: Int = 3,
   revisit_hours: Int = 24,
+  margin: Duration = 5m,  // after a sign of burning, in which checks don't count
   fire_at: Map<Position, Int> = Map(),
   last_fire_at: Map<Position, Int> = Map(),  // the fire that each square last went out in
   fire_count: Int = 0,
@@ -40,7 +41,7 @@ pub fn Model.ground(self, at: Position) -> Ground {
       ground.state = if found.has(:burning) { :burning } else { :smoldering }
       ground.last_burning_at = time
       ground.clear_checks = 0
-    } else if ground.last_burning_at is some(sign) and time <= sign + 5m {
+    } else if ground.last_burning_at is some(sign) and time <= sign + @margin {
       continue
     } else {
       ground.clear_checks += 1

@@ -87,6 +87,7 @@ pub Policy is Json
 
 pub type State {
   pub policy: Policy = Policy {},
+  pub has_recounted_checks: Bool = false,  // See upgrade.stet.
   pub readonly revision: Int = 0,  // how many times any square has changed
   pub readonly version: Text = "",  // Unlike a revision, this isn't used again after a restore.
   pub readonly past_versions: store.Table<Text, Int> = store.Table(),  // each with its revision
@@ -182,6 +183,10 @@ pub spec fn State.has_right_keys(self) -> Bool {
   }
 }
 
+pub spec fn State.has_a_square_for_each_report(self) -> Bool {
+  every key: ReportKey { @reports.row(key) is none or @squares.row(key.0) is not none }
+}
+
 pub spec fn State.has_observation(self, position: Position, it: Observation) -> Bool {
   @reports.row((position, it.seen_at, it.finding.name)) is not none
 }
@@ -266,6 +271,7 @@ pub State is saved_state.Stored {
     // A new table won't compile until it's listed here.
     State {
       policy,
+      has_recounted_checks: _,
       revision,
       version: _,
       past_versions: _,

@@ -1,0 +1,69 @@
+import server/scenarios { TestClient, kill, start }
+import ./main
+import ./scenes { log_in, state_at }
+
+// The last release before the five-minute rule saved these files. Its commander, dewi, required one
+// check. The patrol ani, of siak, reported (0,0) burning at 09:00 and clear at 09:02 on 1 September
+// 2026, so "Ramin 1" went out, and then downloaded the district and got this cursor.
+const old_data = embed "../test/old_data/"
+const old_cursor = "0664766d794ea87f8ddc0e59804751a20664766d79c3d83e05b4171c6e3d396d-4"
+
+// That data is on the disk from the outset, where a power failure can't undo putting it there.
+fn with_old_data(scene: fn()) {
+  paths = old_data.map(((name, _)) => "old/{name}")
+  scenarios.run(
+    main.main,
+    files: List.filled_by(paths.size, i => (paths[i][..], old_data[i].1)),
+    scene,
+  )
+}
+
+// A scene can't check a real password's hash, so this adds the commander budi.
+fn deploy() {
+  start(["DATA=old", "COMMANDER_NAME=budi", "COMMANDER_PASSWORD=budi password"])
+}
+
+fn log_in_as_ani() -> TestClient {
+  budi = log_in("budi")
+  id = budi.get("/patrols").text_at("patrols.0.id")
+  expect budi.put("/patrols/{id}/password", `{"password":"ani password"}`).status() == 204
+  log_in("ani")
+}
+
+fn expect_rekindled_once(ani: TestClient) {
+  expect state_at(ani, 0, 0) == "burning"
+  history = ani.get("/events")
+  expect history.int_at("events.size") == 3
+  expect [0, 1, 2].map(i => history.text_at("events.{i}.kind"))
+    == ["rekindled", "went_out", "started"]
+  expect history.text_at("events.0.fire.name") == "Ramin 1"
+}
+
+test "the first start reopens a square that a fast phone put out, and phones hear of it"
+    with scenarios {
+  with_old_data(() => {
+    deploy()
+    ani = log_in_as_ani()
+    expect_rekindled_once(ani)
+    updates = ani.get("/updates?cursor={old_cursor}")
+    expect updates.json_at("is_fresh_start") == "false" and updates.int_at("squares.size") == 1
+    expect updates.text_at("squares.0.state") == "burning"
+    expect updates.text_at("due.places.0.fire.name") == "Ramin 1"
+
+    kill()
+    start([])
+    expect_rekindled_once(ani)
+    expect ani.get("/updates?cursor={updates.text_at("cursor")}").int_at("squares.size") == 0
+  })
+}
+
+test "whatever fails during the first start, the recount happens once" with scenarios {
+  set_time_limit(120s)
+  with_old_data(() => {
+    simulate(deploy)
+    expect scenarios.stored_rows("events").size == 3
+
+    deploy()  // A start on a full disk may have gone on without adding budi.
+    expect_rekindled_once(log_in("budi"))
+  })
+}
