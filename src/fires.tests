@@ -1,6 +1,6 @@
 import tasks
-import server/scenarios { kill, start }
-import ./scenes { log_in, seen, upload, with_server }
+import server/scenarios { TestClient, kill, start }
+import ./scenes { log_in, require_checks, seen, seen_at, upload, with_server }
 
 with scenarios
 
@@ -45,6 +45,54 @@ test "a fire is shown as out until it's rekindled" {
     expect dewi.get("/fires?status=out").json_at("fires") == "[]"
     history = dewi.get("/fires/1/events")
     expect [0, 1].map(i => history.text_at("events.{i}.kind")) == ["rekindled", "went_out"]
+  })
+}
+
+// Every event in words, oldest first.
+fn history_in_words(client: TestClient) -> List<Text> {
+  reply = client.get("/events")
+  List
+    .filled_by(reply.int_at("events.size"), i => {
+      words = "{reply.text_at("events.{i}.fire.name")} {reply.text_at("events.{i}.kind")}"
+      if reply.json_at("events.{i}.other_fire") == "null" { return words }
+      "{words} {reply.text_at("events.{i}.other_fire.name")}"
+    })
+    .reversed()
+}
+
+// Sends each x, day and finding as an upload of its own.
+fn upload_each(client: TestClient, findings: [(Int, Int, Str)]) {
+  for (x, day, finding) in findings { upload(client, [seen_at(x, 0, "0{day}T09:00:00", finding)]) }
+}
+
+test "a fire that's out joins the active one that takes over its ground" {
+  with_server(() => {
+    dewi = log_in("dewi")
+    require_checks(dewi, 1)
+    upload_each(dewi, [(0, 1, "burning"), (2, 1, "burning"), (2, 2, "clear")])
+    upload_each(dewi, [(1, 2, "burning"), (2, 3, "smoldering")])
+    expect history_in_words(dewi) == [
+      "Ramin 1 started",
+      "Jelutung 2 started",
+      "Jelutung 2 went_out",
+      "Jelutung 2 joined Ramin 1",
+    ]
+    expect dewi.get("/fires/2").text_at("status") == "joined"
+    expect dewi.get("/fires/2").text_at("joined_into.name") == "Ramin 1"
+    expect dewi.get("/fires/1").int_at("size") == 3
+  })
+}
+
+test "when a policy reopens two fires as one, the younger joins the older" {
+  with_server(() => {
+    dewi = log_in("dewi")
+    require_checks(dewi, 1)
+    upload_each(dewi, [(0, 1, "burning"), (0, 2, "clear"), (1, 2, "burning"), (1, 3, "clear")])
+    expect dewi.get("/fires?status=out").int_at("fires.size") == 2
+
+    require_checks(dewi, 2)
+    expect history_in_words(dewi)[4..] == ["Ramin 1 rekindled", "Jelutung 2 joined Ramin 1"]
+    expect dewi.get("/fires/1").int_at("size") == 2
   })
 }
 
