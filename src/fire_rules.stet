@@ -71,6 +71,31 @@ pub fn do_names_stay(before: State, after: State) -> Bool {
   })
 }
 
+// Whether no square that's on fire again leaves its old fire shown as out.
+pub fn are_old_fires_reopened(before: State, after: State) -> Bool {
+  retaken_ground(before, after).all(((old_fire, _)) => after.fire(old_fire).status is not :out)
+}
+
+// For the squares that are on fire again, the fire that each was last in, or the one which that had
+// joined before this change, and the fire that it's in now.
+fn retaken_ground(before: State, after: State) -> Set<(FireId, FireId)> {
+  var pairs = Set<(FireId, FireId)>()
+  _ = after.squares.all_changes(before.squares, (_, old_square, new_square) => {
+    if old_square?.fire is not none { return true }
+    (some(last), some(holder)) = (old_square?.former_fire, new_square?.fire) else return true
+    pairs.add((last, holder))
+    true
+  })
+
+  Set.of(pairs.map(((last, holder)) => (known_as(before, last), holder)))
+}
+
+fn known_as(state: State, id: FireId) -> FireId {
+  var current = id
+  while state.fire(current).status is :joined(into) { current = into }
+  current
+}
+
 // For each fire that lost squares, the fires that its squares are in now, which may include itself.
 fn heirs_of_fires(before: State, after: State) -> Map<FireId, Set<FireId>> {
   var heirs = Map<FireId, Set<FireId>>(), lost = Map<FireId, Int>()

@@ -381,6 +381,11 @@ pub State is saved_state.Stored {
     tx.guard_rule("a name stays on its own ground", fire_rules.do_names_stay(before, after))
 
     tx.guard_rule(
+      "a fire isn't left out when its old ground burns again",
+      fire_rules.are_old_fires_reopened(before, after),
+    )
+
+    tx.guard_rule(
       "a fire that has joined another stays joined",
       fires.all_old_rows(before.fires, fire => fire.status is not :joined(_)),
     )

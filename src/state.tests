@@ -278,6 +278,37 @@ test "a name stays on its own ground" {
   }) == "a name stays on its own ground"
 }
 
+// The top row is 11.2, and then 11.. with fire 2 out.
+fn beside_old_ground() -> State {
+  var state = burning_row(2)
+  for hour in 0..=3 {
+    finding: Finding = if hour == 0 { :burning } else { :clear }
+    sighting = fire_map.Sighting { x: 3, y: 0, seen_at: Moment.epoch() + 1h * hour, finding }
+    _ = fire_map.record(edit state, [sighting], "ani", Moment.epoch())
+  }
+
+  state
+}
+
+test "a fire isn't left out when its old ground burns again" {
+  rule = "a fire isn't left out when its old ground burns again"
+  var before = beside_old_ground()
+  expect broken_rule(before, 0, state => {
+    observe(edit state, 3, 4, :burning, 2)
+    set_status(edit state, 2, :active, :rekindled)
+  }) is none
+
+  // Nor is the one that it had joined.
+  if each(false, true) {
+    set_status(edit before, 3, :out, :went_out)
+    set_status(edit before, 2, :joined(3), :joined(3))
+  }
+
+  expect broken_rule(before, 0, state => {
+    for x in [2, 3] { observe(edit state, x, 4, :burning, 1) }
+  }) == rule
+}
+
 test "a fire that has joined another stays joined" {
   var before = burning_row(1)
   set_status(edit before, 2, :joined(1), :joined(1))
