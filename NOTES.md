@@ -1,9 +1,7 @@
 # Notes
 
 ## Open questions
-The brief is silent on these. Each says what the program does until the owner decides.
-- **Should a fire that's out be recorded as joining one that takes over its ground?** Today it stays
-  `out`, with no link to the other, even if a late report or a new policy shows that it never was out.
+None.
 
 ## What must always hold
 1. A square is never called out until it has the required clear checks, all dated more than five
@@ -12,7 +10,8 @@ The brief is silent on these. Each says what the program does until the owner de
 3. The same observations give the same square states, in whatever order and batches they arrive.
 4. Every square that has burned and isn't out is in exactly one fire, along with just the squares
    that it's connected to. No fire joins or splits without a record of it. Fires are only recorded as
-   joining if they become one, and a name never leaves its own burning ground for another's.
+   joining if they become one, and a name never leaves its own burning ground for another's. No change
+   sets a fire's old ground burning and leaves that fire shown as out.
 5. A patrol that keeps downloading misses no change in its district, and no place that's due, even
    if the server is restored from a backup.
 6. An observation that was accepted is never lost or altered.
@@ -50,11 +49,17 @@ The brief is silent on these. Each says what the program does until the owner de
   It counts as having no size, so the name that patrols already know is kept.
 - A group that catches beside ground that goes out in the same change, and touches no other, is that
   ground's fire, or the largest of several. If that fire is burning elsewhere, this is a split from it.
-- One change records its splits, its joins, the fires that appear, and then those that go out. Within
-  each of those, older fires come first, and new groups or pieces go largest first, then by x and y.
-- Ground that burns again joins any active fire that it touches, and its old fire stays out. Otherwise
-  it goes back to its old fire, or the one which that had joined, or the oldest of several, however long
-  ago that was. If that fire is still active elsewhere, this is recorded as a split from it.
+- One change records its splits, its joins, the fires that appear, those that go out, and then the joins
+  of fires that are out. Within each of those, older fires come first, and new groups or pieces go
+  largest first, then by x and y.
+- A square's old fire is the one that it was last in, or the one which that has since joined, however
+  long ago that was.
+- Ground that burns again joins any active fire that it touches. Otherwise it goes back to its old fire,
+  or the oldest of several. If that fire is still active elsewhere, this is recorded as a split from it.
+- If a square's old fire is out after the change that sets the square burning again, it joins the fire
+  that now holds the square, or the oldest of several. That's so even if it went out in that same
+  change. The active fire keeps its name, whatever its age or size. A fire that an earlier release left
+  out isn't joined for ground that was already burning.
 - A download starts afresh if its cursor can't be read or is from another district, or if the district
   has been drawn again, even with the same edges. A cursor has no checksum, so keep it as it's given.
 - A restore loses all that came after its backup, and the names of later fires are given out again.

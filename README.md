@@ -57,8 +57,8 @@ mislead,** by dating a check after flames that really came later, so keep phones
 
 A fire is a group of burning, smoldering or cooling squares that touch, by a side or a corner. When
 fires join, the largest keeps its name. When one splits, its largest piece does. If a fire is out and
-its ground turns out to be burning again, it's rekindled under the same name, unless that ground
-touches a fire that's active.
+its ground turns out to be burning again, it's rekindled under the same name. If that ground becomes
+part of another fire instead, the old fire is recorded as joining that one, which keeps its name.
 
 ## API
 
@@ -125,15 +125,19 @@ choosing the squares for a download, or writing a reply.
 **Checked on every change,** which is refused otherwise. These aren't proved:
 - Touching squares share a fire, and each fire is in one piece.
 - A square only passes from one fire to another by the joins and splits that the same change records.
-- Fires that are recorded as joining end up as one, with ground from each. A fire that hasn't joined
-  another keeps its name on some of its own ground, if any of that is still on fire.
+- Fires that are recorded as joining end up as one, with ground from each, unless one had gone out. That
+  one only joins a fire in which its old ground has just caught. A fire that hasn't joined another keeps
+  its name on some of its own ground, if any of that is still on fire.
+- When a square catches again, the fire that it's saved as last being in, or the one which that had
+  joined, isn't left out.
 - A fire is active exactly while it has squares, keeps its name, and gets an event when its status
   changes. One that has joined another stays joined.
 - A square has a row once it has been observed, and not before.
 
 The rules that are proved for every route are checked then too, on the rows that a change affects.
 
-**Only tested:** which fire keeps its name, rekindling, that no other event is recorded without cause,
+**Only tested:** which fire keeps its name, rekindling, remembering the fire that a square was last in,
+which fire an old one joins, that no other event is recorded without cause,
 paging through a download, and due places. Random uploads and policies are compared with a slow model
 that gives every field of a square, the exact fires and events, and the due places in order. That's done
 on the code itself, and through the HTTP API with crashes. There the lists of fires and events are read

@@ -54,12 +54,16 @@ fn border(group: [Position], changed: Set<Position>) -> List<Position> {
 }
 
 // Whether each fire that's recorded as joining another now shares a fire with it. A piece that has
-// just split off stands for the fire that it came from.
+// just split off stands for the fire that it came from. A fire with nothing left burning may join
+// one that its old ground has caught in.
 pub fn are_joins_real(before: State, after: State) -> Bool {
   (joined_into, split_from) = links(before, after)
   heirs = heirs_of_fires(before, after)
+  retaken = retaken_ground(before, after)
   joined_into.all((id, into) => {
-    [id, into].all(side => has_passed(heirs, split_from.get(side) else side, into))
+    is_spent = if heirs.get(id) is some(ids) { ids.is_empty() } else { before.fire_size(id) == 0 }
+    (is_spent and retaken.has((id, into)))
+      or [id, into].all(side => has_passed(heirs, split_from.get(side) else side, into))
   })
 }
 

@@ -128,6 +128,17 @@ pub fn Model.track_fires(edit self, now: Moment) {
   for id in old_fires {
     if @known_as(id) == id and @squares_in(id).is_empty() { @history.push((id, :went_out, now)) }
   }
+
+  // A fire that's out joins the oldest that holds ground of its which has just caught again.
+  caught = on_fire.filter(at => not was.fire_at.has(at))
+  settled = copy self
+  for id in 1..=settled.fire_count {
+    if settled.status(id) is not :out { continue }
+    ground = caught.filter(at => was.last_fire_at.get(at).map(it => settled.known_as(it)) == id)
+    if ground.map(at => settled.fire_at[at]).min() is some(holder) {
+      @history.push((id, :joined(holder), now))
+    }
+  }
 }
 
 fn Model.largest_of(self, ids: [Int]) -> Int? { ids.min_by(id => (-@squares_in(id).size, id)) }

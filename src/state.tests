@@ -266,6 +266,13 @@ test "fires that join end up as one" {
     for x in [3, 4] { set_fire(edit state, x, 1) }
     set_status(edit state, 2, :joined(1), :joined(1))
   }) == rule
+
+  // 11.. becomes 111., which stops short of the old ground of the fire that's said to have joined.
+  (reach, broken) = each<(Coordinate, Text?)>((2, rule), (3, none))
+  expect broken_rule(beside_old_ground(), 0, state => {
+    for x in 2..=reach { observe(edit state, x, 4, :burning, 1) }
+    set_status(edit state, 2, :joined(1), :joined(1))
+  }) == broken
 }
 
 test "a name stays on its own ground" {

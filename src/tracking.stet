@@ -51,7 +51,8 @@ pub fn update_fires(edit state: State, changed: [Position], now: Moment) {
   divide(edit state, shrunk, groups, now)
   grow(edit state, groups, nearby, sizes, now)
 
-  // This comes last, so a fire that moves to the next square in one upload is still that fire.
+  // This comes after growing, so a fire that moves to the next square in one upload is still that
+  // fire.
   spec grown = state
   for id in shrunk {
     invariant only_moves_fires(state, old state)
@@ -60,6 +61,24 @@ pub fn update_fires(edit state: State, changed: [Position], now: Moment) {
     if state.fire(id).status is :active and state.fire_size(id) == 0 {
       record_change(edit state, id, :went_out, now)
     }
+  }
+
+  join_old_fires(edit state, caught.keys(), now)
+}
+
+// A fire that's out joins the one that its ground has caught in, or the oldest of several.
+fn join_old_fires(edit state: State, caught: [Position], now: Moment) {
+  claim only_moves_fires(state, old state)
+  claim identical(state.squares, (old state).squares)
+
+  retaken = Set.of(caught.filter_map(position => {
+    square = state.square(position)
+    (try square.former_fire, try square.fire)
+  }))
+
+  joins = retaken.map(((former, holder)) => (after_joins(state, former), holder))
+  for (id, holder) in joins.sorted() {
+    if state.fire(id).status is :out { record_change(edit state, id, :joined(holder), now) }
   }
 }
 

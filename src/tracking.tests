@@ -125,13 +125,47 @@ test "a fire comes back as the last of a chain of joins" {
 
 test "a square brings back the last fire that it was in, and a group the oldest of those" {
   expect outcome(["#.#", "..c", ".##", "ccc", "..#"])
-    == "..1, 1 started, 2 started, 2 went out, 1 went out, 1 rekindled"
+    == "..1, 1 started, 2 started, 2 went out, 2 joined 1, 1 went out, 1 rekindled"
+
+  // The third square is in fire 1, which stays active, and then in fire 2.
+  expect outcome(["###.#", ".cc..", "..##.", "..ccc", "..#.."])
+    == "1.2.., 1 started, 2 started, 2 went out, 2 rekindled"
   expect outcome(["..#", "#..", "c.c", "###"])
-    == "111, 1 started, 2 started, 1 went out, 2 went out, 1 rekindled"
+    == "111, 1 started, 2 started, 1 went out, 2 went out, 1 rekindled, 2 joined 1"
 }
 
-test "an active fire that spreads onto old ground doesn't bring the old fire back" {
-  expect outcome(["#.#", "c..", "##."]) == "222, 1 started, 2 started, 1 went out"
+test "an active fire that spreads onto old ground keeps its name, and the old fire joins it" {
+  expect outcome(["#.#", "c..", "##."]) == "222, 1 started, 2 started, 1 went out, 1 joined 2"
+
+  // That's final, even if the ground later burns by itself.
+  expect outcome(["#.#", "c..", "##.", "cc.", "#.."])
+    == "3.2, 1 started, 2 started, 1 went out, 1 joined 2, 3 split from 2"
+}
+
+test "an old fire doesn't join if the same change rekindles it" {
+  expect outcome(["###.#", "ccc..", "#.##."])
+    == "1.222, 1 started, 2 started, 1 went out, 1 rekindled"
+}
+
+test "an old fire whose ground catches in several fires joins the oldest" {
+  expect outcome(["......#", "..###..", "#.ccc..", ".##.##."])
+    == "333.111, 1 started, 2 started, 3 started, 2 went out, 2 joined 1"
+}
+
+test "old fires join last in a change, and older ones first" {
+  expect outcome(["#.#.#.#", "c.c....", "####..c"])
+    == "33333.., 1 started, 2 started, 3 started, 4 started, 1 went out, 2 went out, 4 went out, 1 joined 3, 2 joined 3"
+}
+
+test "a fire that goes out as its old ground catches joins the fire that holds that ground" {
+  expect outcome(["###.#", ".cc..", "c.##."])
+    == "..222, 1 started, 2 started, 1 went out, 1 joined 2"
+  expect outcome(["###", ".cc", "c.#"]) == "..2, 1 started, 2 split from 1, 1 went out, 1 joined 2"
+}
+
+test "ground of a fire that has joined another counts as that one's" {
+  expect outcome(["##.##.#", "....c..", "..#....", "cccc...", "....##."])
+    == "....333, 1 started, 2 started, 3 started, 2 joined 1, 1 went out, 1 joined 3"
 }
 
 test "raising the number of checks reopens a fire under its own name" {
