@@ -6,9 +6,22 @@ test "a commander draws a district, which has to be a rectangle on the grid" wit
     commander = log_in("dewi")
     expect commander.put("/districts/siak", siak).json_at("area") == siak
     expect anonymous().put("/districts/siak", siak).status() == 401
-    expect commander.put("/districts/Siak", siak).status() == 404
     for bad in [`"min_x":10`, `"min_x":-1`] {
       expect commander.put("/districts/siak", siak.replace(`"min_x":0`, bad)).status() == 400
     }
+  })
+}
+
+test "a bad name for a district is refused, with what a name may hold" with scenarios {
+  with_server(() => {
+    dewi = log_in("dewi")
+    for name in ["Siak", "Ogan%20Ilir"] {
+      reply = dewi.put("/districts/{name}", siak)
+      expect reply.status() == 400 and reply.text_at("field") == "name"
+      expect reply.text_at("message").contains("lower-case letters, digits and hyphens")
+    }
+
+    expect dewi.get("/districts").int_at("districts.size") == 0
+    expect dewi.put("/districts/ogan-ilir", siak).status() == 200
   })
 }
