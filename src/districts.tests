@@ -1,3 +1,4 @@
+import json
 import server/scenarios { anonymous }
 import ./scenes { log_in, siak, with_server }
 
@@ -23,5 +24,30 @@ test "a bad name for a district is refused, with what a name may hold" with scen
 
     expect dewi.get("/districts").int_at("districts.size") == 0
     expect dewi.put("/districts/ogan-ilir", siak).status() == 200
+  })
+}
+
+// The server refuses a path with a control byte, or a segment of . or .., before it picks a route.
+test "any name is either drawn, or refused as it would be for a patrol" with scenarios {
+  with_server(() => {
+    dewi = log_in("dewi")
+    allowed = "abcdefghijklmnopqrstuvwxyz0123456789-"
+    var names = ["a".repeat(64), "a".repeat(65), "é", "a/../b"].map(name => Text(name))
+    for byte in u8(' ')..='~' { names.push("a{Char(byte)}") }
+    for name in names {
+      reply = dewi.put("/districts/{name.percent_encode()}", siak)
+      if name.size <= 64 and name.bytes.all(byte => allowed.has(byte)) {
+        expect reply.status() == 200 and reply.text_at("name") == name
+        continue
+      }
+
+      patrol =
+        json.object().put("name", "ani").put("password", "ani password").put("district", name)
+      reason = dewi.post("/patrols", patrol.finish()).text_at("message").trim_prefix("district: ")
+      expect reply.status() == 400 and reply.text_at("field") == "name"
+      expect reply.text_at("message") == "name: {reason}"
+    }
+
+    expect dewi.get("/districts").int_at("districts.size") == allowed.size + 1
   })
 }
