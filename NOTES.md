@@ -63,6 +63,8 @@ None.
 - A download starts afresh if its cursor can't be read or is from another district, or if the district
   has been drawn again, even with the same edges. A cursor has no checksum, so keep it as it's given.
 - A restore loses all that came after its backup, and the names of later fires are given out again.
+- A path that isn't UTF-8, or has a control byte or a segment of . or .., gets 400 before any route sees
+  it. So for a district's name like that, the reply has no `field`.
 - A district can't be removed, and a dismissed patrol's name can't be used again.
 - A commander chooses a patrol's first password, and can reset it, so could log in as that patrol.
 - A commander's rank, from 1 to 100, is set when they're added and never changes. Those who were added

@@ -82,7 +82,7 @@ was at fault.
 | Commanders only | |
 |-|-|
 | `PATCH /policy` | `required_checks` (1 to 100, at first 3) and `revisit_hours` (1 to 8,760, at first 24) |
-| `PUT /districts/:name` | `{min_x, min_y, max_x, max_y}`, edges included |
+| `PUT /districts/:name` | `{min_x, min_y, max_x, max_y}`, edges included. A name is 1 to 64 lower-case letters (a to z), digits and hyphens, such as `ogan-ilir` |
 | `POST /patrols`, `GET /patrols` | A new one is `{name, password, district}` |
 | `PUT /patrols/:id/district`, `…/password` | `{district}` moves a patrol, and `{password}` resets its password |
 | `DELETE /patrols/:id` | Dismisses a patrol. Its observations stay |

@@ -1,4 +1,5 @@
 // The routes for districts, which are the parts of the map that patrols download.
+import error
 import json { Json }
 import server/http { Request, Response, SignedIn, Staff }
 import server/verbs { Verbs }
@@ -8,16 +9,22 @@ import ./state { database, District, DistrictName }
 
 pub fn add_routes(edit router: http.Router<Text>) {
   router.read("GET /districts", list)
-  router.write("PUT /districts/:name", draw)
+  router.write("PUT /districts/:name*", draw)
 }
 
 pub data DistrictView { name: Text, area: Area }
 pub DistrictView is Json
 
-fn draw(commander: Staff<Text>, request: Request, name: DistrictName, area: Area) -> Response {
+// The name is checked here, since a path that doesn't fit its parameter's type would get 404.
+fn draw(commander: Staff<Text>, request: Request, name: http.WithSlashes, area: Area) -> Response {
+  chosen = error.check_field(
+    "name",
+    DistrictName.of(name.text),
+    "must be 1 to 64 lower-case letters, digits and hyphens",
+  )
   database.write(request, commander, (state, tx) => {
-    state.districts.put(name, District { area, edition: tx.new_id() })
-    http.json_of(200, DistrictView { name, area })
+    state.districts.put(chosen, District { area, edition: tx.new_id() })
+    http.json_of(200, DistrictView { name: chosen, area })
   })
 }
 

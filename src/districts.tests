@@ -27,12 +27,11 @@ test "a bad name for a district is refused, with what a name may hold" with scen
   })
 }
 
-// The server refuses a path with a control byte, or a segment of . or .., before it picks a route.
 test "any name is either drawn, or refused as it would be for a patrol" with scenarios {
   with_server(() => {
     dewi = log_in("dewi")
     allowed = "abcdefghijklmnopqrstuvwxyz0123456789-"
-    var names = ["a".repeat(64), "a".repeat(65), "é", "a/../b"].map(name => Text(name))
+    var names = ["a".repeat(64), "a".repeat(65), "é", "a/b"].map(name => Text(name))
     for byte in u8(' ')..='~' { names.push("a{Char(byte)}") }
     for name in names {
       reply = dewi.put("/districts/{name.percent_encode()}", siak)
@@ -46,6 +45,12 @@ test "any name is either drawn, or refused as it would be for a patrol" with sce
       reason = dewi.post("/patrols", patrol.finish()).text_at("message").trim_prefix("district: ")
       expect reply.status() == 400 and reply.text_at("field") == "name"
       expect reply.text_at("message") == "name: {reason}"
+    }
+
+    // The server refuses these before it picks a route.
+    for name in ["a%2F..%2Fb", "%2E", "a%00"] {
+      reply = dewi.put("/districts/{name}", siak)
+      expect reply.status() == 400 and reply.text_at("error") == "odd_path"
     }
 
     expect dewi.get("/districts").int_at("districts.size") == allowed.size + 1
