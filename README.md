@@ -11,7 +11,9 @@ look. SPEC.md is the brief, and NOTES.md has the open questions and the rules.
     COMMANDER_NAME=dewi COMMANDER_PASSWORD='a long password' tmp/main
 
 It listens on `HOST` and `PORT` (127.0.0.1:8080), and saves its data in `DATA` (data/). Set `HOSTS` to
-the names that it's reached by. Starting it with a new `COMMANDER_NAME` adds another commander.
+the names that it's reached by. Starting it with a new `COMMANDER_NAME` adds another commander, whose
+rank is `COMMANDER_RANK`: 1 to 100, or 1 if it's not set. Any other value, even a blank, stops the start.
+Nothing changes a rank later.
 
 In another shell, draw a district, add a patrol, and report a fire:
 
@@ -86,6 +88,7 @@ was at fault.
 | `POST /patrols`, `GET /patrols` | A new one is `{name, password, district}` |
 | `PUT /patrols/:id/district`, `…/password` | `{district}` moves a patrol, and `{password}` resets its password |
 | `DELETE /patrols/:id` | Dismisses a patrol. Its observations stay |
+| `GET /commanders` | Those who haven't been dismissed, as `commanders` with `id`, `name` and `rank` |
 
 `/updates` and `/due` are for the caller's district, or the one in `?district=`, which a commander has
 to give. `GET /healthz` needs no login.

@@ -10,6 +10,7 @@ import server/http
 import server/members
 import server/saved_state
 import ./accounts
+import ./commanders
 import ./districts
 import ./downloads
 import ./fires
@@ -21,6 +22,7 @@ import ./upgrade
 
 fn add_routes(edit router: http.Router<Text>) {
   accounts.add_routes(edit router)
+  commanders.add_routes(edit router)
   districts.add_routes(edit router)
   patrols.add_routes(edit router)
   policy.add_routes(edit router)
@@ -38,12 +40,13 @@ pub fn main() {
   system.private_file_modes()  // so that this machine's other users can't read what it saves
   host = settings.host("HOST") else "127.0.0.1"
   port = settings.port("PORT") else 8080
+  rank = commanders.rank_from_settings()
   http_config = http.Config { max_body: 65_536, staff_role: commander_role }
 
   // Check the settings first, since opening the data may upgrade it, and that can't be undone.
   http_config.validate(host)
   with saved_state.Store = upgrade.open_database() {
-    members.add_admin_from_env("COMMANDER_NAME", "COMMANDER_PASSWORD", database, commander_role)
+    members.add_admin_from_env("COMMANDER_NAME", "COMMANDER_PASSWORD", database, rank)
     cores.each(config.core_count(port), _ => {
       http.serve(
         host,

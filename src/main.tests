@@ -20,7 +20,7 @@ fn set_up_customer(name: Str) -> Customer {
   Customer {
     people: [patrol],
     staff: [commander],
-    staff_only: ["PUT /districts/:name*", "PATCH /policy", "/patrols/*"],
+    staff_only: ["PUT /districts/:name*", "PATCH /policy", "/patrols/*", "/commanders/*"],
     refused: [(spare, "/* except /login /healthz")],
   }
 }

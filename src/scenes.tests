@@ -13,6 +13,11 @@ pub fn log_in(name: Str) -> TestClient {
     .with_login(anonymous().post("/login", "name={name}&password={name}+password", :form))
 }
 
+// Starts the server again with this commander's name and rank.
+pub fn start_with_commander(name: Str, rank: Int) {
+  start(["COMMANDER_NAME={name}", "COMMANDER_PASSWORD={name} password", "COMMANDER_RANK={rank}"])
+}
+
 pub const siak = `{"min_x":0,"min_y":0,"max_x":9,"max_y":9}`
 
 // Has the commander draw a district and add a patrol to it. Returns its client and its id.

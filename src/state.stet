@@ -6,6 +6,7 @@ import ./evidence { Evidence, Finding, Observation, RequiredChecks, SquareState 
 import ./fire_rules
 import ./grid { Area, Position }
 
+// The lowest role that a commander has. A patrol's is 0.
 pub const commander_role = 1
 
 // A name is part of a URL, and has only one spelling.

@@ -57,6 +57,14 @@ test "the first start reopens a square that a fast phone put out, and phones hea
   })
 }
 
+test "a commander from before there were ranks has rank 1" with scenarios {
+  with_old_data(() => {
+    deploy()
+    page = log_in("budi").get("/commanders")
+    expect page.text_at("commanders.0.name") == "dewi" and page.int_at("commanders.0.rank") == 1
+  })
+}
+
 test "whatever fails during the first start, the recount happens once" with scenarios {
   set_time_limit(120s)
   with_old_data(() => {
