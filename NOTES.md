@@ -1,7 +1,13 @@
 # Notes
 
 ## Open questions
-None.
+The ticket is silent on these. Each says what the program does until the owner decides.
+- **What if a commander of rank 100 has their password stolen?** Today nobody can dismiss them, since no
+  rank is higher. Changing the password ends the thief's sessions, but only if the thief hasn't changed it
+  first. A setting at startup could dismiss any commander.
+- **Should a fire keep its name if it goes out just as its old ground catches, away from any other fire?**
+  Today that ground is a new fire that splits from it, and the old fire goes out and joins the new one, so
+  the name that patrols know is retired. It could be rekindled instead.
 
 ## What must always hold
 1. A square is never called out until it has the required clear checks, all dated more than five
@@ -62,12 +68,13 @@ None.
   out isn't joined for ground that was already burning.
 - A download starts afresh if its cursor can't be read or is from another district, or if the district
   has been drawn again, even with the same edges. A cursor has no checksum, so keep it as it's given.
-- A restore loses all that came after its backup, and the names of later fires are given out again.
+- A restore loses all that came after its backup, even a dismissal, and the names of later fires are given out again.
 - A path that isn't UTF-8, or has a control byte or a segment of . or .., gets 400 before any route sees
   it. So for a district's name like that, the reply has no `field`.
 - A district can't be removed, and a dismissed patrol's name can't be used again.
 - A commander chooses a patrol's first password, and can reset it, so could log in as that patrol.
 - A commander's rank, from 1 to 100, is set when they're added and never changes. Those who were added
-  before there were ranks have rank 1. It only decides whom they may dismiss.
+  before there were ranks have rank 1. It only decides whom they may dismiss. `COMMANDER_RANK` is
+  checked at every start, even one that adds nobody.
 - A dismissed commander's name can't be used again, even at startup. Their observations, policy,
   districts and patrols stay.

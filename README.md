@@ -39,6 +39,24 @@ every saved square, before it answers any request. That's one change to the map,
 phones download it like any other. Take a backup first, since the earlier release can't open the data
 afterward.
 
+## If a commander's password is stolen
+
+1. Log in as a commander of higher rank. If there's none, start the server again with a name that has
+   never been used, a password and a higher rank:
+
+       COMMANDER_NAME=budi COMMANDER_PASSWORD='a new long password' COMMANDER_RANK=2 tmp/main
+
+2. Find the stolen account's `id` with `GET /commanders`, and send `DELETE /commanders/:id`. Its tokens
+   stop working at once, and it can never log in again. Add its owner back under a new name, as above,
+   along with any commander whom the thief dismissed.
+3. Whatever the thief did stays, so check `GET /policy`, `GET /districts` and `GET /patrols`. Dismiss
+   the patrols that you don't know, and reset the others' passwords, since the thief could have set them.
+4. Observations can't be withdrawn. Look at the fires that went out in `GET /events`, and have doubtful
+   ground visited again. A square's observations say who sent each.
+
+Nobody outranks 100, so keep ranks as low as you can. Restoring a backup from before a dismissal undoes
+it, so dismiss that commander again.
+
 ## Squares and fires
 
 A square is an `x` and a `y` from 0 to 999,999. A finding is `burning` (flames), `smoldering` (any
@@ -89,6 +107,7 @@ was at fault.
 | `PUT /patrols/:id/district`, `…/password` | `{district}` moves a patrol, and `{password}` resets its password |
 | `DELETE /patrols/:id` | Dismisses a patrol. Its observations stay |
 | `GET /commanders` | Those who haven't been dismissed, as `commanders` with `id`, `name` and `rank` |
+| `DELETE /commanders/:id` | Dismisses a commander of lower rank. An equal or higher one, which includes oneself, gets 403 |
 
 `/updates` and `/due` are for the caller's district, or the one in `?district=`, which a commander has
 to give. `GET /healthz` needs no login.
@@ -116,13 +135,18 @@ If the server is restored from a backup, a patrol that had downloaded from a lat
 - Observations and fire events are never altered or removed.
 - Only a commander changes the policy, the districts or the patrols' assignments.
 
+It's proved that the recount at an upgrade makes the first two of those true of an earlier release's
+squares, and the third and fourth of that change, provided that each saved observation is under its own
+finding and has a square, as those releases checked. That the first start runs it is only tested, on a
+real release's files and through crashes and disk faults.
+
 It's also proved that merging an upload stores each of its observations and no others, and that
 dividing a set of squares into groups puts each in exactly one, with just the squares that it's
 connected to.
 
 **Where the proofs stop.** They take the store's word for its tables, and sign-in's for who is a
-commander. The first three for every route start from an empty server, and rows that an earlier release
-saved aren't checked again. They don't say that a request is accepted, and don't cover reading it,
+commander. The first three for every route start from an empty server or from that recount. Whether an
+earlier release grouped its squares into the right fires isn't checked again. They don't say that a request is accepted, and don't cover reading it,
 choosing the squares for a download, or writing a reply.
 
 **Checked on every change,** which is refused otherwise. These aren't proved:
@@ -138,6 +162,11 @@ choosing the squares for a download, or writing a reply.
 - A square has a row once it has been observed, and not before.
 
 The rules that are proved for every route are checked then too, on the rows that a change affects.
+
+**Left to the sign-in library:** comparing ranks, and shutting out whoever is dismissed. The limits in
+package.stet keep any route from skipping that comparison, changing a rank or enabling an account again.
+Tests try equal, higher and lower ranks, every route as a dismissed commander, and requests that race a
+dismissal.
 
 **Only tested:** which fire keeps its name, rekindling, remembering the fire that a square was last in,
 which fire an old one joins, that no other event is recorded without cause,

@@ -8,3 +8,5 @@ limits src/main.stet
   may edit ($DATA or data) including $MORE_DATA
   // A change that skipped its proof could leave a state that the other proofs assume can't happen.
   nobody may use saved_state.Tx.skip_proof
+  // So only a higher rank disables an account, no rank changes, and nobody who's dismissed comes back.
+  nobody may use members.allowed_by_app, members.as_self, members.set_role, members.enable, members.remove_account, members.delete_account

@@ -1,7 +1,8 @@
 // Commanders and their ranks. A rank is the account's role, which server/members keeps.
+import error
 import json { Json }
 import settings
-import server/http { Request, Staff }
+import server/http { Request, Response, Staff }
 import server/members { Member }
 import server/verbs { Verbs }
 import ./paging { PageQuery }
@@ -18,7 +19,10 @@ pub fn rank_from_settings() -> Int {
   settings.int("COMMANDER_RANK", commander_role, highest_rank) else commander_role
 }
 
-pub fn add_routes(edit router: http.Router<Text>) { router.read("GET /commanders", list) }
+pub fn add_routes(edit router: http.Router<Text>) {
+  router.read("GET /commanders", list)
+  router.write("DELETE /commanders/:id", dismiss)
+}
 
 fn is_serving_commander(member: Member) -> Bool {
   member.role >= commander_role and not member.disabled
@@ -42,4 +46,14 @@ fn list(_: Staff<Text>, query: PageQuery) -> CommanderPage {
 
     from = page.next else return CommanderPage { commanders, next: none }
   }
+}
+
+// `as_staff` refuses an equal or higher rank with 403. The account is disabled and not removed, so
+// the name on its observations can't pass to another.
+fn dismiss(commander: Staff<Text>, request: Request, id: Str) -> Response {
+  database.write(request, commander, (_, tx) => {
+    if not is_serving_commander(error.found(tx.members.get(id))) { fail error.not_found() }
+    members.disable(edit tx, id, members.as_staff(commander), database)
+    http.empty(204)
+  })
 }
