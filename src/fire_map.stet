@@ -103,19 +103,7 @@ fn summarize_squares(edit state: State, positions: [Position]) {
     positions.has(other) or state.square(other) == (old state).square(other)
   }
 
-  for at, position in positions {
-    invariant identical(state.reports, (old state).reports)
-    invariant state.queues_edits_since(old state)
-    invariant if state.has_right_keys() {
-      every i in 0..at { state.is_summarized(positions[i]) }
-    }
-
-    invariant every other: Position {
-      positions.has(other) or state.square(other) == (old state).square(other)
-    }
-
-    summarize_square(edit state, position)
-  }
+  for position in positions { summarize_square(edit state, position) }
 }
 
 // Starting again from all of a square's observations is what makes their order irrelevant.
