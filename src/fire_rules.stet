@@ -59,11 +59,15 @@ fn border(group: [Position], changed: Set<Position>) -> List<Position> {
 pub fn are_joins_real(before: State, after: State) -> Bool {
   (joined_into, split_from) = links(before, after)
   heirs = heirs_of_fires(before, after)
+  apart = joined_into.filter((id, into) => {
+    not [id, into].all(side => has_passed(heirs, split_from.get(side) else side, into))
+  })
+
+  if apart.is_empty() { return true }
   retaken = retaken_ground(before, after)
-  joined_into.all((id, into) => {
+  apart.all((id, into) => {
     is_spent = if heirs.get(id) is some(ids) { ids.is_empty() } else { before.fire_size(id) == 0 }
-    (is_spent and retaken.has((id, into)))
-      or [id, into].all(side => has_passed(heirs, split_from.get(side) else side, into))
+    is_spent and retaken.has((id, into))
   })
 }
 
