@@ -123,8 +123,7 @@ If the server is restored from a backup, a patrol that had downloaded from a lat
   than five minutes after every sign of burning. With fewer, it's still on fire.
 - It's unvisited exactly when it has no observations, and clear exactly when it has some and all are clear.
 - Reordering or repeating the observations doesn't change its state.
-- A sign of burning leaves it burning or smoldering if its other observations had all passed the
-  upload's test of dates by the time that the sign is dated.
+- A sign of burning isn't hidden by checks that an upload could have accepted before the sign's date.
 
 **Proved for every route,** including any that's added later:
 - Each square's stored summary is that of all its stored observations. So the rules above hold
@@ -135,10 +134,10 @@ If the server is restored from a backup, a patrol that had downloaded from a lat
 - Observations and fire events are never altered or removed.
 - Only a commander changes the policy, the districts or the patrols' assignments.
 
-It's proved that the recount at an upgrade makes the first two of those true of an earlier release's
-squares, and the third and fourth of that change, provided that each saved observation is under its own
-finding and has a square, as those releases checked. That the first start runs it is only tested, on a
-real release's files and through crashes and disk faults.
+The recount at an upgrade is proved to make the first two of those true of an earlier release's squares,
+if each saved observation has a square and is kept under its own finding. It's also proved to queue each
+square that it changes, and to keep observations and events. That the first start runs it is only tested,
+on files that the earlier release saved, and through crashes and disk faults.
 
 It's also proved that merging an upload stores each of its observations and no others, and that
 dividing a set of squares into groups puts each in exactly one, with just the squares that it's
@@ -146,8 +145,8 @@ connected to.
 
 **Where the proofs stop.** They take the store's word for its tables, and sign-in's for who is a
 commander. The first three for every route start from an empty server or from that recount. Whether an
-earlier release grouped its squares into the right fires isn't checked again. They don't say that a request is accepted, and don't cover reading it,
-choosing the squares for a download, or writing a reply.
+earlier release grouped its squares into the right fires isn't checked again. The proofs don't say that a
+request is accepted, and don't cover reading it, choosing the squares for a download, or writing a reply.
 
 **Checked on every change,** which is refused otherwise. These aren't proved:
 - Touching squares share a fire, and each fire is in one piece.
@@ -169,13 +168,13 @@ Tests try equal, higher and lower ranks, every route as a dismissed commander, a
 dismissal.
 
 **Only tested:** which fire keeps its name, rekindling, remembering the fire that a square was last in,
-which fire an old one joins, that no other event is recorded without cause,
-paging through a download, and due places. Random uploads and policies are compared with a slow model
-that gives every field of a square, the exact fires and events, and the due places in order. That's done
-on the code itself, and through the HTTP API with crashes. There the lists of fires and events are read
-back too, and so is each accepted observation, with who sent it first and when. Downloads are also
-compared through restored backups. Examples cover names, who may call each route, simultaneous uploads,
-and crashes and disk faults during an upload.
+which fire an old one joins, that no other event is recorded without cause, paging, and due places.
+Random uploads and policies are compared with a slow model that gives every field of a square, the exact
+fires and events, and the due places in order. That's done on the code itself, and through the HTTP API
+with crashes. There the lists of fires and events are read back too, and so is each accepted observation,
+with who sent it first and when. The recount is compared with the model too, and so are downloads through
+restored backups. Examples cover names, who may call each route, simultaneous uploads, and crashes and
+disk faults during an upload.
 
 ## Size
 
@@ -185,12 +184,13 @@ transaction, which other writes wait for. These were measured on four cores:
 | With one fire of | 100,000 squares | 1,000,000 squares |
 |-|-|-|
 | An upload of 1,000 observations | 30 ms, and 50 ms more if any square goes out | 30 ms, and 0.5 s more |
-| Cutting it in half, or joining the halves | 1 s | 11 s |
-| A policy that ends or reopens all of it | 2.5 s | 30 s |
+| Cutting it in half, or joining the halves | 1 s | 14 s |
+| A policy that ends or reopens all of it | 2.5 s | 33 s |
+| The first start after the upgrade, if it reopens all of it | 8 s | 8 minutes, or 25 s for 10,000 squares of it |
 | A district's first download, or a later one, if that fire is overdue elsewhere | 0.1 s, or 0.05 s | 1 s, or 0.5 s |
 | Peak memory | 150 MB | 1.1 GB |
 
-A change that needs over a minute of CPU or 1 GiB, or writes over 64 MiB, is refused and saves nothing.
-A policy that would end a fire of 1,500,000 squares gets 413. With 1,000,000 squares overdue elsewhere,
-about a quarter of 400 simultaneous requests for due places get 503. An upload reads the whole history of
-each square that it adds to, which takes 0.15 s for 300,000 observations.
+A change that needs over a minute of CPU or 1 GiB, or writes over 64 MiB, is refused and saves nothing,
+apart from the upgrade's. A policy that would end a fire of 1,500,000 squares gets 413. With 1,000,000
+squares overdue elsewhere, about a quarter of 400 simultaneous requests for due places get 503. An upload
+reads the whole history of each square that it adds to, which takes 0.15 s for 300,000 observations.
