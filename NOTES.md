@@ -2,16 +2,14 @@
 
 ## Open questions
 The ticket is silent on these. Each says what the program does until the owner decides.
-- **What if a commander of rank 100 has their password stolen?** Today nobody can dismiss them, since no
-  rank is higher. Changing the password ends the thief's sessions, but only if the thief hasn't changed it
-  first. A setting at startup could dismiss any commander.
-- **Should a fire keep its name if it goes out just as its old ground catches, away from any other fire?**
-  Today that ground is a new fire that splits from it, and the old fire goes out and joins the new one, so
-  the name that patrols know is retired. It could be rekindled instead.
+- **Should the upgrade send phones their cooling squares again, to fill in the two planning fields?** It
+  doesn't, since with a gap of 0 both are just `last_seen_at`. A phone gets them when the square changes,
+  as every cooling one does when a gap is set, or when its district is drawn again.
 
 ## What must always hold
 1. A square is never called out until it has the required clear checks, all dated more than five
-   minutes after its last sign of burning. Sending a check twice doesn't make it two.
+   minutes after its last sign of burning, and each at least the gap after the one before. Sending a
+   check twice doesn't make it two.
 2. Ground that nobody has visited is never shown as clear.
 3. The same observations give the same square states, in whatever order and batches they arrive.
 4. Every square that has burned and isn't out is in exactly one fire, along with just the squares
@@ -21,14 +19,22 @@ The ticket is silent on these. Each says what the program does until the owner d
 5. A patrol that keeps downloading misses no change in its district, and no place that's due, even
    if the server is restored from a backup.
 6. An observation that was accepted is never lost or altered.
-7. Only a commander decides how many checks are needed.
+7. Only a commander decides how many checks are needed, and how far apart.
 8. Only a commander of higher rank dismisses a commander, who then can do nothing.
+9. One more clear check never lowers a square's count of checks.
+10. A preview changes nothing, and its numbers are what the same policy brings about if it's set next.
 
 ## Other rules
-- Checks at different times count separately, however close together. Checks of one square at the very
-  same time count as one, whoever made them.
-- The number of checks applies to the whole map at once, so raising it reopens every square that has
-  too few, however old its fire is.
+- On ground that has burned, checks are taken in order of date. The first that's over five minutes after
+  the last sign counts, and so does each that's at least the gap after the last one that counted, even
+  once the square is out. Checks of one square at the very same time count as one, whoever made them.
+- The number of checks and the gap apply to the whole map at once, so raising either reopens every
+  square that then has too few, however old its fire is. One request is one change, even if it sets both.
+- A cooling square is due `revisit_hours` after its last counted check, or the gap after it if that's
+  longer. Places that are due at the same time are listed by x and then y.
+- A cooling square's `next_check_at` is its last counted check plus the gap, and its `earliest_out_at`
+  is that check plus a gap for each one that it still needs. Either may be in the past, and phones
+  download a change in either. A fire's is the latest of its squares', if they're all cooling.
 - History isn't rewritten when a late observation arrives. It records what the map showed and when, so
   names and history depend on upload order, though square states and which squares share a fire don't.
 - An observation can't be withdrawn. A false sign of burning is cleared by checks, and a false check is
@@ -41,7 +47,7 @@ The ticket is silent on these. Each says what the program does until the owner d
   minutes ahead of the server's clock. A wrong date could leave burning ground shown as out.
 - Flames outrank smoldering that's seen at the same time.
 - Ground that has never shown a sign of burning is clear after one check, and is never due. Its
-  `clear_checks` counts all of its checks.
+  `clear_checks` counts all of its checks, whatever the gap, so each is listed with `counts` true.
 - An observation that two patrols both send is kept once, under the name of the first.
 - In a join, sizes are those from before the upload or change of policy, and every other fire is
   recorded as joining the largest. Between fires of one size, the oldest keeps its name.
@@ -62,6 +68,9 @@ The ticket is silent on these. Each says what the program does until the owner d
   long ago that was.
 - Ground that burns again joins any active fire that it touches. Otherwise it goes back to its old fire,
   or the oldest of several. If that fire is still active elsewhere, this is recorded as a split from it.
+- If a group goes back to a fire that would otherwise go out in the same change, it keeps that fire's
+  name, with no event. Of several, the largest does, then by x and y, and the others split from it. A
+  fire that moves to a group beside it wouldn't go out, so that group keeps the name, whatever its size.
 - If a square's old fire is out after the change that sets the square burning again, it joins the fire
   that now holds the square, or the oldest of several. That's so even if it went out in that same
   change. The active fire keeps its name, whatever its age or size. A fire that an earlier release left
@@ -74,7 +83,7 @@ The ticket is silent on these. Each says what the program does until the owner d
 - A district can't be removed, and a dismissed patrol's name can't be used again.
 - A commander chooses a patrol's first password, and can reset it, so could log in as that patrol.
 - A commander's rank, from 1 to 100, is set when they're added and never changes. Those who were added
-  before there were ranks have rank 1. It only decides whom they may dismiss. `COMMANDER_RANK` is
-  checked at every start, even one that adds nobody.
+  before there were ranks have rank 1. It only decides whom they may dismiss, and nobody can dismiss
+  rank 100. `COMMANDER_RANK` is checked at every start, even one that adds nobody.
 - A dismissed commander's name can't be used again, even at startup. Their observations, policy,
   districts and patrols stay.
