@@ -78,7 +78,8 @@ mislead,** by dating a check after flames that really came later, so keep phones
 A fire is a group of burning, smoldering or cooling squares that touch, by a side or a corner. When
 fires join, the largest keeps its name. When one splits, its largest piece does. If a fire is out and
 its ground turns out to be burning again, it's rekindled under the same name. If that ground becomes
-part of another fire instead, the old fire is recorded as joining that one, which keeps its name.
+part of another fire instead, the old fire is recorded as joining that one, which keeps its name. If a
+fire's last squares go out just as its old ground catches by itself, it carries on there, with no event.
 
 ## API
 
@@ -155,7 +156,7 @@ request is accepted, and don't cover reading it, choosing the squares for a down
   one only joins a fire in which its old ground has just caught. A fire that hasn't joined another keeps
   its name on some of its own ground, if any of that is still on fire.
 - When a square catches again, the fire that it's saved as last being in, or the one which that had
-  joined, isn't left out.
+  joined, isn't left out. No fire goes out in the change in which another splits from it.
 - A fire is active exactly while it has squares, keeps its name, and gets an event when its status
   changes. One that has joined another stays joined.
 - A square has a row once it has been observed, and not before.

@@ -79,6 +79,16 @@ pub fn do_names_stay(before: State, after: State) -> Bool {
   })
 }
 
+// Whether no fire goes out in the change in which another splits from it. That one is on its
+// ground, and should have kept its name.
+pub fn do_split_fires_go_on(before: State, after: State) -> Bool {
+  (_, split_from) = links(before, after)
+  parents = Set.of(split_from.values())
+  after.events.all_changes(before.events, (_, _, added) => {
+    not (added is some(event) and event.change is :went_out and parents.has(event.fire))
+  })
+}
+
 // Whether no square that's on fire again leaves its old fire shown as out.
 pub fn are_old_fires_reopened(before: State, after: State) -> Bool {
   retaken_ground(before, after).all(((old_fire, _)) => after.fire(old_fire).status is not :out)

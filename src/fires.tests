@@ -1,6 +1,6 @@
 import tasks
 import server/scenarios { TestClient, kill, start }
-import ./scenes { log_in, require_checks, seen, seen_at, upload, with_server }
+import ./scenes { log_in, require_checks, seen, seen_on, upload, with_server }
 
 with scenarios
 
@@ -62,7 +62,7 @@ fn history_in_words(client: TestClient) -> List<Text> {
 
 // Sends each x, day and finding as an upload of its own.
 fn upload_each(client: TestClient, findings: [(Int, Int, Str)]) {
-  for (x, day, finding) in findings { upload(client, [seen_at(x, 0, "0{day}T09:00:00", finding)]) }
+  for (x, day, finding) in findings { upload(client, [seen_on(x, 0, day, finding)]) }
 }
 
 test "a fire that's out joins the active one that takes over its ground" {
@@ -80,6 +80,21 @@ test "a fire that's out joins the active one that takes over its ground" {
     expect dewi.get("/fires/2").text_at("status") == "joined"
     expect dewi.get("/fires/2").text_at("joined_into.name") == "Ramin 1"
     expect dewi.get("/fires/1").int_at("size") == 3
+  })
+}
+
+test "a fire keeps its name if its last square goes out as its old ground catches" {
+  with_server(() => {
+    dewi = log_in("dewi")
+    require_checks(dewi, 1)
+    upload(dewi, [0, 1, 2, 3].map(x => seen_on(x, 0, 1, "burning")))
+    upload(dewi, [0, 1, 2].map(x => seen_on(x, 0, 2, "clear")))
+    upload(dewi, [seen_on(3, 0, 3, "clear"), seen_on(0, 0, 3, "smoldering")])
+    fires = dewi.get("/fires")
+    expect fires.int_at("fires.size") == 1 and fires.text_at("fires.0.status") == "active"
+    expect fires.int_at("fires.0.size") == 1
+    expect dewi.get("/squares/0/0").text_at("fire.name") == "Ramin 1"
+    expect history_in_words(dewi) == ["Ramin 1 started"]
   })
 }
 

@@ -116,12 +116,18 @@ pub fn Model.track_fires(edit self, now: Moment) {
   }
 
   for (id, largest) in joins.sorted() { @history.push((id, :joined(largest), now)) }
-  for patch in lone {
-    beside = old_fires.filter(id => was.squares_in(id).any(a => patch.any(b => are_close(a, b))))
-    if was.largest_of(beside) is some(source) {
+  sources = lone.map(
+    patch => was.largest_of(
+      old_fires.filter(id => was.squares_in(id).any(a => patch.any(b => are_close(a, b))))
+    )
+  )
+
+  for i, patch in lone {
+    if sources[i] is some(source) {
       @move_fire(@known_as(source), patch, now)
     } else {
-      @ignite(patch, now)
+      ending = old_fires.filter(id => @squares_in(id).is_empty() and not sources.has(id))
+      @ignite(patch, ending, now)
     }
   }
 
@@ -148,11 +154,13 @@ fn Model.move_fire(edit self, id: Int, patch: [Position], now: Moment) {
   for at in patch { @fire_at[at] = id }
 }
 
-// A patch that touches no fire is a new one, unless its ground has burned before.
-fn Model.ignite(edit self, patch: [Position], now: Moment) {
+// A patch that touches no fire is a new one, unless its ground has burned before. The `ending`
+// fires would otherwise go out in this change.
+fn Model.ignite(edit self, patch: [Position], ending: [Int], now: Moment) {
   oldest = patch.filter_map(at => @last_fire_at.get(at)).map(id => @known_as(id)).min()
     else return @add_fire(patch, :started, now)
 
+  if ending.has(oldest) { return @move_fire(oldest, patch, now) }
   if @status(oldest) is :active { return @add_fire(patch, :split(oldest), now) }
   for at in patch { @fire_at[at] = oldest }
   @history.push((oldest, :rekindled, now))

@@ -48,6 +48,11 @@ pub fn seen_at(x: Int, y: Int, time: Str, finding: Str) -> Text {
     .finish()
 }
 
+// The same at 09:00 on a day of that month.
+pub fn seen_on(x: Int, y: Int, day: Int, finding: Str) -> Text {
+  seen_at(x, y, "{day.zero_pad(2)}T09:00:00", finding)
+}
+
 pub fn require_checks(commander: TestClient, checks: Int) {
   body = json.object().put("required_checks", checks).finish()
   expect commander.patch("/policy", body).status() == 200

@@ -382,6 +382,11 @@ pub State is saved_state.Stored {
     tx.guard_rule("a name stays on its own ground", fire_rules.do_names_stay(before, after))
 
     tx.guard_rule(
+      "a fire doesn't go out as another splits from it",
+      fire_rules.do_split_fires_go_on(before, after),
+    )
+
+    tx.guard_rule(
       "a fire isn't left out when its old ground burns again",
       fire_rules.are_old_fires_reopened(before, after),
     )

@@ -285,6 +285,21 @@ test "a name stays on its own ground" {
   }) == "a name stays on its own ground"
 }
 
+test "a fire doesn't go out as another splits from it" {
+  // 1.. becomes ..2.
+  (origin_of_2, broken) = each<(FireChange, Text?)>(
+    (:started, none),
+    (:split(1), "a fire doesn't go out as another splits from it"),
+  )
+
+  expect broken_rule(burning_row(1), 0, state => {
+    put_out(edit state, 0)
+    observe(edit state, 2, 0, :burning, 2)
+    set_status(edit state, 2, :active, origin_of_2)
+    set_status(edit state, 1, :out, :went_out)
+  }) == broken
+}
+
 // The top row is 11.2, and then 11.. with fire 2 out.
 fn beside_old_ground() -> State {
   var state = burning_row(2)

@@ -49,7 +49,7 @@ pub fn update_fires(edit state: State, changed: [Position], now: Moment) {
   sizes = Map.of(Set.of(nearby.flat_map(ids => ids)).keys(), id => (id, state.fire_size(id)))
   shrunk = put_out(edit state, went_out)
   divide(edit state, shrunk, groups, now)
-  grow(edit state, groups, nearby, sizes, now)
+  grow(edit state, groups, nearby, shrunk, sizes, now)
 
   // This comes after growing, so a fire that moves to the next square in one upload is still that
   // fire.
@@ -158,6 +158,7 @@ fn grow(
   edit state: State,
   groups: [List<Position>],
   nearby: [List<FireId>],
+  shrunk: [FireId],
   sizes: Sizes,
   now: Moment,
 ) {
@@ -177,13 +178,20 @@ fn grow(
     record_change(edit state, id, :joined(survivors[id]), now)
   }
 
+  // The fires that would go out are those with no ground left, and no group to move to.
+  sources = nearby.map(ids => ids.min_by(id => seniority(sizes, id)))
+  var ending = Set.of(shrunk.filter(id => state.fire_size(id) == 0))
+  for at, source in sources {
+    if touched[at].is_empty() and source is some(id) { ending.swap_remove(id) }
+  }
+
   for at, group in groups {
     fire = if touched[at].first() is some(id) {
       survivors[id]
-    } else if nearby[at].min_by(id => seniority(sizes, id)) is some(source) {
+    } else if sources[at] is some(source) {
       fire_that_moved(edit state, source, now)
     } else {
-      fire_for_lone_group(edit state, group, now)
+      fire_for_lone_group(edit state, group, edit ending, now)
     }
 
     set_fire(edit state, group, fire)
@@ -236,8 +244,14 @@ fn fire_that_moved(edit state: State, source: FireId, now: Moment) -> FireId {
 }
 
 // Peat burns on underground, so ground that's on fire again is taken to be the fire that it was
-// before, or the oldest if there were several. If that's still burning elsewhere, it has split.
-fn fire_for_lone_group(edit state: State, group: [Position], now: Moment) -> FireId {
+// before, or the oldest if there were several. If that's still burning elsewhere, it has split. If
+// it's among those that are `ending` in this change, it carries on there instead.
+fn fire_for_lone_group(
+  edit state: State,
+  group: [Position],
+  edit ending: Set<FireId>,
+  now: Moment,
+) -> FireId {
   claim only_moves_fires(state, old state)
   claim identical(state.squares, (old state).squares)
 
@@ -245,6 +259,7 @@ fn fire_for_lone_group(edit state: State, group: [Position], now: Moment) -> Fir
   former = former_fires.map(id => after_joins(state, id)).min()
     else return new_fire(edit state, :started, now)
 
+  if ending.swap_remove(former) { return former }
   if state.fire(former).status is :active { return new_fire(edit state, :split(former), now) }
   record_change(edit state, former, :rekindled, now)
   former

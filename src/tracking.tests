@@ -160,7 +160,29 @@ test "old fires join last in a change, and older ones first" {
 test "a fire that goes out as its old ground catches joins the fire that holds that ground" {
   expect outcome(["###.#", ".cc..", "c.##."])
     == "..222, 1 started, 2 started, 1 went out, 1 joined 2"
-  expect outcome(["###", ".cc", "c.#"]) == "..2, 1 started, 2 split from 1, 1 went out, 1 joined 2"
+}
+
+test "a fire that would go out as its old ground catches by itself carries on there" {
+  expect outcome(["###", ".cc", "c.#"]) == "..1, 1 started"
+
+  // The largest group keeps the name, or the first in a tie.
+  expect outcome(["######", ".ccccc", "c.#.##"]) == "..2.11, 1 started, 2 split from 1"
+  expect outcome(["#####", ".cccc", "c.#.#"]) == "..1.2, 1 started, 2 split from 1"
+
+  // The ground was that of a fire which has since joined it.
+  expect outcome(["##.##", "....c", "..#..", ".ccc.", "c...#"])
+    == "....1, 1 started, 2 started, 2 joined 1"
+}
+
+test "a fire that moves wouldn't go out, so even a larger group on its old ground splits from it" {
+  expect outcome(["#####", ".cccc", "c#.##"]) == ".1.22, 1 started, 2 split from 1"
+}
+
+test "a group only carries on the oldest of its old fires" {
+  expect outcome(["#.###", "c.cc.", "###.c"])
+    == "111.., 1 started, 2 started, 2 went out, 2 joined 1"
+  expect outcome(["#....", "..###", "c.cc.", "###.c"])
+    == "111.., 1 started, 2 started, 1 went out, 1 rekindled, 2 went out, 2 joined 1"
 }
 
 test "ground of a fire that has joined another counts as that one's" {
