@@ -35,6 +35,7 @@ data DuePage is Json { places: List<DuePlace>, next: Text? }
 
 data Updates is Json {
   required_checks: Int,
+  check_gap_hours: Int,
   is_fresh_start: Bool,
   squares: List<ShownSquare>,
   cursor: Text,
@@ -84,7 +85,7 @@ fn Phone.catch_up(edit self, patrol: TestClient, model: Model) {
     updates = @download_page(patrol)
     if updates.has_more { continue }
 
-    expect updates.required_checks == model.required
+    expect updates.required_checks == model.required and updates.check_gap_hours == model.gap_hours
     expect @squares.values().sorted_by(it => (it.x, it.y))
       == model.visited().filter(at => at.x >= 1).map(at => expected_square(model, at))
     return expect_same_due_places(patrol, updates.due, model)
@@ -245,7 +246,9 @@ test "the server's replies agree with the model, through policies and crashes" (
         1 => wait(1h)
         2 | 3 => {
           (model.required, model.revisit_hours) = (rng.below(2) + 1, rng.below(30) + 1)
+          model.gap_hours = [0, 1, 2, 5, 24][rng.below(5)]
           body = json.object()
+            .put("check_gap_hours", model.gap_hours)
             .put("required_checks", model.required)
             .put("revisit_hours", model.revisit_hours)
           expect dewi.patch("/policy", body.finish()).status() == 200

@@ -32,6 +32,7 @@ data UpdatesQuery is http.Query {
 data Updates {
   district: DistrictView,
   required_checks: Int,
+  check_gap_hours: Int,
   is_fresh_start: Bool,
   squares: List<SquareView>,
   cursor: Text,
@@ -49,6 +50,7 @@ fn download(caller: SignedIn<Text>, request: Request, query: UpdatesQuery) -> Up
     Updates {
       district: DistrictView { name, area: district.area },
       required_checks: state.policy.required_checks,
+      check_gap_hours: state.policy.check_gap_hours,
       is_fresh_start: changes.is_fresh_start,
       squares: changes.squares.map(((position, square)) => views.square(state, position, square)),
       cursor: changes.cursor,

@@ -1,6 +1,6 @@
 // Reads a story such as "B1 c2 c3", which is flames on day 1 and clear checks on days 2 and 3. "S"
 // is smoldering.
-fn state_after(story: Str, required: RequiredChecks) -> SquareState {
+fn state_after(story: Str, required: RequiredChecks, gap: GapHours = 0) -> SquareState {
   observations = story.words().map(word => Observation {
     seen_at: Moment.epoch() + 24h * (word[1..].to_int() else panic("a word ends with its day")),
     finding: match word[0] {
@@ -10,7 +10,7 @@ fn state_after(story: Str, required: RequiredChecks) -> SquareState {
     },
   })
 
-  summarize(observations).state(required)
+  summarize(observations, gap).state(required)
 }
 
 test "ground that never burned is unvisited or clear, and never out" {
@@ -39,3 +39,11 @@ test "in a tie, the worse finding wins" {
 }
 
 test "a repeated check counts once" { expect state_after("B1 c2 c2 c2", 2) == :cooling }
+
+test "a check that's too early doesn't count, and doesn't restart the wait" {
+  expect state_after("B1 c2 c3 c4", 2, gap: 72) == :cooling
+  expect state_after("B1 c2 c3 c4 c5", 2, gap: 72) == :out
+  expect state_after("B1 c2 c5 c7", 3, gap: 72) == :cooling
+}
+
+test "the first check doesn't wait for the gap" { expect state_after("B1 c2", 1, gap: 720) == :out }

@@ -1,7 +1,7 @@
 // The changes that can be made to the map. Routes edit its tables only through these.
 import json { Json }
 import server/http
-import ./evidence { Finding, Observation, RequiredChecks }
+import ./evidence { Evidence, Finding, Observation }
 import ./grid { Coordinate, Position }
 import ./state { Policy, Report, ReportKey, Square, State }
 import ./tracking
@@ -116,14 +116,15 @@ fn summarize_square(edit state: State, position: Position) {
   }
 
   observations = state.observations_of(position)
-  summary = evidence.summarize(observations)
+  gap = state.policy.check_gap_hours
+  summary = evidence.summarize(observations, gap)
   state.put_square(position, Square { ..state.square(position), evidence: summary })
   prove every list: List<Observation> {
     if state.has_right_keys() and state.lists_observations(position, list) {
-      summary.summarizes(list)
+      summary.summarizes(list, gap)
     }
   } by {
-    evidence.summary_is_shared(summary, observations, list)
+    evidence.summary_is_shared(summary, observations, list, gap)
   }
 }
 
@@ -134,29 +135,35 @@ pub fn set_policy(edit state: State, policy: Policy, now: Moment) {
   claim state.queues_edits_since(old state)
   claim if (old state).is_valid() { state.is_valid() and state.queues_news_since(old state) }
 
-  (was_required, required) = (state.policy.required_checks, policy.required_checks)
+  was = state.policy
   state.policy = policy
-  if required == was_required { return }
+  if policy.counts_like(was) { return }
 
-  tracking.update_fires(edit state, squares_that_differ(state, was_required, required), now)
+  affected = affected_squares(state, was, policy)
+  if policy.check_gap_hours != was.check_gap_hours { summarize_squares(edit state, affected) }
+  tracking.update_fires(edit state, affected, now)
 }
 
-// The squares that have one state with `a` checks required, and another with `b`.
-fn squares_that_differ(state: State, a: RequiredChecks, b: RequiredChecks) -> List<Position> {
+// Whether going from one policy to another may change a square.
+fn is_affected(seen: Evidence, a: Policy, b: Policy) -> Bool {
+  (a.check_gap_hours != b.check_gap_hours and seen.depends_on_gap())
+    or seen.state(a.required_checks) != seen.state(b.required_checks)
+}
+
+fn affected_squares(state: State, a: Policy, b: Policy) -> List<Position> {
   claim every position: Position {
-    seen = state.square(position).evidence
-    if seen.state(a) != seen.state(b) { result.has(position) }
+    if is_affected(state.square(position).evidence, a, b) { result.has(position) }
   }
 
   var found = List<Position>()
   for row in state.squares.all() {
     invariant every position: Position {
-      seen = state.square(position).evidence
-      if seen.state(a) != seen.state(b) { found.has(position) or _rest.rows_left().has(position) }
+      if is_affected(state.square(position).evidence, a, b) {
+        found.has(position) or _rest.rows_left().has(position)
+      }
     }
 
-    seen = row.value().evidence
-    if seen.state(a) != seen.state(b) { found.push(row.key()) }
+    if is_affected(row.value().evidence, a, b) { found.push(row.key()) }
   }
 
   found

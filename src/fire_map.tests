@@ -122,6 +122,21 @@ fn expect_same_due_places(state: State, model: Model, now: Moment, limit: Int) {
 const intervals: List<Int> = [1, 24, 25, 72, 8_760]
 const delays: List<Duration> = [0s, 1h - 1ms, 1h, 24h - 1ms, 24h, 8_760h]
 
+// With these, checks often come just at the end of the gap, or just before it.
+const gaps: List<Int> = [0, 0, 1, 24, 25, 48, 72, 720]
+
+// Each part is often left as it is.
+fn random_policy(edit rng: random.Rng, edit model: Model) -> Policy {
+  if rng.below(3) > 0 { model.required = rng.below(3) + 1 }
+  if rng.below(3) > 0 { model.revisit_hours = intervals[rng.below(intervals.size)] }
+  if rng.below(3) > 0 { model.gap_hours = gaps[rng.below(gaps.size)] }
+  Policy {
+    required_checks: model.required,
+    revisit_hours: model.revisit_hours,
+    check_gap_hours: model.gap_hours,
+  }
+}
+
 // Clear checks are common and tend to be late, so that fires go out as well as spread.
 fn random_sighting(edit rng: random.Rng) -> Sighting {
   finding: Finding = match rng.below(6) {
@@ -142,9 +157,7 @@ test "the map, its history and its downloads agree with a slow model" (seed: u64
   for _ in 0..25 {
     before = copy state
     if rng.below(5) == 0 {
-      model.required = rng.below(3) + 1
-      model.revisit_hours = intervals[rng.below(intervals.size)]
-      policy = Policy { required_checks: model.required, revisit_hours: model.revisit_hours }
+      policy = random_policy(edit rng, edit model)
       set_policy(edit state, policy, on_day(last_day))
     } else {
       sightings = List.filled_by(rng.below(8), _ => random_sighting(edit rng))
@@ -185,7 +198,9 @@ test "fires that keep changing shape have the model's names and history" (seed: 
     before = copy state
     if day == 0 or rng.below(6) == 0 {
       model.required = if model.required == 1 { 2 } else { 1 }
-      set_policy(edit state, Policy { required_checks: model.required }, on_day(day))
+      model.gap_hours = 48 * rng.below(2)
+      policy = Policy { required_checks: model.required, check_gap_hours: model.gap_hours }
+      set_policy(edit state, policy, on_day(day))
     } else {
       sightings = List.filled_by(rng.below(columns * rows * 2), _ => Sighting {
         x: rng.below(columns),
@@ -213,7 +228,7 @@ fn record_without_margin(edit state: State, edit model: Model, sightings: [Sight
   positions = add_reports(edit state, sightings, "ani", now).0.keys()
   for at in positions {
     Ground { last_seen_at, last_burning_at, clear_checks, .. } = model.ground(at)
-    had_flames = evidence.summarize(state.observations_of(at)).had_flames
+    had_flames = evidence.summarize(state.observations_of(at), 0).had_flames
     summary = Evidence { last_seen_at, last_sign_at: last_burning_at, had_flames, clear_checks }
     state.put_square(at, Square { ..state.square(at), evidence: summary })
   }

@@ -10,6 +10,7 @@ pub data Model {
   log: List<Sighting> = [],
   required: Int = 3,
   revisit_hours: Int = 24,
+  gap_hours: Int = 0,
   margin: Duration = 5m,  // after a sign of burning, in which checks don't count
   fire_at: Map<Position, Int> = Map(),
   last_fire_at: Map<Position, Int> = Map(),  // the fire that each square last went out in
@@ -30,29 +31,34 @@ pub data Ground {
   clear_checks: Int = 0,
 }
 
+pub fn Model.ground(self, at: Position) -> Ground { @replay(at).0 }
+
+// The times of the checks that count.
+pub fn Model.checks(self, at: Position) -> List<Moment> { @replay(at).1 }
+
 // Goes through the observations in order of time, as if each had arrived at once.
-pub fn Model.ground(self, at: Position) -> Ground {
+fn Model.replay(self, at: Position) -> (Ground, List<Moment>) {
   here = @log.filter(it => it.x == at.x and it.y == at.y)
-  var ground = Ground {}
+  var ground = Ground {}, checks = List<Moment>()
   for time in Set.of(here.map(it => it.seen_at)).keys().sorted() {
     found: List<Finding> = here.filter(it => it.seen_at == time).map(it => it.finding)
     ground.last_seen_at = time
     if found.has(:burning) or found.has(:smoldering) {
       ground.state = if found.has(:burning) { :burning } else { :smoldering }
       ground.last_burning_at = time
-      ground.clear_checks = 0
-    } else if ground.last_burning_at is some(sign) and time <= sign + @margin {
-      continue
+      checks.clear()
+    } else if ground.last_burning_at is some(sign) {
+      if time <= sign + @margin or checks.any(it => time < it + 1h * @gap_hours) { continue }
+      checks.push(time)
+      ground.state = if checks.size >= @required { :out } else { :cooling }
     } else {
-      ground.clear_checks += 1
-      ground.state = match ground.state {
-        :unvisited | :clear => :clear
-        else => if ground.clear_checks >= @required { :out } else { :cooling }
-      }
+      checks.push(time)
+      ground.state = :clear
     }
   }
 
-  ground
+  ground.clear_checks = checks.size
+  (ground, checks)
 }
 
 pub fn Model.visited(self) -> List<Position> {

@@ -1,6 +1,6 @@
 import tasks
-import server/scenarios
-import ./scenes { log_in, seen, state_at, upload, with_server }
+import server/scenarios { kill, start }
+import ./scenes { add_patrol, log_in, seen, seen_on, set_gap, siak, state_at, upload, with_server }
 
 with scenarios
 
@@ -43,6 +43,60 @@ test "a check that arrives as the number is raised doesn't put its fire out" {
     }))
 
     expect state_at(dewi, 0, 0) == "cooling"
+    expect dewi.get("/fires?status=active").int_at("fires.size") == 1
+  })
+}
+
+test "the gap is a whole number from 0 to 720, which only a commander sets" {
+  with_server(() => {
+    (ani, _) = add_patrol("ani", "siak", siak)
+    dewi = log_in("dewi")
+    for bad in ["-1", "721", "1.5", "null"] {
+      reply = dewi.patch("/policy", `{"check_gap_hours":` + bad + "}")
+      expect reply.status() == 400 and reply.text_at("field") == "check_gap_hours"
+    }
+
+    expect ani.patch("/policy", `{"check_gap_hours":1}`).status() == 403
+    expect ani.get("/policy").int_at("check_gap_hours") == 0
+    set_gap(dewi, 720)
+    expect dewi.patch("/policy", `{"required_checks":2}`).int_at("check_gap_hours") == 720
+    expect ani.get("/updates").int_at("check_gap_hours") == 720
+  })
+}
+
+test "a request that sets both the gap and the number of checks is one change" {
+  with_server(() => {
+    (ani, _) = add_patrol("ani", "siak", siak)
+    upload(ani, [seen_on(1, 1, 1, "burning")])
+    for day in [2, 3, 4] { upload(ani, [seen_on(1, 1, day, "clear")]) }
+    expect state_at(ani, 1, 1) == "out"
+    (cursor, events) = (ani.get("/updates").text_at("cursor"), ani.get("/events").body)
+
+    both = `{"check_gap_hours":48,"required_checks":2}`
+    expect log_in("dewi").patch("/policy", both).status() == 200
+    if each(false, true) {
+      kill()
+      start([])
+    }
+
+    expect ani.get("/events").body == events
+    updates = ani.get("/updates?cursor={cursor}")
+    expect updates.json_at("is_fresh_start") == "false" and updates.int_at("squares.size") == 1
+    expect updates.text_at("squares.0.state") == "out"
+    expect updates.int_at("squares.0.clear_checks") == 2
+  })
+}
+
+test "checks that arrive as a gap is set are counted under it" {
+  with_server(() => {
+    dewi = log_in("dewi")
+    upload(dewi, [seen(0, 0, 1, "burning")])
+    _ = simulate(only: [], () => tasks.map_index(4, i => {
+      if i == 3 { set_gap(dewi, 48) } else { upload(dewi, [seen(0, 0, i + 2, "clear")]) }
+    }))
+
+    square = dewi.get("/squares/0/0")
+    expect square.text_at("state") == "cooling" and square.int_at("clear_checks") == 2
     expect dewi.get("/fires?status=active").int_at("fires.size") == 1
   })
 }

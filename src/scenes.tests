@@ -58,6 +58,11 @@ pub fn require_checks(commander: TestClient, checks: Int) {
   expect commander.patch("/policy", body).status() == 200
 }
 
+pub fn set_gap(commander: TestClient, hours: Int) {
+  body = json.object().put("check_gap_hours", hours).finish()
+  expect commander.patch("/policy", body).status() == 200
+}
+
 pub fn try_upload(client: TestClient, observations: [Text]) -> Reply {
   client.post("/observations", `{"observations":[` + observations.join(",") + "]}")
 }

@@ -3,7 +3,7 @@ import error
 import json { Json }
 import server/http { Request, Response, SignedIn }
 import server/verbs { Verbs }
-import ./evidence { Finding, max_clock_lead, Observation, RequiredChecks }
+import ./evidence { Finding, GapHours, max_clock_lead, Observation, RequiredChecks }
 import ./fire_map { Sighting }
 import ./grid { Coordinate, Position }
 import ./paging { PageQuery }
@@ -34,13 +34,14 @@ pub proof fn accepted_checks_never_hide_later_signs(
   now: Moment,
   sign: Observation,
   required: RequiredChecks,
+  gap: GapHours,
 ) {
   require observations.has(sign), sign.finding is not :clear, sign.seen_at >= now
   require every it in observations { it == sign or is_believable(it.seen_at, now) }
 
-  claim evidence.summarize(observations).state(required) is :burning | :smoldering
+  claim evidence.summarize(observations, gap).state(required) is :burning | :smoldering
 
-  evidence.unanswered_sign_is_on_fire(observations, sign, required)
+  evidence.unanswered_sign_is_on_fire(observations, sign, required, gap)
 }
 
 type Sightings = List<Sighting>

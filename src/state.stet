@@ -2,7 +2,7 @@
 import json { Json }
 import server/saved_state { Tx }
 import server/store
-import ./evidence { Evidence, Finding, Observation, RequiredChecks, SquareState }
+import ./evidence { Evidence, Finding, GapHours, Observation, RequiredChecks, SquareState }
 import ./fire_rules
 import ./grid { Area, Position }
 
@@ -83,8 +83,18 @@ pub EventIndexes is store.Indexes<Int, FireEvent> {
 pub type RevisitHours = Int where 1 <= it <= 365 * 24
 
 // A square that's on fire is due for another look `revisit_hours` after the last one.
-pub data Policy { required_checks: RequiredChecks = 3, revisit_hours: RevisitHours = 24 }
+pub data Policy {
+  required_checks: RequiredChecks = 3,
+  revisit_hours: RevisitHours = 24,
+  check_gap_hours: GapHours = 0,
+}
+
 pub Policy is Json
+
+// Whether every square is shown the same under both.
+pub fn Policy.counts_like(self, other: Policy) -> Bool {
+  @required_checks == other.required_checks and @check_gap_hours == other.check_gap_hours
+}
 
 pub type State {
   pub policy: Policy = Policy {},
@@ -200,7 +210,9 @@ pub spec fn State.lists_observations(self, position: Position, list: [Observatio
 // Whether the square's evidence summarizes its stored observations, however they're listed.
 pub spec fn State.is_summarized(self, position: Position) -> Bool {
   every list: List<Observation> {
-    if @lists_observations(position, list) { @square(position).evidence.summarizes(list) }
+    if @lists_observations(position, list) {
+      @square(position).evidence.summarizes(list, @policy.check_gap_hours)
+    }
   }
 }
 
@@ -333,14 +345,14 @@ pub State is saved_state.Stored {
     tx.guard_rule(
       "a square is in a fire exactly while it's on fire",
       squares.all_changes(before.squares, (position, _, _) => after.has_fire_if_on_fire(position))
-        and (policy.required_checks == before.policy.required_checks
+        and (policy.counts_like(before.policy)
           or squares.all().all(row => after.has_fire_if_on_fire(row.key()))),
     )
 
     // A square's state isn't stored, so a policy can change it without touching its row.
     tx.guard_rule(
       "a square that a policy changes is after every cursor too",
-      policy.required_checks == before.policy.required_checks or squares.all().all(row => {
+      policy.counts_like(before.policy) or squares.all().all(row => {
         square = row.value()
         square.revision > before.revision or after.state_of(square) == before.state_of(square)
       }),
@@ -349,7 +361,8 @@ pub State is saved_state.Stored {
     tx.guard_rule(
       "a square's evidence is the summary of all its observations",
       squares_with_new_evidence(before, after).all(position => {
-        after.square(position).evidence == evidence.summarize(after.observations_of(position))
+        after.square(position).evidence
+          == evidence.summarize(after.observations_of(position), policy.check_gap_hours)
       }),
     )
 
@@ -413,7 +426,7 @@ pub fn State.has_fire_if_on_fire(self, position: Position) -> Bool {
   (square.fire is not none) == @state_of(square).is_on_fire
 }
 
-// The squares that gained an observation, or whose summary was edited.
+// The squares that gained an observation, or whose summary was edited or depends on a new gap.
 fn squares_with_new_evidence(before: State, after: State) -> Set<Position> {
   var positions = Set<Position>()
   _ = after.reports.all_changes(before.reports, ((position, _, _), _, _) => {
@@ -425,6 +438,12 @@ fn squares_with_new_evidence(before: State, after: State) -> Set<Position> {
     if old_square?.evidence != new_square?.evidence { positions.add(position) }
     true
   })
+
+  if after.policy.check_gap_hours != before.policy.check_gap_hours {
+    for row in after.squares.all() {
+      if row.value().evidence.depends_on_gap() { positions.add(row.key()) }
+    }
+  }
 
   positions
 }

@@ -35,6 +35,8 @@ test "only a commander sets the policy" {
     is none
   expect broken_rule(State {}, 0, state => { state.policy.required_checks = 1 })
     == "only a commander sets the policy"
+  expect broken_rule(State {}, 0, state => { state.policy.check_gap_hours = 1 })
+    == "only a commander sets the policy"
 }
 
 const origin = Position { x: 0, y: 0 }
@@ -125,11 +127,19 @@ test "a square's evidence is the summary of all its observations" {
     Evidence { ..right.evidence, last_sign_at: later },
     Evidence { ..right.evidence, had_flames: false },
     Evidence { ..right.evidence, clear_checks: 1 },
+    Evidence { ..right.evidence, seen_after_check: 1h },
   )
 
   expect broken_rule(burning_row(1), 0, state => {
     state.put_square(origin, Square { ..right, evidence: wrong })
   }) == rule
+}
+
+test "a new gap has to be applied to the evidence" {
+  var out = burning_row(1)
+  put_out(edit out, 0)
+  expect broken_rule(out, commander_role, state => { state.policy.check_gap_hours = 2 })
+    == "a square's evidence is the summary of all its observations"
 }
 
 test "touching squares are in the same fire" {
@@ -142,7 +152,7 @@ fn observe(edit state: State, x: Coordinate, hour: Int, finding: Finding, fire: 
   (position, seen_at) = (Position { x, y: 0 }, Moment.epoch() + 1h * hour)
   report = Report { finding, reporter: "ani", uploaded_at: seen_at }
   state.reports.put((position, seen_at, finding.name), report)
-  summary = evidence.summarize(state.observations_of(position))
+  summary = evidence.summarize(state.observations_of(position), state.policy.check_gap_hours)
   state.put_square(position, Square { evidence: summary, fire })
 }
 

@@ -41,7 +41,7 @@ pub proof fn shows_all_stored_observations(
 ) {
   require state.is_valid(), state.lists_observations(position, stored)
 
-  spec summary = evidence.summarize(stored)
+  spec summary = evidence.summarize(stored, state.policy.check_gap_hours)
   claim state.square(position).evidence == summary
   claim if square(state, position, state.square(position)) returns shown {
     shown.state == summary.state(state.policy.required_checks)
@@ -50,7 +50,7 @@ pub proof fn shows_all_stored_observations(
       and shown.clear_checks == summary.clear_checks
   }
 
-  evidence.summary_is_unique(state.square(position).evidence, stored)
+  evidence.summary_is_unique(state.square(position).evidence, stored, state.policy.check_gap_hours)
 }
 
 pub data SquarePage { squares: List<SquareView>, next: Text? }
