@@ -1,5 +1,10 @@
+import json
 import server/scenarios { Reply, TestClient, kill, start, wait }
-import ./scenes { add_patrol, back_up, log_in, restore, seen, siak, upload, with_server }
+import ./fire_map { Sighting }
+import ./scenes {
+  add_patrol, back_up, log_in, restore, seen, seen_at, seen_on, set_gap, siak, nine_on, upload,
+  upload_in_turn, with_server,
+}
 
 with scenarios
 
@@ -152,5 +157,65 @@ test "a place falls due by the time that it was seen, though nothing has changed
 
     _ = dewi.patch("/policy", `{"revisit_hours":48}`)
     expect columns(dewi.get("/due?district=siak"), "places") == []
+  })
+}
+
+// The x and the due time of each due place, read in pages of `limit`.
+fn due_in_pages(client: TestClient, limit: Int) -> List<(Int, Text)> {
+  var places = List<(Int, Text)>(), from = ""
+  loop {
+    page = client.get("/due?limit={limit}&from={from}")
+    for i, x in columns(page, "places") { places.push((x, page.text_at("places.{i}.due_at"))) }
+    if page.json_at("next") == "null" { return places }
+    from = page.text_at("next")
+  }
+}
+
+test "a cooling square waits for the gap if that's longer, in one list with the burning ones" {
+  with_server(() => {
+    (ani, _) = add_patrol("ani", "siak", `{"min_x":0,"min_y":0,"max_x":20,"max_y":20}`)
+    dewi = log_in("dewi")
+    set_gap(dewi, 72)
+    upload_in_turn(ani, [
+      seen_on(0, 0, 1, "burning"),
+      seen_on(0, 0, 2, "clear"),
+      seen_on(5, 0, 3, "burning"),
+      seen_on(9, 9, 1, "clear"),
+      seen_at(9, 9, "01T09:01:00", "clear"),
+      json.encode(Sighting { x: 20, y: 20, seen_at: Clock.now() - 96h, finding: :burning }),
+      json.encode(Sighting { x: 20, y: 20, seen_at: Clock.now() - 48h, finding: :clear }),
+    ])
+
+    limit = each(1, 500)
+    expect due_in_pages(ani, limit) == [(5, nine_on(4)), (0, nine_on(5))]
+    unburned = ani.get("/squares/9/9")
+    expect unburned.text_at("state") == "clear" and unburned.int_at("clear_checks") == 2
+
+    expect dewi.patch("/policy", `{"revisit_hours":120}`).status() == 200
+    expect due_in_pages(ani, limit) == [(0, nine_on(7)), (5, nine_on(8))]
+  })
+}
+
+test "no due place is skipped if the wait changes between pages, or `from` is damaged" {
+  with_server(() => {
+    (ani, _) = add_patrol("ani", "siak", siak)
+    dewi = log_in("dewi")
+    expect dewi.patch("/policy", `{"revisit_hours":240,"check_gap_hours":72}`).status() == 200
+    upload(ani, [
+      seen_on(0, 0, 1, "burning"),
+      seen_on(2, 0, 1, "burning"),
+      seen_on(2, 0, 2, "clear"),
+    ])
+    upload(ani, [seen_on(4, 0, 3, "burning")])
+    first = ani.get("/due?limit=1")
+    expect columns(first, "places") == [0]
+
+    expect dewi.patch("/policy", `{"revisit_hours":1}`).status() == 200
+    expect columns(ani.get("/due?from={first.text_at("next")}"), "places") == [4, 2]
+
+    // The first is one that the release before the gap gave out.
+    for from in ["DIpv6qcGWmgkwSQAgKCg", ".", "1_2", "9000000000000000000_0_0.1_0_-1"] {
+      expect columns(ani.get("/due?from={from}"), "places") == [0, 4, 2]
+    }
   })
 }

@@ -99,7 +99,7 @@ fn Phone.download(edit self, state: State, model: Model) {
   }
 }
 
-// Follows the pages to their end. Places that fell due at the same time may come in any order.
+// Follows the pages to their end.
 fn expect_same_due_places(state: State, model: Model, now: Moment, limit: Int) {
   var due = List<(Moment, Position)>(), from = ""
   loop {
@@ -113,8 +113,7 @@ fn expect_same_due_places(state: State, model: Model, now: Moment, limit: Int) {
     from = page.next else break
   }
 
-  expect due.map(((due_at, _)) => due_at).is_sorted()
-  expect due.sorted() == model.due(now).filter(((_, at)) => is_in_district(at))
+  expect due == model.due(now).filter(((_, at)) => is_in_district(at))
 }
 
 // Many observations are a whole number of days old, so these make places fall due just as they're

@@ -71,10 +71,15 @@ pub fn Model.on_fire(self) -> List<Position> {
 
 // The places that are due for another look, each with the time that it fell due.
 pub fn Model.due(self, now: Moment) -> List<(Moment, Position)> {
-  @on_fire()
-    .map(at => ((@ground(at).last_seen_at else panic("it's on fire")) + 1h * @revisit_hours, at))
-    .filter(((due_at, _)) => due_at <= now)
-    .sorted()
+  @on_fire().map(at => (@due_at(at), at)).filter(((due_at, _)) => due_at <= now).sorted()
+}
+
+fn Model.due_at(self, at: Position) -> Moment {
+  if @checks(at).last() is some(check) {
+    return max(check + 1h * @revisit_hours, check + 1h * @gap_hours)
+  }
+
+  (@ground(at).last_seen_at else panic("it's on fire")) + 1h * @revisit_hours
 }
 
 // A fire is whatever its last event made it.

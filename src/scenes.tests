@@ -53,6 +53,9 @@ pub fn seen_on(x: Int, y: Int, day: Int, finding: Str) -> Text {
   seen_at(x, y, "{day.zero_pad(2)}T09:00:00", finding)
 }
 
+// That time, as a reply gives it.
+pub fn nine_on(day: Int) -> Text { "2026-09-{day.zero_pad(2)}T09:00:00.000Z" }
+
 pub fn require_checks(commander: TestClient, checks: Int) {
   body = json.object().put("required_checks", checks).finish()
   expect commander.patch("/policy", body).status() == 200
@@ -69,6 +72,11 @@ pub fn try_upload(client: TestClient, observations: [Text]) -> Reply {
 
 pub fn upload(client: TestClient, observations: [Text]) {
   expect try_upload(client, observations).status() == 200
+}
+
+// Sends each observation as an upload of its own.
+pub fn upload_in_turn(client: TestClient, observations: [Text]) {
+  for it in observations { upload(client, [it]) }
 }
 
 pub fn state_at(client: TestClient, x: Int, y: Int) -> Text {

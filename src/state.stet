@@ -36,18 +36,27 @@ pub data Square {
   revision: Int = 0,            // the map's revision when this square last changed
 }
 
+// When a square's wait for another look began, and the square.
+pub type DueKey = (Moment, Position)
+
+// Cooling squares may wait longer than the others that are on fire, so they have their own index.
 pub data SquareIndexes {
   revision: store.Index<Int>,
   fire: store.Index<FireId>,
-  last_seen_on_fire: store.Index<Moment>,
+  last_seen_unchecked: store.Index<DueKey>,
+  last_check_cooling: store.Index<DueKey>,
 }
 
 pub SquareIndexes is store.Indexes<Position, Square> {
-  fn add_keys(edit self, _position: Position, square: Square) {
+  fn add_keys(edit self, position: Position, square: Square) {
     @revision.add_unique(square.revision)
     id = square.fire else return
     @fire.add(id)
-    if square.evidence.last_seen_at is some(time) { @last_seen_on_fire.add(time) }
+    if square.evidence.last_check_at() is some(time) {
+      @last_check_cooling.add((time, position))
+    } else if square.evidence.last_seen_at is some(time) {
+      @last_seen_unchecked.add((time, position))
+    }
   }
 }
 
@@ -82,7 +91,8 @@ pub EventIndexes is store.Indexes<Int, FireEvent> {
 
 pub type RevisitHours = Int where 1 <= it <= 365 * 24
 
-// A square that's on fire is due for another look `revisit_hours` after the last one.
+// A square that's on fire is due for another look `revisit_hours` after the last one. A cooling one
+// goes by its last counted check, and waits for the gap if that's longer.
 pub data Policy {
   required_checks: RequiredChecks = 3,
   revisit_hours: RevisitHours = 24,

@@ -1,7 +1,7 @@
 // What a patrol needs to hear about its district: what has changed, and where to look next.
 import server/store
-import ./grid { Area, Position }
-import ./state { District, Square, State }
+import ./grid { Area, Coordinate, Position }
+import ./state { District, DueKey, Square, State }
 
 pub data Changes {
   squares: List<(Position, Square)>,
@@ -53,11 +53,54 @@ pub fn due_places(
   from: Str,
   limit: Int,
 ) -> store.Page<DuePlace> {
-  interval = 1h * state.policy.revisit_hours
-  overdue = state.squares.all_by(it => it.last_seen_on_fire).through(now - interval)
-  overdue.page(from, limit, (position, square) => {
-    if not area.has(position) { return none }
-    last_seen_at = square.evidence.last_seen_at else panic("the index has only visited squares")
-    some(DuePlace { position, square, due_at: last_seen_at + interval })
-  })
+  policy = state.policy
+  waits = [1h * policy.revisit_hours, 1h * max(policy.revisit_hours, policy.check_gap_hours)]
+  var passed = read_bookmarks(from)
+  var queues = [
+    state.squares.all_by(it => it.last_seen_unchecked).after(passed[0]).through(now - waits[0]),
+    state.squares.all_by(it => it.last_check_cooling).after(passed[1]).through(now - waits[1]),
+  ]
+
+  // Each queue is in order of due time, so this merges them.
+  var heads = [queues[0].next()?.walk_key(), queues[1].next()?.walk_key()]
+  var items = List<DuePlace>()
+  loop {
+    i = match (heads[0], heads[1]) {
+      (none, none) => return store.Page { items, next: none }
+      (some(a), some(b)) => if (a.0 + waits[0], a.1) < (b.0 + waits[1], b.1) { 0 } else { 1 }
+      (some(_), none) => 0
+      (none, some(_)) => 1
+    }
+
+    (since, position) = heads[i] else panic("that queue has a head")
+    if area.has(position) {
+      if items.size == limit { return store.Page { items, next: write_bookmarks(passed) } }
+      items.push(DuePlace { position, square: state.square(position), due_at: since + waits[i] })
+    }
+
+    passed[i] = (since, position)
+    heads[i] = queues[i].next()?.walk_key()
+  }
+}
+
+// A page starts after the last key that was passed in each queue. Unlike a due time, those don't
+// move when `revisit_hours` changes between two pages.
+fn write_bookmarks(passed: [DueKey?; 2]) -> Text {
+  passed
+    .map(key => if key is some((time, at)) { "{time.micros()}_{at.x}_{at.y}" } else { "" })
+    .join(".")
+}
+
+// A queue starts from its beginning if its bookmark can't be read, which skips nothing.
+fn read_bookmarks(text: Str) -> [DueKey?; 2] {
+  (first, second) = text.cut('.')
+  [read_bookmark(first), read_bookmark(second else "")]
+}
+
+fn read_bookmark(text: Str) -> DueKey? {
+  [some(micros), some(x), some(y)] = text.split('_').map(part => part.to_int()) else return none
+  (
+    try Moment.checked_from_micros(micros),
+    Position { x: try Coordinate.of(x), y: try Coordinate.of(y) },
+  )
 }
