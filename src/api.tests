@@ -20,6 +20,8 @@ data ShownSquare is Json {
   last_seen_at: Moment?,
   last_burning_at: Moment?,
   clear_checks: Int,
+  next_check_at: Moment?,
+  earliest_out_at: Moment?,
 }
 
 data DuePlace {
@@ -29,6 +31,8 @@ data DuePlace {
   fire: Label?,
   due_at: Moment,
   checks_needed: Int,
+  next_check_at: Moment?,
+  earliest_out_at: Moment?,
 }
 
 data DuePage is Json { places: List<DuePlace>, next: Text? }
@@ -59,9 +63,20 @@ data ShownReport is Json { seen_at: Moment, finding: Finding, reporter: Text, up
 const district = `{"min_x":1,"min_y":0,"max_x":4,"max_y":1}`
 
 fn expected_square(model: Model, at: Position) -> ShownSquare {
-  Ground { state, last_seen_at, last_burning_at, clear_checks } = model.ground(at)
+  Ground { state, last_seen_at, last_burning_at, clear_checks, next_check_at, earliest_out_at } =
+    model.ground(at)
   fire = model.fire_at.get(at).map(id => Label { id })
-  ShownSquare { x: at.x, y: at.y, state, fire, last_seen_at, last_burning_at, clear_checks }
+  ShownSquare {
+    x: at.x,
+    y: at.y,
+    state,
+    fire,
+    last_seen_at,
+    last_burning_at,
+    clear_checks,
+    next_check_at,
+    earliest_out_at,
+  }
 }
 
 type Phone {
@@ -101,8 +116,18 @@ fn expect_same_due_places(patrol: TestClient, first: DuePage, model: Model) {
   }
 
   expected = model.due(Clock.now()).filter(((_, at)) => at.x >= 1).map(((due_at, at)) => {
-    ShownSquare { x, y, state, fire, clear_checks, .. } = expected_square(model, at)
-    DuePlace { x, y, state, fire, due_at, checks_needed: model.required - clear_checks }
+    ShownSquare { x, y, state, fire, clear_checks, next_check_at, earliest_out_at, .. } =
+      expected_square(model, at)
+    DuePlace {
+      x,
+      y,
+      state,
+      fire,
+      due_at,
+      checks_needed: model.required - clear_checks,
+      next_check_at,
+      earliest_out_at,
+    }
   })
 
   expect places.map(it => it.due_at).is_sorted()

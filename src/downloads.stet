@@ -67,7 +67,11 @@ data DueView {
   fire: FireLabel?,
   due_at: Moment,
   checks_needed: Int,
+  next_check_at: Moment?,
+  earliest_out_at: Moment?,
 }
+
+DueView is Json { writes_null = true }
 
 data DuePage { places: List<DueView>, next: Text? }
 DuePage is Json { writes_null = true }
@@ -81,6 +85,8 @@ fn due_page(state: State, district: District, now: Moment, from: Str, limit: Int
     fire: place.square.fire.map(id => views.label(state, id)),
     due_at: place.due_at,
     checks_needed: state.policy.required_checks - place.square.evidence.clear_checks,
+    next_check_at: state.plan_of(place.square)?.next_check_at,
+    earliest_out_at: state.plan_of(place.square)?.earliest_out_at,
   })
 
   DuePage { places, next: page.next }

@@ -2,8 +2,8 @@ import json
 import server/scenarios { Reply, TestClient, kill, start, wait }
 import ./fire_map { Sighting }
 import ./scenes {
-  add_patrol, back_up, log_in, restore, seen, seen_at, seen_on, set_gap, siak, nine_on, upload,
-  upload_in_turn, with_server,
+  add_patrol, back_up, log_in, require_checks, restore, seen, seen_at, seen_on, set_gap, siak,
+  nine_on, upload, upload_in_turn, with_server,
 }
 
 with scenarios
@@ -193,6 +193,10 @@ test "a cooling square waits for the gap if that's longer, in one list with the 
 
     expect dewi.patch("/policy", `{"revisit_hours":120}`).status() == 200
     expect due_in_pages(ani, limit) == [(0, nine_on(7)), (5, nine_on(8))]
+    due = ani.get("/due")
+    expect due.text_at("places.0.next_check_at") == nine_on(5)
+    expect due.json_at("places.1.next_check_at") == "null"
+    expect due.json_at("places.1.earliest_out_at") == "null"
   })
 }
 
@@ -217,5 +221,26 @@ test "no due place is skipped if the wait changes between pages, or `from` is da
     for from in ["DIpv6qcGWmgkwSQAgKCg", ".", "1_2", "9000000000000000000_0_0.1_0_-1"] {
       expect columns(ani.get("/due?from={from}"), "places") == [0, 4, 2]
     }
+  })
+}
+
+test "a policy sends a cooling square again just if it changes the square's plan" {
+  with_server(() => {
+    (ani, _) = add_patrol("ani", "siak", siak)
+    dewi = log_in("dewi")
+    upload(
+      ani,
+      [0, 2].map(x => seen_on(x, 0, 1, "burning")) + [2, 4].map(x => seen_on(x, 0, 2, "clear")),
+    )
+    first = ani.get("/updates")
+    require_checks(dewi, 4)
+    expect columns(next_updates(ani, first), "squares") == []
+
+    set_gap(dewi, 72)
+    second = next_updates(ani, first)
+    expect columns(second, "squares") == [2]
+    expect second.text_at("squares.0.next_check_at") == nine_on(5)
+    expect dewi.patch("/policy", `{"check_gap_hours":72,"revisit_hours":1}`).status() == 200
+    expect columns(next_updates(ani, second), "squares") == []
   })
 }

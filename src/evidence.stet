@@ -109,6 +109,18 @@ pub fn Evidence.last_check_at(self) -> Moment? {
   if @clear_checks == 0 { none } else { (try @last_seen_at) - @seen_after_check }
 }
 
+// When a cooling square's next check will count, and when it's out if every check comes on time.
+pub data Plan { next_check_at: Moment, earliest_out_at: Moment }
+
+pub fn Evidence.plan(self, required: RequiredChecks, gap: GapHours) -> Plan? {
+  if @state(required) is not :cooling { return none }
+  last = try @last_check_at()
+  Plan {
+    next_check_at: last + 1h * gap,
+    earliest_out_at: last + 1h * gap * (required - @clear_checks),
+  }
+}
+
 // Only ground that has burned and been checked since can have another summary with another gap.
 pub fn Evidence.depends_on_gap(self) -> Bool { @last_sign_at is not none and @clear_checks > 0 }
 

@@ -1,7 +1,7 @@
 // The changes that can be made to the map. Routes edit its tables only through these.
 import json { Json }
 import server/http
-import ./evidence { Evidence, Finding, Observation }
+import ./evidence { Finding, Observation }
 import ./grid { Coordinate, Position }
 import ./state { Policy, Report, ReportKey, Square, State }
 import ./tracking
@@ -135,35 +135,49 @@ pub fn set_policy(edit state: State, policy: Policy, now: Moment) {
   claim state.queues_edits_since(old state)
   claim if (old state).is_valid() { state.is_valid() and state.queues_news_since(old state) }
 
-  was = state.policy
+  was = copy state
   state.policy = policy
-  if policy.counts_like(was) { return }
+  if policy.counts_like(was.policy) { return }
 
-  affected = affected_squares(state, was, policy)
-  if policy.check_gap_hours != was.check_gap_hours { summarize_squares(edit state, affected) }
+  affected = affected_squares(state, was)
+  if policy.check_gap_hours != was.policy.check_gap_hours {
+    summarize_squares(edit state, affected)
+  }
+
   tracking.update_fires(edit state, affected, now)
+  queue_new_plans(edit state, was, affected)
 }
 
-// Whether going from one policy to another may change a square.
-fn is_affected(seen: Evidence, a: Policy, b: Policy) -> Bool {
-  (a.check_gap_hours != b.check_gap_hours and seen.depends_on_gap())
-    or seen.state(a.required_checks) != seen.state(b.required_checks)
+// A cooling square's plan can change though its row doesn't, and phones have to hear of that too.
+fn queue_new_plans(edit state: State, was: State, positions: [Position]) {
+  for position in positions {
+    square = state.square(position)
+    if square == was.square(position) and not state.shows_like(was, square) {
+      state.queue_square(position, square)
+    }
+  }
 }
 
-fn affected_squares(state: State, a: Policy, b: Policy) -> List<Position> {
+// Whether going from the policy of `was` to that of `state` may change a square.
+fn is_affected(state: State, was: State, square: Square) -> Bool {
+  (state.policy.check_gap_hours != was.policy.check_gap_hours and square.evidence.depends_on_gap())
+    or not state.shows_like(was, square)
+}
+
+fn affected_squares(state: State, was: State) -> List<Position> {
   claim every position: Position {
-    if is_affected(state.square(position).evidence, a, b) { result.has(position) }
+    if is_affected(state, was, state.square(position)) { result.has(position) }
   }
 
   var found = List<Position>()
   for row in state.squares.all() {
     invariant every position: Position {
-      if is_affected(state.square(position).evidence, a, b) {
+      if is_affected(state, was, state.square(position)) {
         found.has(position) or _rest.rows_left().has(position)
       }
     }
 
-    if is_affected(row.value().evidence, a, b) { found.push(row.key()) }
+    if is_affected(state, was, row.value()) { found.push(row.key()) }
   }
 
   found

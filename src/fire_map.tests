@@ -19,9 +19,28 @@ fn all_positions() -> List<Position> {
 fn on_day(day: Int) -> Moment { Moment.epoch() + 24h * day }
 
 fn expect_same_square(shown: SquareView, at: Position, model: Model) {
-  SquareView { x, y, state, fire, last_seen_at, last_burning_at, clear_checks } = shown
+  SquareView {
+    x,
+    y,
+    state,
+    fire,
+    last_seen_at,
+    last_burning_at,
+    clear_checks,
+    next_check_at,
+    earliest_out_at,
+  } = shown
+
   expect x == at.x and y == at.y
-  expect Ground { state, last_seen_at, last_burning_at, clear_checks } == model.ground(at)
+  expect Ground {
+    state,
+    last_seen_at,
+    last_burning_at,
+    clear_checks,
+    next_check_at,
+    earliest_out_at,
+  } == model.ground(at)
+
   expect (fire is not none) == (state is :burning | :smoldering | :cooling)
 }
 

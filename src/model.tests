@@ -29,6 +29,8 @@ pub data Ground {
   last_seen_at: Moment? = none,
   last_burning_at: Moment? = none,
   clear_checks: Int = 0,
+  next_check_at: Moment? = none,
+  earliest_out_at: Moment? = none,
 }
 
 pub fn Model.ground(self, at: Position) -> Ground { @replay(at).0 }
@@ -58,6 +60,13 @@ fn Model.replay(self, at: Position) -> (Ground, List<Moment>) {
   }
 
   ground.clear_checks = checks.size
+  if ground.state is :cooling {
+    var time = checks[checks.size - 1]
+    ground.next_check_at = time + 1h * @gap_hours
+    for _ in checks.size..@required { time += 1h * @gap_hours }
+    ground.earliest_out_at = time
+  }
+
   (ground, checks)
 }
 

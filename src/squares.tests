@@ -1,8 +1,8 @@
 import tasks
-import server/scenarios
+import server/scenarios { TestClient }
 import ./scenes {
-  add_patrol, log_in, require_checks, seen, seen_at, siak, state_at, try_upload, upload,
-  with_server,
+  add_patrol, log_in, require_checks, seen, nine_on, seen_at, seen_on, set_gap, siak, state_at,
+  try_upload, upload, upload_in_turn, with_server,
 }
 
 with scenarios
@@ -116,5 +116,80 @@ test "whatever fails, an acknowledged upload is kept, and a retry doesn't count 
 
     for i in 0..3 { upload(dewi, [seen(0, 0, i + 2, "clear")]) }
     expect dewi.get("/squares/0/0").int_at("clear_checks") == 3
+  })
+}
+
+fn with_gap_of_three_days(scene: fn(TestClient)) {
+  with_server(() => {
+    (ani, _) = add_patrol("ani", "siak", siak)
+    set_gap(log_in("dewi"), 72)
+    scene(ani)
+  })
+}
+
+// (1,1) is cooling with this many checks, and a plan for these days.
+fn expect_cooling(client: TestClient, checks: Int, next_check: Int, earliest_out: Int) {
+  square = client.get("/squares/1/1")
+  expect square.text_at("state") == "cooling" and square.int_at("clear_checks") == checks
+  expect square.text_at("next_check_at") == nine_on(next_check)
+  expect square.text_at("earliest_out_at") == nine_on(earliest_out)
+}
+
+test "three checks in one visit count as one" {
+  with_gap_of_three_days(ani => {
+    upload(ani, [seen_on(1, 1, 1, "smoldering")])
+    upload_in_turn(ani, [0, 1, 2].map(minute => seen_at(1, 1, "02T09:0{minute}:00", "clear")))
+    expect_cooling(ani, 1, 5, 8)
+    expect ani.get("/squares/1/1").text_at("last_seen_at") == "2026-09-02T09:02:00.000Z"
+    first = ani.get("/updates")
+    expect first.text_at("due.places.0.due_at") == nine_on(5)
+    expect first.int_at("due.places.0.checks_needed") == 2
+
+    require_checks(log_in("dewi"), 4)
+    second = ani.get("/updates?cursor={first.text_at("cursor")}")
+    expect second.json_at("is_fresh_start") == "false" and second.int_at("squares.size") == 1
+    expect second.text_at("squares.0.earliest_out_at") == nine_on(11)
+  })
+}
+
+test "a check counts from the very end of the gap, in either order" {
+  with_gap_of_three_days(ani => {
+    reports = [
+      seen_on(1, 1, 1, "smoldering"),
+      seen_on(1, 1, 2, "clear"),
+      seen_at(1, 1, "05T08:59:59", "clear"),
+      seen_on(1, 1, 5, "clear"),
+      seen_on(1, 1, 8, "clear"),
+    ]
+
+    if each(false, true) {
+      upload_in_turn(ani, reports.reversed())
+    } else {
+      upload_in_turn(ani, reports[..3])
+      expect_cooling(ani, 1, 5, 8)
+      expect ani.get("/due").text_at("places.0.due_at") == nine_on(5)
+      upload(ani, [reports[3]])
+      expect_cooling(ani, 2, 8, 8)
+      upload(ani, [reports[4]])
+    }
+
+    expect ani.get("/squares/1/1").body
+      == `{"x":1,"y":1,"state":"out","fire":null,"last_seen_at":"2026-09-08T09:00:00.000Z",`
+        + `"last_burning_at":"2026-09-01T09:00:00.000Z","clear_checks":3,`
+        + `"next_check_at":null,"earliest_out_at":null}`
+  })
+}
+
+test "a late upload changes which checks count" {
+  with_gap_of_three_days(ani => {
+    upload(ani, [seen_on(1, 1, 1, "smoldering")])
+    upload_in_turn(ani, [4, 7].map(day => seen_on(1, 1, day, "clear")))
+    expect_cooling(ani, 2, 10, 10)
+
+    upload_in_turn(ani, [2, 5].map(day => seen_on(1, 1, day, "clear")))
+    expect_cooling(ani, 2, 8, 8)
+
+    upload(ani, [seen_on(1, 1, 6, "smoldering")])
+    expect_cooling(ani, 1, 10, 13)
   })
 }

@@ -2,7 +2,7 @@
 import json { Json }
 import server/saved_state { Tx }
 import server/store
-import ./evidence { Evidence, Finding, GapHours, Observation, RequiredChecks, SquareState }
+import ./evidence { Evidence, Finding, GapHours, Observation, Plan, RequiredChecks, SquareState }
 import ./fire_rules
 import ./grid { Area, Position }
 
@@ -131,7 +131,13 @@ pub fn State.square(self, position: Position) -> Square { @squares.get(position)
 pub fn State.put_square(edit self, position: Position, square: Square) {
   claim @queues_edits_since(old self)
 
-  if square == @square(position) { return }
+  if square != @square(position) { @queue_square(position, square) }
+}
+
+// The same even if its row hasn't changed, for a square that a new policy shows differently.
+pub fn State.queue_square(edit self, position: Position, square: Square) {
+  claim @queues_edits_since(old self)
+
   @revision += 1
   @squares.put(position, Square { ..square, revision: @revision })
 }
@@ -169,6 +175,15 @@ pub fn State.observations_of(self, position: Position) -> List<Observation> {
 
 pub fn State.state_of(self, square: Square) -> SquareState {
   square.evidence.state(@policy.required_checks)
+}
+
+pub fn State.plan_of(self, square: Square) -> Plan? {
+  square.evidence.plan(@policy.required_checks, @policy.check_gap_hours)
+}
+
+// Whether what's worked out from the square's row is the same as under the policy of `was`.
+pub fn State.shows_like(self, was: State, square: Square) -> Bool {
+  @state_of(square) == was.state_of(square) and @plan_of(square) == was.plan_of(square)
 }
 
 pub fn State.fire(self, id: FireId) -> Fire { @fires.get(id) else panic("fires are never removed") }
@@ -259,12 +274,11 @@ pub spec fn State.queues_edits_since(self, was: State) -> Bool {
 }
 
 // The harm: a phone goes on showing a square as it was. This is about what's shown, and not about
-// rows, since a policy changes states by itself.
+// rows, since a policy changes states and plans by itself.
 pub spec fn State.queues_news_since(self, was: State) -> Bool {
   every position: Position {
     (now, earlier) = (@square(position), was.square(position))
-    was.revision < now.revision <= @revision
-      or (now == earlier and @state_of(now) == was.state_of(earlier))
+    was.revision < now.revision <= @revision or (now == earlier and @shows_like(was, now))
   }
 }
 
@@ -359,12 +373,13 @@ pub State is saved_state.Stored {
           or squares.all().all(row => after.has_fire_if_on_fire(row.key()))),
     )
 
-    // A square's state isn't stored, so a policy can change it without touching its row.
+    // A square's state and plan aren't stored, so a policy can change them without touching its
+    // row.
     tx.guard_rule(
       "a square that a policy changes is after every cursor too",
       policy.counts_like(before.policy) or squares.all().all(row => {
         square = row.value()
-        square.revision > before.revision or after.state_of(square) == before.state_of(square)
+        square.revision > before.revision or after.shows_like(before, square)
       }),
     )
 

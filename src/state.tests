@@ -114,6 +114,15 @@ test "a square that a policy changes is after every cursor too" {
     == "a square that a policy changes is after every cursor too"
 }
 
+test "so is a square whose plan alone a policy changes" {
+  var cooling = burning_row(1)
+  cooling.policy.check_gap_hours = 1
+  observe(edit cooling, 0, 1, :clear, 1)
+  policy = each(Policy { check_gap_hours: 2 }, Policy { required_checks: 4, check_gap_hours: 1 })
+  expect broken_rule(cooling, commander_role, state => { state.policy = policy })
+    == "a square that a policy changes is after every cursor too"
+}
+
 test "a square's evidence is the summary of all its observations" {
   rule = "a square's evidence is the summary of all its observations"
   later = Moment.epoch() + 1h

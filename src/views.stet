@@ -16,11 +16,14 @@ pub data SquareView {
   last_seen_at: Moment?,
   last_burning_at: Moment?,
   clear_checks: Int,
+  next_check_at: Moment?,
+  earliest_out_at: Moment?,
 }
 
 pub SquareView is Json { writes_null = true }
 
 pub fn square(state: State, position: Position, stored: Square) -> SquareView {
+  plan = state.plan_of(stored)
   SquareView {
     x: position.x,
     y: position.y,
@@ -29,6 +32,8 @@ pub fn square(state: State, position: Position, stored: Square) -> SquareView {
     last_seen_at: stored.evidence.last_seen_at,
     last_burning_at: stored.evidence.last_sign_at,
     clear_checks: stored.evidence.clear_checks,
+    next_check_at: plan?.next_check_at,
+    earliest_out_at: plan?.earliest_out_at,
   }
 }
 
