@@ -47,7 +47,13 @@ data Updates is Json {
   due: DuePage,
 }
 
-data ShownFire is Json { id: Int, status: Text, size: Int, joined_into: Label? }
+data ShownFire is Json {
+  id: Int,
+  status: Text,
+  size: Int,
+  joined_into: Label?,
+  earliest_out_at: Moment?,
+}
 
 data ShownEvent is Json {
   number: Int,
@@ -153,7 +159,13 @@ fn expected_fire(model: Model, id: Int) -> ShownFire {
     :joined(into) => ("joined", Label { id: into })
   }
 
-  ShownFire { id, status, size: model.squares_in(id).size, joined_into }
+  ShownFire {
+    id,
+    status,
+    size: model.squares_in(id).size,
+    joined_into,
+    earliest_out_at: model.earliest_out_of(id),
+  }
 }
 
 fn expect_same_fires(patrol: TestClient, model: Model) {

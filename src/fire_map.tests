@@ -69,6 +69,7 @@ fn expect_same_fires(state: State, model: Model) {
   for id in 1..=model.fire_count {
     expect state.fire(id).status == model.status(id)
     expect state.squares_in(id) == model.squares_in(id)
+    expect state.earliest_out_of(id) == model.earliest_out_of(id)
     for at in model.squares_in(id) {
       expect views.square(state, at, state.square(at)).fire
         == views.FireLabel { id, name: state.fire(id).name }

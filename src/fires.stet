@@ -17,7 +17,15 @@ pub fn add_routes(edit router: http.Router<Text>) {
 
 type Status = active | out | joined
 
-data FireView { id: FireId, name: Text, status: Status, size: Int, joined_into: FireLabel? }
+data FireView {
+  id: FireId,
+  name: Text,
+  status: Status,
+  size: Int,
+  joined_into: FireLabel?,
+  earliest_out_at: Moment?,
+}
+
 FireView is Json { writes_null = true }
 
 fn view(state: State, id: FireId) -> FireView {
@@ -28,10 +36,11 @@ fn view(state: State, id: FireId) -> FireView {
     status: :out,
     size: state.fire_size(id),
     joined_into: none,
+    earliest_out_at: none,
   }
 
   match fire.status {
-    :active => FireView { ..shown, status: :active }
+    :active => FireView { ..shown, status: :active, earliest_out_at: state.earliest_out_of(id) }
     :out => shown
     :joined(into) => FireView { ..shown, status: :joined, joined_into: label(state, into) }
   }

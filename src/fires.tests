@@ -1,6 +1,6 @@
 import tasks
 import server/scenarios { TestClient, kill, start }
-import ./scenes { log_in, require_checks, seen, seen_on, upload, with_server }
+import ./scenes { log_in, nine_on, require_checks, seen, seen_on, set_gap, upload, with_server }
 
 with scenarios
 
@@ -10,7 +10,7 @@ test "a join and a split are shown on both fires, and outlast a crash" {
     upload(dewi, [seen(0, 0, 5, "burning"), seen(2, 2, 5, "burning"), seen(3, 2, 5, "smoldering")])
     upload(dewi, [seen(1, 1, 1, "smoldering")])
     expect dewi.get("/fires/2").body
-      == `{"id":2,"name":"Jelutung 2","status":"joined","size":0,"joined_into":{"id":1,"name":"Ramin 1"}}`
+      == `{"id":2,"name":"Jelutung 2","status":"joined","size":0,"joined_into":{"id":1,"name":"Ramin 1"},"earliest_out_at":null}`
     expect dewi.get("/fires/1/squares").int_at("squares.size") == 4
 
     upload(dewi, [2, 3, 4].map(day => seen(1, 1, day, "clear")))
@@ -36,7 +36,8 @@ test "a fire is shown as out until it's rekindled" {
     dewi = log_in("dewi")
     upload(dewi, [seen(0, 0, 1, "burning")])
     upload(dewi, [2, 3, 4].map(day => seen(0, 0, day, "clear")))
-    out = `{"id":1,"name":"Ramin 1","status":"out","size":0,"joined_into":null}`
+    out =
+      `{"id":1,"name":"Ramin 1","status":"out","size":0,"joined_into":null,"earliest_out_at":null}`
     expect dewi.get("/fires/1").body == out
     expect dewi.get("/fires?status=out").json_at("fires") == "[{out}]"
 
@@ -117,5 +118,21 @@ test "patrols that upload parts of one fire at the same time end up with one fir
     _ = simulate(only: [], () => tasks.map_index(4, x => upload(dewi, [seen(x, 0, 1, "burning")])))
     active = dewi.get("/fires?status=active")
     expect active.int_at("fires.size") == 1 and active.int_at("fires.0.size") == 4
+  })
+}
+
+test "a fire can be out when its slowest square can, once they're all cooling" {
+  with_server(() => {
+    dewi = log_in("dewi")
+    set_gap(dewi, 72)
+    upload(dewi, [0, 1, 2].map(x => seen_on(x, 0, 1, "burning")))
+    upload_each(dewi, [(0, 2, "clear"), (0, 9, "clear"), (1, 3, "clear")])
+    expect dewi.get("/fires/1").json_at("earliest_out_at") == "null"
+
+    // The square with the most checks is the slowest, and then one that was checked earlier is.
+    upload_each(dewi, [(2, 5, "clear")])
+    expect dewi.get("/fires/1").text_at("earliest_out_at") == nine_on(12)
+    upload_each(dewi, [(1, 6, "smoldering"), (1, 7, "clear")])
+    expect dewi.get("/fires").text_at("fires.0.earliest_out_at") == nine_on(13)
   })
 }

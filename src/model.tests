@@ -104,6 +104,12 @@ pub fn Model.squares_in(self, id: Int) -> List<Position> {
   @fire_at.keys().filter(at => @fire_at[at] == id).sorted()
 }
 
+pub fn Model.earliest_out_of(self, id: Int) -> Moment? {
+  squares = @squares_in(id).map(at => @ground(at))
+  if @status(id) is not :active or squares.any(it => it.state is not :cooling) { return none }
+  squares.filter_map(it => it.earliest_out_at).max()
+}
+
 // Brings the fires up to date after one upload or change of policy. It looks at the whole map.
 pub fn Model.track_fires(edit self, now: Moment) {
   on_fire = @on_fire()

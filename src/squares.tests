@@ -144,6 +144,7 @@ test "three checks in one visit count as one" {
     first = ani.get("/updates")
     expect first.text_at("due.places.0.due_at") == nine_on(5)
     expect first.int_at("due.places.0.checks_needed") == 2
+    expect ani.get("/fires/1").text_at("earliest_out_at") == nine_on(8)
 
     require_checks(log_in("dewi"), 4)
     second = ani.get("/updates?cursor={first.text_at("cursor")}")
@@ -171,6 +172,8 @@ test "a check counts from the very end of the gap, in either order" {
       upload(ani, [reports[3]])
       expect_cooling(ani, 2, 8, 8)
       upload(ani, [reports[4]])
+      fire = ani.get("/fires/1")
+      expect fire.text_at("status") == "out" and fire.json_at("earliest_out_at") == "null"
     }
 
     expect ani.get("/squares/1/1").body

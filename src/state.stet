@@ -45,6 +45,8 @@ pub data SquareIndexes {
   fire: store.Index<FireId>,
   last_seen_unchecked: store.Index<DueKey>,
   last_check_cooling: store.Index<DueKey>,
+  // a square's fire, its checks and the last of those
+  progress: store.Index<(FireId, Int, Moment)>,
 }
 
 pub SquareIndexes is store.Indexes<Position, Square> {
@@ -53,6 +55,7 @@ pub SquareIndexes is store.Indexes<Position, Square> {
     id = square.fire else return
     @fire.add(id)
     if square.evidence.last_check_at() is some(time) {
+      @progress.add((id, square.evidence.clear_checks, time))
       @last_check_cooling.add((time, position))
     } else if square.evidence.last_seen_at is some(time) {
       @last_seen_unchecked.add((time, position))
@@ -194,6 +197,26 @@ pub fn State.squares_in(self, id: FireId) -> List<Position> {
   claim every position in result { @square(position).fire == id }
 
   @squares.all_with_key(it => it.fire, id).keys()
+}
+
+// The latest of a fire's squares' earliest times to be out, if they're all cooling. Of those with
+// the same number of checks, only the one that was checked last has to be read.
+pub fn State.earliest_out_of(self, id: FireId) -> Moment? {
+  if @squares.all_by(it => it.progress).under(id).count() < @fire_size(id) { return none }
+
+  var times = List<Moment>()
+  for checks in 1..@policy.required_checks {
+    for square in @squares
+        .all_by(it => it.progress)
+        .under((id, checks))
+        .reversed()
+        .limit(1)
+        .values() {
+      times.push(@plan_of(square)?.earliest_out_at else panic("the index has only cooling squares"))
+    }
+  }
+
+  times.max()
 }
 
 // ## Terms for claims
