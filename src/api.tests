@@ -63,7 +63,13 @@ data ShownEvent is Json {
   other_fire: Label?,
 }
 
-data ShownReport is Json { seen_at: Moment, finding: Finding, reporter: Text, uploaded_at: Moment }
+data ShownReport is Json {
+  seen_at: Moment,
+  finding: Finding,
+  reporter: Text,
+  uploaded_at: Moment,
+  counts: Bool,
+}
 
 // The map is 5 by 2, and the district leaves out its first column.
 const district = `{"min_x":1,"min_y":0,"max_x":4,"max_y":1}`
@@ -233,6 +239,7 @@ fn Ledger.upload(edit self, sender: TestClient, name: Str, sightings: [Sighting]
       finding: it.finding,
       reporter: name,
       uploaded_at: now,
+      counts: false,  // That can change, so it's left to the model.
     }
   }
 
@@ -243,12 +250,17 @@ fn Ledger.upload(edit self, sender: TestClient, name: Str, sightings: [Sighting]
 }
 
 // They're listed newest first. Those that were seen at the same time may come in any order.
-fn expect_same_reports(patrol: TestClient, ledger: Ledger, at: Position) {
+fn expect_same_reports(patrol: TestClient, ledger: Ledger, model: Model, at: Position) {
   shown = read_pages<ShownReport>(patrol, "/squares/{at.x}/{at.y}/observations", "observations")
     .map(report => ShownReport { ..report, uploaded_at: whole_second(report.uploaded_at) })
 
-  expected =
-    ledger.reports.keys().filter(it => it.x == at.x and it.y == at.y).map(it => ledger.reports[it])
+  expected = ledger.reports.keys()
+    .filter(it => it.x == at.x and it.y == at.y)
+    .map(it => ShownReport {
+      ..ledger.reports[it],
+      counts: it.finding is :clear and model.checks(at).has(it.seen_at),
+    })
+
   expect shown.reversed().map(it => it.seen_at).is_sorted()
   expect shown.size == expected.size and expected.all(it => shown.has(it))
 }
@@ -306,7 +318,7 @@ test "the server's replies agree with the model, through policies and crashes" (
     phone.catch_up(ani, model)
     expect_same_fires(ani, model)
     expect_same_history(ani, model)
-    for at in model.visited() { expect_same_reports(ani, ledger, at) }
+    for at in model.visited() { expect_same_reports(ani, ledger, model, at) }
     for x in 0..5 {
       expect json.decode<ShownSquare>(ani.get("/squares/{x}/1").body)
         == expected_square(model, Position { x, y: 1 })

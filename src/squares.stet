@@ -68,7 +68,14 @@ fn show(_: SignedIn<Text>, request: Request, x: Coordinate, y: Coordinate) -> Sq
   database.read(request, state => views.square(state, position, state.square(position)))
 }
 
-data ReportView { seen_at: Moment, finding: Finding, reporter: Text, uploaded_at: Moment }
+data ReportView {
+  seen_at: Moment,
+  finding: Finding,
+  reporter: Text,
+  uploaded_at: Moment,
+  counts: Bool,
+}
+
 data ReportPage { observations: List<ReportView>, next: Text? }
 ReportPage is Json { writes_null = true }
 
@@ -80,12 +87,16 @@ fn list_observations(
   query: PageQuery,
 ) -> ReportPage {
   database.read(request, state => {
-    newest_first = state.reports.all().under(Position { x, y }).reversed()
+    position = Position { x, y }
+    gap = state.policy.check_gap_hours
+    counted = Set.of(evidence.counted_checks(state.observations_of(position), gap))
+    newest_first = state.reports.all().under(position).reversed()
     page = newest_first.page(query.from, query.limit, ((_, seen_at, _), report) => ReportView {
       seen_at,
       finding: report.finding,
       reporter: report.reporter,
       uploaded_at: report.uploaded_at,
+      counts: counted.has(seen_at),
     })
 
     ReportPage { observations: page.items, next: page.next }

@@ -135,12 +135,28 @@ fn expect_cooling(client: TestClient, checks: Int, next_check: Int, earliest_out
   expect square.text_at("earliest_out_at") == nine_on(earliest_out)
 }
 
+// The times of the observations of (1,1) that count, newest first. Each is read on its own page.
+fn counted_times(client: TestClient) -> List<Text> {
+  var times = List<Text>(), from = ""
+  loop {
+    page = client.get("/squares/1/1/observations?limit=1&from={from}")
+    if page.json_at("observations.0.counts") != "false" {
+      times.push(page.text_at("observations.0.seen_at"))
+    }
+
+    if page.json_at("next") == "null" { return times }
+    from = page.text_at("next")
+  }
+}
+
 test "three checks in one visit count as one" {
   with_gap_of_three_days(ani => {
     upload(ani, [seen_on(1, 1, 1, "smoldering")])
     upload_in_turn(ani, [0, 1, 2].map(minute => seen_at(1, 1, "02T09:0{minute}:00", "clear")))
     expect_cooling(ani, 1, 5, 8)
     expect ani.get("/squares/1/1").text_at("last_seen_at") == "2026-09-02T09:02:00.000Z"
+    expect ani.get("/squares/1/1/observations").int_at("observations.size") == 4
+    expect counted_times(ani) == [nine_on(2)]
     first = ani.get("/updates")
     expect first.text_at("due.places.0.due_at") == nine_on(5)
     expect first.int_at("due.places.0.checks_needed") == 2
@@ -191,8 +207,17 @@ test "a late upload changes which checks count" {
 
     upload_in_turn(ani, [2, 5].map(day => seen_on(1, 1, day, "clear")))
     expect_cooling(ani, 2, 8, 8)
+    expect counted_times(ani) == [nine_on(5), nine_on(2)]
 
     upload(ani, [seen_on(1, 1, 6, "smoldering")])
     expect_cooling(ani, 1, 10, 13)
+    expect counted_times(ani) == [nine_on(7)]
+  })
+}
+
+test "every check counts on ground that has never burned" {
+  with_gap_of_three_days(ani => {
+    upload(ani, [1, 2].map(day => seen_on(1, 1, day, "clear")))
+    expect counted_times(ani) == [nine_on(2), nine_on(1)]
   })
 }
