@@ -294,13 +294,20 @@ test "the server's replies agree with the model, through policies and crashes" (
         }
         1 => wait(1h)
         2 | 3 => {
+          was = copy model
           (model.required, model.revisit_hours) = (rng.below(2) + 1, rng.below(30) + 1)
           model.gap_hours = [0, 1, 2, 5, 24][rng.below(5)]
           body = json.object()
             .put("check_gap_hours", model.gap_hours)
             .put("required_checks", model.required)
             .put("revisit_hours", model.revisit_hours)
-          expect dewi.patch("/policy", body.finish()).status() == 200
+            .finish()
+          expect dewi.post("/policy/preview", body).body == json.encode(model.preview_from(was))
+          if rng.below(4) == 0 {
+            model = was  // The commander thinks better of it.
+          } else {
+            expect dewi.patch("/policy", body).status() == 200
+          }
         }
         else => {
           var sightings = List.filled_by(rng.below(8), _ => random_sighting(edit rng, step))

@@ -148,6 +148,28 @@ pub fn set_policy(edit state: State, policy: Policy, now: Moment) {
   queue_new_plans(edit state, was, affected)
 }
 
+// What a policy would bring about.
+pub data Preview { policy: Policy, squares_reopened: Int, squares_put_out: Int, active_fires: Int }
+pub Preview is Json
+
+// Sets the policy on a copy of the map, so that a preview can't disagree with the real change.
+pub fn preview(state: State, policy: Policy, now: Moment) -> Preview {
+  var after = copy state
+
+  // allow(lost-edit): A preview saves nothing.
+  set_policy(edit after, policy, now)
+
+  var squares_reopened = 0, squares_put_out = 0
+  for row in after.squares.all_by(it => it.revision).after(state.revision) {
+    (was, becomes) = (state.state_of(state.square(row.key())), after.state_of(row.value()))
+    if was is :out and becomes.is_on_fire { squares_reopened += 1 }
+    if was.is_on_fire and becomes is :out { squares_put_out += 1 }
+  }
+
+  active_fires = after.fires.all().values().count(fire => fire.status is :active)
+  Preview { policy, squares_reopened, squares_put_out, active_fires }
+}
+
 // A cooling square's plan can change though its row doesn't, and phones have to hear of that too.
 fn queue_new_plans(edit state: State, was: State, positions: [Position]) {
   for position in positions {

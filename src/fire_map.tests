@@ -176,7 +176,9 @@ test "the map, its history and its downloads agree with a slow model" (seed: u64
   for _ in 0..25 {
     before = copy state
     if rng.below(5) == 0 {
+      was = copy model
       policy = random_policy(edit rng, edit model)
+      expect preview(state, policy, on_day(last_day)) == model.preview_from(was)
       set_policy(edit state, policy, on_day(last_day))
     } else {
       sightings = List.filled_by(rng.below(8), _ => random_sighting(edit rng))
@@ -216,9 +218,11 @@ test "fires that keep changing shape have the model's names and history" (seed: 
   for day in 0..16 {
     before = copy state
     if day == 0 or rng.below(6) == 0 {
+      was = copy model
       model.required = if model.required == 1 { 2 } else { 1 }
       model.gap_hours = 48 * rng.below(2)
       policy = Policy { required_checks: model.required, check_gap_hours: model.gap_hours }
+      expect preview(state, policy, on_day(day)) == model.preview_from(was)
       set_policy(edit state, policy, on_day(day))
     } else {
       sightings = List.filled_by(rng.below(columns * rows * 2), _ => Sighting {

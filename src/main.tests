@@ -34,7 +34,13 @@ fn set_up_customer(name: Str) -> Customer {
   Customer {
     people: [patrol],
     staff: [commander],
-    staff_only: ["PUT /districts/:name*", "PATCH /policy", "/patrols/*", "/commanders/*"],
+    staff_only: [
+      "PUT /districts/:name*",
+      "PATCH /policy",
+      "POST /policy/preview",
+      "/patrols/*",
+      "/commanders/*",
+    ],
     refused: [spare, deputy].map(dismissed => (dismissed, "/* except /login /healthz")),
   }
 }

@@ -2,9 +2,9 @@
 // and uses the program's types but calls none of its code.
 import random
 import ./evidence { Finding, SquareState }
-import ./fire_map { Sighting }
+import ./fire_map { Preview, Sighting }
 import ./grid { Position }
-import ./state { FireChange, FireStatus }
+import ./state { FireChange, FireStatus, Policy }
 
 pub data Model {
   log: List<Sighting> = [],
@@ -108,6 +108,20 @@ pub fn Model.earliest_out_of(self, id: Int) -> Moment? {
   squares = @squares_in(id).map(at => @ground(at))
   if @status(id) is not :active or squares.any(it => it.state is not :cooling) { return none }
   squares.filter_map(it => it.earliest_out_at).max()
+}
+
+// What a preview should have said of the policy that made this map from `was`.
+pub fn Model.preview_from(self, was: Model) -> Preview {
+  Preview {
+    policy: Policy {
+      required_checks: @required,
+      revisit_hours: @revisit_hours,
+      check_gap_hours: @gap_hours,
+    },
+    squares_reopened: @on_fire().count(at => was.ground(at).state is :out),
+    squares_put_out: was.on_fire().count(at => @ground(at).state is :out),
+    active_fires: pieces(@on_fire()).size,
+  }
 }
 
 // Brings the fires up to date after one upload or change of policy. It looks at the whole map.

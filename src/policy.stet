@@ -1,12 +1,15 @@
 // The routes for the policy, which applies to the whole map.
 import server/http { Request, Response, SignedIn, Staff }
 import server/verbs { Verbs }
-import ./fire_map
+import ./fire_map { Preview }
 import ./state { database, Policy }
 
 pub fn add_routes(edit router: http.Router<Text>) {
   router.read("GET /policy", show)
-  router.with(fire_map.route_options, group => group.write("PATCH /policy", change))
+  router.with(fire_map.route_options, group => {
+    group.write("PATCH /policy", change)
+    group.read("POST /policy/preview", preview)
+  })
 }
 
 fn show(_: SignedIn<Text>, request: Request) -> Policy {
@@ -19,5 +22,13 @@ fn change(commander: Staff<Text>, request: Request, patch: http.Patch<Policy>) -
     policy = patch.applied_to(state.policy)
     fire_map.set_policy(edit state, policy, tx.now)
     http.json_of(200, policy)
+  })
+}
+
+fn preview(_: Staff<Text>, request: Request, patch: http.Patch<Policy>) -> Preview {
+  now = Clock.now()
+  database.read(request, state => {
+    // allow(mass-assignment): This takes whatever a change does.
+    fire_map.preview(state, patch.applied_to(state.policy), now)
   })
 }

@@ -1,5 +1,5 @@
 import tasks
-import server/scenarios { kill, start }
+import server/scenarios { TestClient, kill, start }
 import ./scenes { add_patrol, log_in, seen, seen_on, set_gap, siak, state_at, upload, with_server }
 
 with scenarios
@@ -26,6 +26,7 @@ test "the number of checks is from 1 to 100" {
     dewi = log_in("dewi")
     for bad in ["0", "101", "null"] {
       expect dewi.patch("/policy", `{"required_checks":` + bad + "}").status() == 400
+      expect dewi.post("/policy/preview", `{"required_checks":` + bad + "}").status() == 400
     }
 
     expect dewi.patch("/policy", `{"required_checks":100}`).status() == 200
@@ -47,16 +48,19 @@ test "a check that arrives as the number is raised doesn't put its fire out" {
   })
 }
 
-test "the gap is a whole number from 0 to 720, which only a commander sets" {
+test "the gap is a whole number from 0 to 720, which only a commander sets or previews" {
   with_server(() => {
     (ani, _) = add_patrol("ani", "siak", siak)
     dewi = log_in("dewi")
     for bad in ["-1", "721", "1.5", "null"] {
-      reply = dewi.patch("/policy", `{"check_gap_hours":` + bad + "}")
-      expect reply.status() == 400 and reply.text_at("field") == "check_gap_hours"
+      body = `{"check_gap_hours":` + bad + "}"
+      for reply in [dewi.patch("/policy", body), dewi.post("/policy/preview", body)] {
+        expect reply.status() == 400 and reply.text_at("field") == "check_gap_hours"
+      }
     }
 
     expect ani.patch("/policy", `{"check_gap_hours":1}`).status() == 403
+    expect ani.post("/policy/preview", `{"check_gap_hours":1}`).status() == 403
     expect ani.get("/policy").int_at("check_gap_hours") == 0
     set_gap(dewi, 720)
     expect dewi.patch("/policy", `{"required_checks":2}`).int_at("check_gap_hours") == 720
@@ -98,5 +102,42 @@ test "checks that arrive as a gap is set are counted under it" {
     square = dewi.get("/squares/0/0")
     expect square.text_at("state") == "cooling" and square.int_at("clear_checks") == 2
     expect dewi.get("/fires?status=active").int_at("fires.size") == 1
+  })
+}
+
+// The squares that would be reopened, those that would be put out, and the active fires.
+fn preview_gap(commander: TestClient, hours: Int) -> List<Int> {
+  reply = commander.post("/policy/preview", `{"check_gap_hours":` + "{hours}}")
+  expect reply.json_at("policy")
+    == `{"required_checks":3,"revisit_hours":24,"check_gap_hours":` + "{hours}}"
+  ["squares_reopened", "squares_put_out", "active_fires"].map(name => reply.int_at(name))
+}
+
+test "a preview changes nothing, and says what the policy then does" {
+  with_server(() => {
+    (ani, _) = add_patrol("ani", "siak", siak)
+    dewi = log_in("dewi")
+    upload(ani, [0, 1, 2].map(x => seen_on(x, 0, 1, "burning")))
+    for day in [2, 3, 4] { upload(ani, [seen_on(1, 0, day, "clear")]) }
+    expect ani.get("/squares/2/0").text_at("fire.name") == "Jelutung 2"
+    since = "/updates?cursor={ani.get("/updates").text_at("cursor")}"
+    paths = ["/policy", "/events", "/fires", since[..]]
+    before = paths.map(path => ani.get(path).body)
+
+    expect preview_gap(dewi, 48) == [1, 0, 1]
+    expect paths.map(path => ani.get(path).body) == before
+    expect ani.get(since).int_at("squares.size") == 0
+
+    set_gap(dewi, 48)
+    expect state_at(ani, 1, 0) == "cooling" and ani.get("/squares/1/0").int_at("clear_checks") == 2
+    expect ani.get("/fires/2").text_at("joined_into.name") == "Ramin 1"
+    expect ani.get("/fires/1").json_at("earliest_out_at") == "null"
+    updates = ani.get(since)
+    expect List
+        .filled_by(updates.int_at("squares.size"), i => updates.int_at("squares.{i}.x"))
+        .sorted()
+      == [1, 2]
+    expect preview_gap(dewi, 24) == [0, 1, 2]
+    expect dewi.post("/policy/preview", "\{}").json_at("policy") == dewi.get("/policy").body
   })
 }
