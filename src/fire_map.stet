@@ -1,10 +1,10 @@
 // The changes that can be made to the map. Routes edit its tables only through these.
 import json { Json }
 import server/http
-import ./evidence { Finding, Observation }
+import ./evidence { Evidence, Finding, Observation }
 import ./grid { Coordinate, Position }
 import ./state { Policy, Report, ReportKey, Square, State }
-import ./tracking
+import ./tracking { Recounts }
 
 // The limits for a route that changes the map. One observation can split a huge fire, and one
 // policy can reopen a whole season's. Each has to be a single change, or history would record
@@ -106,7 +106,6 @@ fn summarize_squares(edit state: State, positions: [Position]) {
   for position in positions { summarize_square(edit state, position) }
 }
 
-// Starting again from all of a square's observations is what makes their order irrelevant.
 fn summarize_square(edit state: State, position: Position) {
   claim identical(state.reports, (old state).reports)
   claim state.queues_edits_since(old state)
@@ -115,10 +114,19 @@ fn summarize_square(edit state: State, position: Position) {
     other == position or state.square(other) == (old state).square(other)
   }
 
+  state.put_square(position, Square {
+    ..state.square(position),
+    evidence: summary_of(state, position),
+  })
+}
+
+// Starting again from all of a square's observations is what makes their order irrelevant.
+fn summary_of(state: State, position: Position) -> Evidence {
+  claim if state.has_right_keys() { state.is_summary(position, result) }
+
   observations = state.observations_of(position)
   gap = state.policy.check_gap_hours
   summary = evidence.summarize(observations, gap)
-  state.put_square(position, Square { ..state.square(position), evidence: summary })
   prove every list: List<Observation> {
     if state.has_right_keys() and state.lists_observations(position, list) {
       summary.summarizes(list, gap)
@@ -126,6 +134,8 @@ fn summarize_square(edit state: State, position: Position) {
   } by {
     evidence.summary_is_shared(summary, observations, list, gap)
   }
+
+  summary
 }
 
 // Applies a policy to the whole map, as if it had always been in force.
@@ -140,12 +150,16 @@ pub fn set_policy(edit state: State, policy: Policy, now: Moment) {
   if policy.counts_like(was.policy) { return }
 
   affected = affected_squares(state, was)
-  if policy.check_gap_hours != was.policy.check_gap_hours {
-    summarize_squares(edit state, affected)
-  }
-
-  tracking.update_fires(edit state, affected, now)
+  has_new_gap = policy.check_gap_hours != was.policy.check_gap_hours
+  recounts = if has_new_gap { recount(state, affected) } else { Recounts() }
+  tracking.update_fires(edit state, affected, now, recounts)
   queue_new_plans(edit state, was, affected)
+}
+
+fn recount(state: State, positions: [Position]) -> Recounts {
+  var recounts = Recounts()
+  for position in positions { recounts[position] = summary_of(state, position) }
+  recounts
 }
 
 // What a policy would bring about.

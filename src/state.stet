@@ -255,13 +255,15 @@ pub spec fn State.lists_observations(self, position: Position, list: [Observatio
   every it: Observation { list.has(it) == @has_observation(position, it) }
 }
 
-// Whether the square's evidence summarizes its stored observations, however they're listed.
-pub spec fn State.is_summarized(self, position: Position) -> Bool {
+// Whether this summarizes the square's stored observations, however they're listed.
+pub spec fn State.is_summary(self, position: Position, summary: Evidence) -> Bool {
   every list: List<Observation> {
-    if @lists_observations(position, list) {
-      @square(position).evidence.summarizes(list, @policy.check_gap_hours)
-    }
+    if @lists_observations(position, list) { summary.summarizes(list, @policy.check_gap_hours) }
   }
+}
+
+pub spec fn State.is_summarized(self, position: Position) -> Bool {
+  @is_summary(position, @square(position).evidence)
 }
 
 // What's proved of a new server, and kept by every change. Nothing tests this as the server starts.
@@ -279,13 +281,6 @@ pub proof fn new_state_is_valid() {
       if State {}.lists_observations(position, list) { list.is_empty() }
     }
   }
-}
-
-// Whether the observations, their summaries and the policy are those of `was`.
-pub spec fn State.has_evidence_of(self, was: State) -> Bool {
-  identical(@reports, was.reports)
-    and @policy == was.policy
-    and every position: Position { @square(position).evidence == was.square(position).evidence }
 }
 
 // Whether each square's row that has been edited is after every cursor that `was` gave out.

@@ -1,16 +1,49 @@
 // Keeps each fire's identity as squares catch and go out, and records what happens to it.
+import ./evidence { Evidence }
 import ./grid { Position }
 import ./state { Fire, FireChange, FireEvent, FireId, FireStatus, Square, State }
 
-// Tracking leaves the evidence and past events alone, and puts each square that it edits in line
-// for download.
-spec fn only_moves_fires(state: State, was: State) -> Bool {
-  state.has_evidence_of(was) and state.keeps_history_of(was) and state.queues_edits_since(was)
+// Summaries that have yet to be saved. A square's is saved along with its new fire, since the store
+// takes quadratic time over a change that writes many indexed rows twice.
+pub type Recounts = Map<Position, Evidence>
+
+// Tracking leaves the observations and past events alone, changes a summary only to its recount,
+// and puts each square that it edits in line for download.
+spec fn only_moves_fires(state: State, was: State, recounts: Recounts) -> Bool {
+  identical(state.reports, was.reports)
+    and state.policy == was.policy
+    and state.keeps_history_of(was)
+    and state.queues_edits_since(was)
+    and every position: Position {
+      seen = state.square(position).evidence
+      seen == was.square(position).evidence or recounts.get(position) == seen
+    }
 }
 
-// Brings the fires up to date, given each square whose state may have changed.
-pub fn update_fires(edit state: State, changed: [Position], now: Moment) {
-  claim only_moves_fires(state, old state)
+// The steps that only record what happened to a fire.
+spec fn leaves_squares(state: State, was: State) -> Bool {
+  identical(state.reports, was.reports)
+    and identical(state.squares, was.squares)
+    and state.revision == was.revision
+    and state.policy == was.policy
+    and state.keeps_history_of(was)
+}
+
+fn recounted(state: State, recounts: Recounts, position: Position) -> Square {
+  square = state.square(position)
+  Square { ..square, evidence: recounts.get(position) else square.evidence }
+}
+
+// Brings the fires up to date, given each square whose state may have changed, and saves the
+// `recounts`.
+pub fn update_fires(
+  edit state: State,
+  changed: [Position],
+  now: Moment,
+  recounts: Recounts = Map(),
+) {
+  claim only_moves_fires(state, old state, recounts)
+  claim every position, summary in recounts { state.square(position).evidence == summary }
   claim every position: Position {
     if changed.has(position) {
       state.has_fire_if_on_fire(position)
@@ -25,15 +58,17 @@ pub fn update_fires(edit state: State, changed: [Position], now: Moment) {
       caught.has(it)
         == (changed[..at].has(it)
           and not state.is_in_a_fire(it)
-          and not state.has_fire_if_on_fire(it))
+          and state.state_of(recounted(state, recounts, it)).is_on_fire)
     }
 
     invariant every it: Position {
       went_out.has(it)
-        == (changed[..at].has(it) and state.is_in_a_fire(it) and not state.has_fire_if_on_fire(it))
+        == (changed[..at].has(it)
+          and state.is_in_a_fire(it)
+          and not state.state_of(recounted(state, recounts, it)).is_on_fire)
     }
 
-    square = state.square(position)
+    square = recounted(state, recounts, position)
     match (square.fire, state.state_of(square).is_on_fire) {
       (none, true) => caught.add(position)
       (some(_), false) => went_out.push(position)
@@ -47,15 +82,15 @@ pub fn update_fires(edit state: State, changed: [Position], now: Moment) {
   groups = largest_first(caught)
   nearby = groups.map(group => fires_touching(state, group))
   sizes = Map.of(Set.of(nearby.flat_map(ids => ids)).keys(), id => (id, state.fire_size(id)))
-  shrunk = put_out(edit state, went_out)
-  divide(edit state, shrunk, groups, now)
-  grow(edit state, groups, nearby, shrunk, sizes, now)
+  shrunk = put_out(edit state, went_out, recounts)
+  divide(edit state, shrunk, groups, recounts, now)
+  grow(edit state, groups, nearby, shrunk, sizes, recounts, now)
 
   // This comes after growing, so a fire that moves to the next square in one upload is still that
   // fire.
   spec grown = state
   for id in shrunk {
-    invariant only_moves_fires(state, old state)
+    invariant only_moves_fires(state, old state, recounts)
     invariant state.has_extent_of(grown)
 
     if state.fire(id).status is :active and state.fire_size(id) == 0 {
@@ -64,12 +99,14 @@ pub fn update_fires(edit state: State, changed: [Position], now: Moment) {
   }
 
   join_old_fires(edit state, caught.keys(), now)
+  for position, _ in recounts {
+    state.put_square(position, recounted(state, recounts, position))
+  }
 }
 
 // A fire that's out joins the one that its ground has caught in, or the oldest of several.
 fn join_old_fires(edit state: State, caught: [Position], now: Moment) {
-  claim only_moves_fires(state, old state)
-  claim identical(state.squares, (old state).squares)
+  claim leaves_squares(state, old state)
 
   retaken = Set.of(caught.filter_map(position => {
     square = state.square(position)
@@ -83,20 +120,20 @@ fn join_old_fires(edit state: State, caught: [Position], now: Moment) {
 }
 
 // Takes the squares out of their fires, and returns those fires, oldest first.
-fn put_out(edit state: State, positions: [Position]) -> List<FireId> {
-  claim only_moves_fires(state, old state)
+fn put_out(edit state: State, positions: [Position], recounts: Recounts) -> List<FireId> {
+  claim only_moves_fires(state, old state, recounts)
   claim every it: Position {
     state.is_in_a_fire(it) == ((old state).is_in_a_fire(it) and not positions.has(it))
   }
 
   var shrunk = Set<FireId>()
   for at, position in positions {
-    invariant only_moves_fires(state, old state)
+    invariant only_moves_fires(state, old state, recounts)
     invariant every it: Position {
       state.is_in_a_fire(it) == ((old state).is_in_a_fire(it) and not positions[..at].has(it))
     }
 
-    square = state.square(position)
+    square = recounted(state, recounts, position)
     id = square.fire else panic("only a square that's in a fire goes out")
     state.put_square(position, Square { ..square, fire: none, former_fire: id })
     shrunk.add(id)
@@ -107,8 +144,14 @@ fn put_out(edit state: State, positions: [Position]) -> List<FireId> {
 
 // A fire that has lost squares is its largest remaining piece, and each other piece is a new fire.
 // Pieces count as one if the `groups` that have just caught connect them again.
-fn divide(edit state: State, shrunk: [FireId], groups: [List<Position>], now: Moment) {
-  claim only_moves_fires(state, old state)
+fn divide(
+  edit state: State,
+  shrunk: [FireId],
+  groups: [List<Position>],
+  recounts: Recounts,
+  now: Moment,
+) {
+  claim only_moves_fires(state, old state, recounts)
   claim state.has_extent_of(old state)
 
   broken = shrunk.filter(id => grid.connected_groups(Set.of(state.squares_in(id))).size > 1)
@@ -121,7 +164,7 @@ fn divide(edit state: State, shrunk: [FireId], groups: [List<Position>], now: Mo
     pieces = state.squares_in(id).group_by(position => patch_at[position]).values()
     for piece in pieces.sorted_by(piece => (-piece.size, piece[0]))[1..] {
       offshoot = new_fire(edit state, :split(id), now)
-      set_fire(edit state, piece, offshoot)
+      set_fire(edit state, piece, offshoot, recounts)
     }
   }
 }
@@ -160,9 +203,10 @@ fn grow(
   nearby: [List<FireId>],
   shrunk: [FireId],
   sizes: Sizes,
+  recounts: Recounts,
   now: Moment,
 ) {
-  claim only_moves_fires(state, old state)
+  claim only_moves_fires(state, old state, recounts)
   claim every position: Position {
     state.is_in_a_fire(position)
       == ((old state).is_in_a_fire(position) or any group in groups { group.has(position) })
@@ -174,7 +218,7 @@ fn grow(
     invariant state.has_extent_of(old state)
 
     if survivors[id] == id { continue }
-    set_fire(edit state, state.squares_in(id), survivors[id])
+    set_fire(edit state, state.squares_in(id), survivors[id], recounts)
     record_change(edit state, id, :joined(survivors[id]), now)
   }
 
@@ -194,7 +238,7 @@ fn grow(
       fire_for_lone_group(edit state, group, edit ending, now)
     }
 
-    set_fire(edit state, group, fire)
+    set_fire(edit state, group, fire, recounts)
   }
 }
 
@@ -236,8 +280,7 @@ fn fires_touching(state: State, group: [Position]) -> List<FireId> {
 // A group beside ground that has just gone out is that ground's fire, which has moved. If that's
 // still burning elsewhere, it has split.
 fn fire_that_moved(edit state: State, source: FireId, now: Moment) -> FireId {
-  claim only_moves_fires(state, old state)
-  claim identical(state.squares, (old state).squares)
+  claim leaves_squares(state, old state)
 
   id = after_joins(state, source)
   if state.fire_size(id) == 0 { id } else { new_fire(edit state, :split(id), now) }
@@ -252,8 +295,7 @@ fn fire_for_lone_group(
   edit ending: Set<FireId>,
   now: Moment,
 ) -> FireId {
-  claim only_moves_fires(state, old state)
-  claim identical(state.squares, (old state).squares)
+  claim leaves_squares(state, old state)
 
   former_fires = Set.of(group.filter_map(position => state.square(position).former_fire))
   former = former_fires.map(id => after_joins(state, id)).min()
@@ -284,14 +326,14 @@ fn largest_first(squares: Set<Position>) -> List<List<Position>> {
   groups
 }
 
-fn set_fire(edit state: State, positions: [Position], fire: FireId) {
-  claim only_moves_fires(state, old state)
+fn set_fire(edit state: State, positions: [Position], fire: FireId, recounts: Recounts) {
+  claim only_moves_fires(state, old state, recounts)
   claim every position: Position {
     state.is_in_a_fire(position) == ((old state).is_in_a_fire(position) or positions.has(position))
   }
 
   for position in positions {
-    var square = state.square(position)
+    var square = recounted(state, recounts, position)
     square.fire = fire
     state.put_square(position, square)
   }
@@ -301,8 +343,7 @@ fn set_fire(edit state: State, positions: [Position], fire: FireId) {
 const trees: List<Text> = ["Ramin", "Jelutung", "Meranti", "Kempas", "Pulai", "Tumih", "Gelam"]
 
 fn new_fire(edit state: State, origin: FireChange, now: Moment) -> FireId {
-  claim only_moves_fires(state, old state)
-  claim identical(state.squares, (old state).squares)
+  claim leaves_squares(state, old state)
 
   id = state.fires.size() + 1
   state.fires.insert(id, Fire { name: "{trees[(id - 1) % trees.size]} {id}", status: :active })
@@ -311,8 +352,7 @@ fn new_fire(edit state: State, origin: FireChange, now: Moment) -> FireId {
 }
 
 fn record_change(edit state: State, id: FireId, change: FireChange, now: Moment) {
-  claim only_moves_fires(state, old state)
-  claim identical(state.squares, (old state).squares)
+  claim leaves_squares(state, old state)
 
   state.fires.put(id, Fire { ..state.fire(id), status: status_after(change) })
   state.events.insert(state.events.size() + 1, FireEvent { fire: id, change, recorded_at: now })
