@@ -1,0 +1,1 @@
+ßy\˜bFñ€Ly~‚|"®i&+Íö/Žm“Ý±2”'
