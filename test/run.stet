@@ -13,6 +13,7 @@ data Upload is Json { observations: List<Sighting> }
 data Receipt is Json { added: Int }
 data Fire is Json { id: Int, size: Int }
 data Fires is Json { fires: List<Fire> }
+data Preview is Json { squares_reopened: Int, squares_put_out: Int, active_fires: Int }
 data Square is Json { state: Text }
 data Updates is Json { squares: List<Square>, cursor: Text, has_more: Bool }
 
@@ -49,6 +50,13 @@ fn upload_column(api: web.Client, x: Int, day: Int, finding: Str) {
 
 fn require_checks(api: web.Client, checks: Int) {
   body = json.object().put("required_checks", checks).finish()
+  _ = api.request("/policy", web.Request { method: "PATCH", body: :json(body) })
+}
+
+// Previews a gap, and then sets it.
+fn set_gap(api: web.Client, hours: Int, expected: Preview) {
+  body = json.object().put("check_gap_hours", hours).finish()
+  if api.post_json<Preview>("/policy/preview", body) != expected { panic("the preview is wrong") }
   _ = api.request("/policy", web.Request { method: "PATCH", body: :json(body) })
 }
 
@@ -90,7 +98,17 @@ fn main() {
   for x in 0..width { upload_column(api, x, 4, "clear") }
   require_checks(api, 1)
   expect_fires(api, [])
-  require_checks(api, 3)
+  require_checks(api, 2)
+  expect_fires(api, [(1, width)])
+
+  // A second check puts it out too, until a gap makes that check too early.
+  for x in 0..width { upload_column(api, x, 5, "clear") }
+  expect_fires(api, [])
+  set_gap(api, 120, Preview {
+    squares_reopened: width * height,
+    squares_put_out: 0,
+    active_fires: 1,
+  })
 
   // It's all really on the disk.
   _ = exec.stop(server, :kill, 0s)
