@@ -295,6 +295,37 @@ pub proof fn summary_is_unique(summary: Evidence, observations: [Observation], g
   }
 }
 
+pub proof fn summary_holds_for_any_gap(
+  summary: Evidence,
+  observations: [Observation],
+  a: GapHours,
+  b: GapHours,
+) {
+  require summary.summarizes(observations, a), not summary.depends_on_gap()
+
+  claim summary.summarizes(observations, b)
+
+  summary_is_unique(summary, observations, a)
+  prove are_counted(counted_checks(observations, a), observations, b)
+}
+
+pub proof fn plan_follows_last_counted_check(
+  observations: [Observation],
+  required: RequiredChecks,
+  gap: GapHours,
+) {
+  spec summary = summarize(observations, gap)
+  spec checks = counted_checks(observations, gap)
+
+  claim summary.clear_checks == checks.size
+  claim (summary.plan(required, gap) is not none) == (summary.state(required) is :cooling)
+  claim if summary.plan(required, gap) is some(plan) {
+    checks.last() is some(last)
+      and plan.next_check_at == last + 1h * gap
+      and plan.earliest_out_at == last + 1h * (gap * (required - checks.size))
+  }
+}
+
 // The harm: a crew is told that ground is safe, though nobody has looked since it was seen burning.
 // A phone that's five minutes fast can date an earlier look that much after the sign.
 pub proof fn unanswered_sign_is_on_fire(

@@ -154,9 +154,40 @@ pub fn set_policy(edit state: State, policy: Policy, now: Moment) {
   recounts = if has_new_gap { recount(state, affected) } else { Recounts() }
   tracking.update_fires(edit state, affected, now, recounts)
   queue_new_plans(edit state, was, affected)
+  prove every position: Position {
+    if was.is_valid() { state.is_summarized(position) }
+  } by {
+    if was.is_valid() and has_new_gap and not affected.has(position) {
+      unaffected_stays_summarized(state, was, position)
+    }
+  }
+}
+
+proof fn unaffected_stays_summarized(state: State, was: State, position: Position) {
+  spec summary = was.square(position).evidence
+
+  require identical(state.reports, was.reports), was.is_summarized(position)
+  require not summary.depends_on_gap()
+
+  claim state.is_summary(position, summary)
+
+  prove every list: List<Observation> {
+    if was.lists_observations(position, list) {
+      summary.summarizes(list, state.policy.check_gap_hours)
+    }
+  } by {
+    evidence.summary_holds_for_any_gap(
+      summary, list, was.policy.check_gap_hours, state.policy.check_gap_hours,
+    )
+  }
 }
 
 fn recount(state: State, positions: [Position]) -> Recounts {
+  claim every position: Position { result.has(position) == positions.has(position) }
+  claim if state.has_right_keys() {
+    every position, summary in result { state.is_summary(position, summary) }
+  }
+
   var recounts = Recounts()
   for position in positions { recounts[position] = summary_of(state, position) }
   recounts
@@ -186,6 +217,14 @@ pub fn preview(state: State, policy: Policy, now: Moment) -> Preview {
 
 // A cooling square's plan can change though its row doesn't, and phones have to hear of that too.
 fn queue_new_plans(edit state: State, was: State, positions: [Position]) {
+  claim identical(state.reports, (old state).reports)
+  claim state.queues_edits_since(old state)
+  claim state.has_extent_of(old state)
+  claim every it: Position { state.square(it).evidence == (old state).square(it).evidence }
+  claim if (old state).queues_edits_since(was) {
+    every it in positions { state.queues_news_of(it, was) }
+  }
+
   for position in positions {
     square = state.square(position)
     if square == was.square(position) and not state.shows_like(was, square) {

@@ -294,10 +294,12 @@ pub spec fn State.queues_edits_since(self, was: State) -> Bool {
 // The harm: a phone goes on showing a square as it was. This is about what's shown, and not about
 // rows, since a policy changes states and plans by itself.
 pub spec fn State.queues_news_since(self, was: State) -> Bool {
-  every position: Position {
-    (now, earlier) = (@square(position), was.square(position))
-    was.revision < now.revision <= @revision or (now == earlier and @shows_like(was, now))
-  }
+  every position: Position { @queues_news_of(position, was) }
+}
+
+pub spec fn State.queues_news_of(self, position: Position, was: State) -> Bool {
+  (now, earlier) = (@square(position), was.square(position))
+  was.revision < now.revision <= @revision or (now == earlier and @shows_like(was, now))
 }
 
 pub spec fn State.is_in_a_fire(self, position: Position) -> Bool {

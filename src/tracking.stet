@@ -99,7 +99,22 @@ pub fn update_fires(
   }
 
   join_old_fires(edit state, caught.keys(), now)
+  save_recounts(edit state, recounts)
+}
+
+// Saves those whose squares haven't changed fires.
+fn save_recounts(edit state: State, recounts: Recounts) {
+  claim only_moves_fires(state, old state, recounts)
+  claim state.has_extent_of(old state)
+  claim every position, summary in recounts { state.square(position).evidence == summary }
+
   for position, _ in recounts {
+    invariant only_moves_fires(state, old state, recounts)
+    invariant state.has_extent_of(old state)
+    invariant every it, summary in recounts {
+      _rest.has(it) or state.square(it).evidence == summary
+    }
+
     state.put_square(position, recounted(state, recounts, position))
   }
 }

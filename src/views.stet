@@ -47,12 +47,15 @@ pub proof fn shows_all_stored_observations(
   require state.is_valid(), state.lists_observations(position, stored)
 
   spec summary = evidence.summarize(stored, state.policy.check_gap_hours)
+  spec plan = summary.plan(state.policy.required_checks, state.policy.check_gap_hours)
   claim state.square(position).evidence == summary
   claim if square(state, position, state.square(position)) returns shown {
     shown.state == summary.state(state.policy.required_checks)
       and shown.last_seen_at == summary.last_seen_at
       and shown.last_burning_at == summary.last_sign_at
       and shown.clear_checks == summary.clear_checks
+      and shown.next_check_at == plan?.next_check_at
+      and shown.earliest_out_at == plan?.earliest_out_at
   }
 
   evidence.summary_is_unique(state.square(position).evidence, stored, state.policy.check_gap_hours)
