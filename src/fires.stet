@@ -4,7 +4,7 @@ import json { Json }
 import server/http { Request, SignedIn }
 import server/verbs { Verbs }
 import ./paging { PageQuery }
-import ./state { database, FireEvent, FireId, State }
+import ./state { database, Fire, FireEvent, FireId, State }
 import ./views { FireLabel, label, SquarePage }
 
 pub fn add_routes(edit router: http.Router<Text>) {
@@ -30,19 +30,21 @@ FireView is Json { writes_null = true }
 
 fn view(state: State, id: FireId) -> FireView {
   fire = error.found(state.fires.get(id))
-  shown = FireView {
+  FireView {
     id,
     name: fire.name,
-    status: :out,
+    status: status_of(fire),
     size: state.fire_size(id),
-    joined_into: none,
-    earliest_out_at: none,
+    joined_into: if fire.status is :joined(into) { label(state, into) } else { none },
+    earliest_out_at: state.earliest_out_of(id),
   }
+}
 
+fn status_of(fire: Fire) -> Status {
   match fire.status {
-    :active => FireView { ..shown, status: :active, earliest_out_at: state.earliest_out_of(id) }
-    :out => shown
-    :joined(into) => FireView { ..shown, status: :joined, joined_into: label(state, into) }
+    :active => :active
+    :out => :out
+    :joined(_) => :joined
   }
 }
 
@@ -56,9 +58,9 @@ FirePage is Json { writes_null = true }
 
 fn list(_: SignedIn<Text>, request: Request, query: PageQuery, filter: StatusQuery) -> FirePage {
   database.read(request, state => {
-    page = state.fires.all().page(query.from, query.limit, (id, _) => {
-      fire = view(state, id)
-      if filter.status is none or filter.status == fire.status { some(fire) } else { none }
+    page = state.fires.all().page(query.from, query.limit, (id, fire) => {
+      is_wanted = filter.status is none or filter.status == status_of(fire)
+      if is_wanted { some(view(state, id)) } else { none }
     })
 
     FirePage { fires: page.items, next: page.next }

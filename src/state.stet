@@ -204,16 +204,12 @@ pub fn State.squares_in(self, id: FireId) -> List<Position> {
 pub fn State.earliest_out_of(self, id: FireId) -> Moment? {
   if @squares.all_by(it => it.progress).under(id).count() < @fire_size(id) { return none }
 
-  var times = List<Moment>()
-  for checks in 1..@policy.required_checks {
-    for square in @squares
-        .all_by(it => it.progress)
-        .under((id, checks))
-        .reversed()
-        .limit(1)
-        .values() {
-      times.push(@plan_of(square)?.earliest_out_at else panic("the index has only cooling squares"))
-    }
+  var times = List<Moment>(), checks = Int(@policy.required_checks)
+  loop {
+    fewer = @squares.all_by(it => it.progress).under(id).before((id, checks))
+    [square] = fewer.reversed().limit(1).values() else break
+    times.push(@plan_of(square)?.earliest_out_at else panic("the index has only cooling squares"))
+    checks = square.evidence.clear_checks
   }
 
   times.max()
