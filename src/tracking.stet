@@ -237,11 +237,11 @@ fn grow(
     record_change(edit state, id, :joined(survivors[id]), now)
   }
 
-  // The fires that would go out are those with no ground left, and no group to move to.
+  // A fire may go out if it has lost squares, and has no group to move to.
   sources = nearby.map(ids => ids.min_by(id => seniority(sizes, id)))
-  var ending = Set.of(shrunk.filter(id => state.fire_size(id) == 0))
+  var may_end = Set.of(shrunk)
   for at, source in sources {
-    if touched[at].is_empty() and source is some(id) { ending.swap_remove(id) }
+    if touched[at].is_empty() and source is some(id) { may_end.swap_remove(id) }
   }
 
   for at, group in groups {
@@ -250,7 +250,7 @@ fn grow(
     } else if sources[at] is some(source) {
       fire_that_moved(edit state, source, now)
     } else {
-      fire_for_lone_group(edit state, group, edit ending, now)
+      fire_for_lone_group(edit state, group, edit may_end, now)
     }
 
     set_fire(edit state, group, fire, recounts)
@@ -303,11 +303,11 @@ fn fire_that_moved(edit state: State, source: FireId, now: Moment) -> FireId {
 
 // Peat burns on underground, so ground that's on fire again is taken to be the fire that it was
 // before, or the oldest if there were several. If that's still burning elsewhere, it has split. If
-// it's among those that are `ending` in this change, it carries on there instead.
+// it would otherwise go out in this change, it carries on there instead.
 fn fire_for_lone_group(
   edit state: State,
   group: [Position],
-  edit ending: Set<FireId>,
+  edit may_end: Set<FireId>,
   now: Moment,
 ) -> FireId {
   claim leaves_squares(state, old state)
@@ -316,7 +316,7 @@ fn fire_for_lone_group(
   former = former_fires.map(id => after_joins(state, id)).min()
     else return new_fire(edit state, :started, now)
 
-  if ending.swap_remove(former) { return former }
+  if may_end.swap_remove(former) and state.fire_size(former) == 0 { return former }
   if state.fire(former).status is :active { return new_fire(edit state, :split(former), now) }
   record_change(edit state, former, :rekindled, now)
   former
