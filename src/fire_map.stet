@@ -13,7 +13,7 @@ pub const route_options = http.Options {
   max_body: 1 << 20,
   cpu: 60s,
   time_limit: 2m,
-  memory: 1 << 30,
+  memory: 2 << 30,
 }
 
 // An observation and its square, as a patrol sends them.
