@@ -39,6 +39,11 @@ every saved square, before it answers any request. That's one change to the map,
 phones download it like any other. Take a backup first, since the earlier release can't open the data
 afterward.
 
+**Upgrading from a release without the gap:** the gap starts at 0, no square changes, and download cursors
+still work. So a phone gets a square's `next_check_at` and `earliest_out_at` when that square next
+changes. Drawing a district again sends its phones everything. An old `from` for `/due` gives the first
+page. Take a backup first here too, since the earlier release refuses data with the new fields.
+
 ## If a commander's password is stolen
 
 1. Log in as a commander of higher rank. If there's none, start the server again with a name that has
@@ -81,6 +86,34 @@ its ground turns out to be burning again, it's rekindled under the same name. If
 part of another fire instead, the old fire is recorded as joining that one, which keeps its name. If a
 fire's last squares go out just as its old ground catches by itself, it carries on there, with no event.
 
+## The gap between checks
+
+Peat can look cold for days and then smoke again, so commanders can set `check_gap_hours`. On ground that
+has burned, the checks are taken in order of date. The first counts as above, and a later one counts if
+it's at least the gap after the last one that counted. A check that's too early is kept and listed, with
+`counts` false, and doesn't restart the wait. A late upload can change which checks count.
+
+Say that the gap is 72 hours, three checks are required, and a square was smoldering on the 1st:
+
+| Found clear at 09:00 on | `counts` | `clear_checks` | State | `next_check_at` | `earliest_out_at` |
+|-|-|-|-|-|-|
+| the 2nd | true | 1 | `cooling` | the 5th | the 8th |
+| the 4th | false | 1 | `cooling` | the 5th | the 8th |
+| the 6th | true | 2 | `cooling` | the 9th | the 9th |
+| the 9th | true | 3 | `out` | null | null |
+
+Squares and due places show those two times only while they're cooling. `next_check_at` is the last
+counted check plus the gap, and `earliest_out_at` is that check plus a gap for each one that's still
+needed. A fire's `earliest_out_at` is the latest of its squares', or null unless they're all cooling.
+
+A cooling square is due `revisit_hours` after its last counted check, or the gap after it if that's
+longer. A burning or smoldering one is due `revisit_hours` after it was last seen.
+
+A new gap applies to the whole map at once. It can reopen a whole season's fires, and their events can't
+be taken back, so preview it first:
+
+    curl -H "$dewi" $api/policy/preview --json '{"check_gap_hours":72}'
+
 ## API
 
 Send the token from `POST /login` as a bearer token. A list takes `limit` (500, and 5,000 at most) and
@@ -92,9 +125,9 @@ was at fault.
 | `POST /login`, `POST /logout` | Logging in takes `{name, password}` |
 | `PUT /password` | `{old_password, password}`. The reply has a new token |
 | `POST /observations` | Up to 1,000, saved all or none. It's safe to send them again |
-| `GET /updates?cursor=&limit=` | The district's changed `squares`, and the first page of what's `due` |
-| `GET /due` | Squares on fire that haven't been seen for `revisit_hours`, longest overdue first |
-| `GET /squares/:x/:y`, `…/observations` | One square, and its observations, newest first |
+| `GET /updates?cursor=&limit=` | The district's changed `squares`, the first page of what's `due`, `required_checks` and `check_gap_hours` |
+| `GET /due` | Squares on fire that are due for another look, longest overdue first |
+| `GET /squares/:x/:y`, `…/observations` | One square, and its observations, newest first. `counts` is true of those that make up `clear_checks` |
 | `GET /fires?status=` | Fires, or just those that are `active`, `out` or `joined` |
 | `GET /fires/:id`, `…/squares`, `…/events` | One fire, its squares and its history |
 | `GET /events` | Newest first: a fire `started`, `joined`, `split`, `went_out` or `rekindled`. `other_fire` is the one that it joined or split from |
@@ -102,7 +135,8 @@ was at fault.
 
 | Commanders only | |
 |-|-|
-| `PATCH /policy` | `required_checks` (1 to 100, at first 3) and `revisit_hours` (1 to 8,760, at first 24) |
+| `PATCH /policy` | `required_checks` (1 to 100, at first 3), `revisit_hours` (1 to 8,760, at first 24) and `check_gap_hours` (0 to 720, at first 0) |
+| `POST /policy/preview` | Takes the same, and changes nothing. It gives the `policy` as it would be, `squares_reopened` (out now, and would be on fire), `squares_put_out` (the reverse) and the number of `active_fires` there would be |
 | `PUT /districts/:name` | `{min_x, min_y, max_x, max_y}`, edges included. A name is 1 to 64 lower-case letters (a to z), digits and hyphens, such as `ogan-ilir` |
 | `POST /patrols`, `GET /patrols` | A new one is `{name, password, district}` |
 | `PUT /patrols/:id/district`, `…/password` | `{district}` moves a patrol, and `{password}` resets its password |
@@ -119,9 +153,13 @@ If the server is restored from a backup, a patrol that had downloaded from a lat
 
 ## How sure it is
 
-**Proved,** for any list of one square's observations:
+**Proved,** for any list of one square's observations, and any gap:
 - It's out exactly when it has burned and has the required clear checks, at different times, all more
-  than five minutes after every sign of burning. With fewer, it's still on fire.
+  than five minutes after every sign of burning, and each at least the gap after the one before. With
+  fewer, it's still on fire.
+- Its count leaves out such a check only if that's too soon after one that counts, and one more clear
+  check never lowers the count.
+- It has a `next_check_at` and an `earliest_out_at` exactly when it's cooling, and they're as above.
 - It's unvisited exactly when it has no observations, and clear exactly when it has some and all are clear.
 - Reordering or repeating the observations doesn't change its state.
 - A sign of burning isn't hidden by checks that an upload could have accepted before the sign's date.
@@ -131,7 +169,7 @@ If the server is restored from a backup, a patrol that had downloaded from a lat
   of the state that's worked out for a reply, under the current policy.
 - A square is in a fire exactly while it's on fire.
 - A square whose state, fire, times or count of checks changes is placed after every cursor that was
-  given out, even if only the policy changed.
+  given out, even if only the policy changed. That includes its two planned times.
 - Observations and fire events are never altered or removed.
 - Only a commander changes the policy, the districts or the patrols' assignments.
 
@@ -168,14 +206,18 @@ package.stet keep any route from skipping that comparison, changing a rank or en
 Tests try equal, higher and lower ranks, every route as a dismissed commander, and requests that race a
 dismissal.
 
+**Checked by the compiler:** a preview saves nothing.
+
 **Only tested:** which fire keeps its name, rekindling, remembering the fire that a square was last in,
-which fire an old one joins, that no other event is recorded without cause, paging, and due places.
-Random uploads and policies are compared with a slow model that gives every field of a square, the exact
-fires and events, and the due places in order. That's done on the code itself, and through the HTTP API
-with crashes. There the lists of fires and events are read back too, and so is each accepted observation,
-with who sent it first and when. The recount is compared with the model too, and so are downloads through
-restored backups. Examples cover names, who may call each route, simultaneous uploads, and crashes and
-disk faults during an upload.
+which fire an old one joins, that no other event is recorded without cause, paging, due places, a fire's
+`earliest_out_at`, each listed observation's `counts`, and a preview's numbers. A preview runs the real
+change on a copy of the map. Random uploads and policies are compared with a slow model that gives every
+field of a square, the exact fires and events, the previews, and the due places in order. That's done on
+the code itself, and through the HTTP API with crashes. There the lists of fires and events are read
+back too, and so is each accepted observation, with who sent it first and when. The recount is compared
+with the model too, and so are downloads through restored backups. Examples cover names, who may call
+each route, simultaneous uploads, and crashes and disk faults during an upload. One starts on files that
+the release before the gap saved.
 
 ## Size
 
@@ -187,11 +229,16 @@ transaction, which other writes wait for. These were measured on four cores:
 | An upload of 1,000 observations | 30 ms, and 50 ms more if any square goes out | 30 ms, and 0.5 s more |
 | Cutting it in half, or joining the halves | 1 s | 14 s |
 | A policy that ends or reopens all of it | 2.5 s | 33 s |
-| The first start after the upgrade, if it reopens all of it | 8 s | 8 minutes, or 25 s for 10,000 squares of it |
+| A gap that changes only the planned times of all of it, or its preview | 1.2 s, or 0.6 s | 15 s, or 8 s |
+| A gap that ends or reopens all of it, or its preview | 2 to 3 s, or 1.3 s | 25 to 40 s, or 15 to 22 s |
+| A gap that changes every square's count and cuts it in half, or its preview | 3.5 s, or 1.8 s | 44 s, or 30 s |
+| The first start with the five-minute rule, if it reopens all of it | 8 s | 8 minutes, or 25 s for 10,000 squares of it |
 | A district's first download, or a later one, if that fire is overdue elsewhere | 0.1 s, or 0.05 s | 1 s, or 0.5 s |
-| Peak memory | 150 MB | 1.1 GB |
+| Peak memory | 240 MB | 1.8 GB |
 
-A change that needs over a minute of CPU or 1 GiB, or writes over 64 MiB, is refused and saves nothing,
-apart from the upgrade's. A policy that would end a fire of 1,500,000 squares gets 413. With 1,000,000
-squares overdue elsewhere, about a quarter of 400 simultaneous requests for due places get 503. An upload
-reads the whole history of each square that it adds to, which takes 0.15 s for 300,000 observations.
+A change that needs over a minute of CPU or 2 GiB, or writes over 64 MiB, is refused and saves nothing,
+apart from the upgrade's. A policy that would end a fire of 1,500,000 squares gets 413. A preview has the
+same limits on CPU and memory, but holds up no writes, and doesn't say whether the change would be too
+large to save. With 1,000,000 squares overdue elsewhere, about a quarter of 400 simultaneous requests for
+due places get 503. An upload reads the whole history of each square that it adds to, and so does a page
+of a square's observations. Each takes about 0.15 s for 300,000 observations.
