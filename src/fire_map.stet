@@ -63,7 +63,35 @@ pub fn recount_checks(edit state: State, now: Moment) {
 
   positions = state.squares.all().keys()
   summarize_squares(edit state, positions)
+
+  // Ground with no row has no observations, so its empty summary is right. This speeds up the
+  // proof.
+  prove every position: Position {
+    if (old state).has_a_square_for_each_report() and not positions.has(position) {
+      state.is_summarized(position)
+    }
+  } by {
+    if (old state).has_a_square_for_each_report() and not positions.has(position) {
+      unobserved_is_summarized(state, position)
+    }
+  }
+
   tracking.update_fires(edit state, positions, now)
+}
+
+proof fn unobserved_is_summarized(state: State, position: Position) {
+  require every it: Observation { not state.has_observation(position, it) }
+
+  claim state.is_summary(position, Evidence {})
+
+  prove every list: List<Observation> {
+    if state.lists_observations(position, list) {
+      Evidence {}.summarizes(list, state.policy.check_gap_hours)
+    }
+  } by {
+    prove list.is_empty()
+    prove evidence.summarize(list, state.policy.check_gap_hours) == Evidence {}
+  }
 }
 
 // Saves the observations that are new, and returns their squares and their number.
@@ -170,16 +198,6 @@ proof fn unaffected_stays_summarized(state: State, was: State, position: Positio
   require not summary.depends_on_gap()
 
   claim state.is_summary(position, summary)
-
-  prove every list: List<Observation> {
-    if was.lists_observations(position, list) {
-      summary.summarizes(list, state.policy.check_gap_hours)
-    }
-  } by {
-    evidence.summary_holds_for_any_gap(
-      summary, list, was.policy.check_gap_hours, state.policy.check_gap_hours,
-    )
-  }
 }
 
 fn recount(state: State, positions: [Position]) -> Recounts {

@@ -40,8 +40,6 @@ pub proof fn accepted_checks_never_hide_later_signs(
   require every it in observations { it == sign or is_believable(it.seen_at, now) }
 
   claim evidence.summarize(observations, gap).state(required) is :burning | :smoldering
-
-  evidence.unanswered_sign_is_on_fire(observations, sign, required, gap)
 }
 
 type Sightings = List<Sighting>

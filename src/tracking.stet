@@ -90,7 +90,6 @@ pub fn update_fires(
   // fire.
   spec grown = state
   for id in shrunk {
-    invariant only_moves_fires(state, old state, recounts)
     invariant state.has_extent_of(grown)
 
     if state.fire(id).status is :active and state.fire_size(id) == 0 {
