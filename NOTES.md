@@ -1,10 +1,10 @@
 # Notes
 
 ## Open questions
-The ticket is silent on these. Each says what the program does until the owner decides.
-- **Should the upgrade send phones their cooling squares again, to fill in the two planning fields?** It
-  doesn't, since with a gap of 0 both are just `last_seen_at`. A phone gets them when the square changes,
-  as every cooling one does when a gap is set, or when its district is drawn again.
+Each says what the program does until the owner decides.
+- **May a light download list a square that has gone out, if the phone may still show it as on fire?** It
+  does. The ticket says to list only squares that are on fire, but the phone would then show that one as
+  on fire forever, which breaks rule 5. Starting afresh instead would send every fire again each time.
 
 ## What must always hold
 1. A square is never called out until it has the required clear checks, all dated more than five
@@ -17,12 +17,17 @@ The ticket is silent on these. Each says what the program does until the owner d
    joining if they become one, and a name never leaves its own burning ground for another's. No change
    sets a fire's old ground burning and leaves that fire shown as out.
 5. A patrol that keeps downloading misses no change in its district, and no place that's due, even
-   if the server is restored from a backup.
+   if the server is restored from a backup. With light downloads, that's no change in what's on fire,
+   which includes a square going out.
 6. An observation that was accepted is never lost or altered.
 7. Only a commander decides how many checks are needed, and how far apart.
 8. Only a commander of higher rank dismisses a commander, who then can do nothing.
 9. One more clear check never lowers a square's count of checks.
 10. A preview changes nothing, and its numbers are what the same policy brings about if it's set next.
+11. Ground that was already clear or out, and stays so, adds nothing to a new phone's light download,
+    however many pages that takes.
+12. A square in a light download is just as a full download would show it at that moment.
+13. A phone that never asks for a light download gets every changed square of its district.
 
 ## Other rules
 - On ground that has burned, checks are taken in order of date. The first that's over five minutes after
@@ -77,6 +82,11 @@ The ticket is silent on these. Each says what the program does until the owner d
   out isn't joined for ground that was already burning.
 - A download starts afresh if its cursor can't be read or is from another district, or if the district
   has been drawn again, even with the same edges. A cursor has no checksum, so keep it as it's given.
+- A light download starts afresh from a full one's cursor, and a full download from a light one's.
+- A light download lists a square that's out if it was on fire when the phone last finished a download, or
+  if an earlier page of this download may have listed it as on fire. The server keeps no record of what
+  each phone has, so it also lists one that has gone out twice since then. Those use up `limit`.
+- An upgrade doesn't send cooling squares to phones again just to fill in the two planning fields.
 - A restore loses all that came after its backup, even a dismissal, and the names of later fires are given out again.
 - A path that isn't UTF-8, or has a control byte or a segment of . or .., gets 400 before any route sees
   it. So for a district's name like that, the reply has no `field`.
