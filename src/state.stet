@@ -34,6 +34,26 @@ pub data Square {
   fire: FireId? = none,
   former_fire: FireId? = none,  // the fire that it was in when it last went out
   revision: Int = 0,            // the map's revision when this square last changed
+  spell: Spell = Spell {},      // Only `queue_square` sets this.
+}
+
+// A square's latest spell on fire, in the map's revisions. It tells a light download whether a
+// phone may still show the square as on fire. 0 means never, or before there were light downloads.
+pub data Spell { earlier_ended: Int = 0, started: Int = 0, ended: Int = 0 }
+
+// Whether the square may have had a spell that had started by revision `last`, and hadn't ended by
+// `first`. Of its earlier spells, only the end of the last one is known.
+pub fn Square.may_have_burned(self, first: Int, last: Int) -> Bool {
+  first < @spell.earlier_ended
+    or (@spell.started <= last and (@fire is not none or first < @spell.ended))
+}
+
+fn Square.spell_after(self, fire: FireId?, revision: Int) -> Spell {
+  match (@fire, fire) {
+    (none, some(_)) => Spell { earlier_ended: @spell.ended, started: revision }
+    (some(_), none) => Spell { ..@spell, ended: revision }
+    else => @spell
+  }
 }
 
 // When a square's wait for another look began, and the square.
@@ -142,7 +162,8 @@ pub fn State.queue_square(edit self, position: Position, square: Square) {
   claim @queues_edits_since(old self)
 
   @revision += 1
-  @squares.put(position, Square { ..square, revision: @revision })
+  spell = @square(position).spell_after(square.fire, @revision)
+  @squares.put(position, Square { ..square, revision: @revision, spell })
 }
 
 // Returns none for a version that this map never had, such as one that was lost in a restore.

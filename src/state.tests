@@ -363,3 +363,15 @@ test "history is never rewritten" {
   expect broken_rule(burning_row(1), 0, state => state.events.remove(1))
     == "history is never rewritten"
 }
+
+test "a square remembers its last spell on fire, and the end of the one before" {
+  var state = State {}
+  fires: List<FireId?> = [none, 1, 2, none, none, none, 2, 2, none, none]
+  for fire in fires { state.queue_square(origin, Square { fire }) }
+
+  // It was on fire at revisions 2, 3, 7 and 8, but the first spell's start is forgotten.
+  square = state.square(origin)
+  expect List.filled_by(12, i => Int(i)).filter(at => square.may_have_burned(at, at))
+    == [0, 1, 2, 3, 7, 8]
+  expect not square.may_have_burned(4, 6) and square.may_have_burned(4, 11)
+}
