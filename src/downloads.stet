@@ -23,8 +23,12 @@ fn choose_district(state: State, caller: SignedIn<Text>, asked_for: Text?) -> (T
   (name, district)
 }
 
+// Asks for a light download.
+type Only = on_fire
+
 data UpdatesQuery is http.Query {
   district: Text?,
+  only: Only?,
   cursor: Text = "",
   limit: PageSize = default_page_size,
 }
@@ -46,7 +50,7 @@ fn download(caller: SignedIn<Text>, request: Request, query: UpdatesQuery) -> Up
   now = Clock.now()
   database.read(request, state => {
     (name, district) = choose_district(state, caller, query.district)
-    changes = sync.changes_since(state, district, query.cursor, query.limit)
+    changes = sync.changes_since(state, district, query.cursor, query.limit, query.only is :on_fire)
     Updates {
       district: DistrictView { name, area: district.area },
       required_checks: state.policy.required_checks,

@@ -10,36 +10,82 @@ pub data Changes {
   is_fresh_start: Bool,  // The cursor wasn't used, so the client has to drop its old copy.
 }
 
+// What a cursor says of a phone's copy, in the map's revisions. A download may take several pages.
+data Progress {
+  reached: Int,           // by the last page
+  began: Int,             // when this download's first page was sent
+  finished: Int? = none,  // when the download before it ended
+}
+
+// Whether a light download may have left the phone showing this square as on fire.
+fn Progress.may_show_on_fire(self, square: Square) -> Bool {
+  square.may_have_burned(@began, @reached)
+    or (@finished is some(revision) and square.may_have_burned(revision, revision))
+}
+
 // Returns up to `limit` of the district's squares that have changed since `cursor` was given out. A
 // square that changes during a download moves past the cursor, so it's repeated and never missed.
-pub fn changes_since(state: State, district: District, cursor: Str, limit: Int) -> Changes {
-  resumed = revision_in(state, district, cursor)
+// A light download leaves out those that aren't on fire, unless the phone may think that they are.
+pub fn changes_since(
+  state: State,
+  district: District,
+  cursor: Str,
+  limit: Int,
+  is_light: Bool = false,
+) -> Changes {
+  resumed = progress_in(state, district, cursor, is_light)
+  progress = resumed else Progress { reached: 0, began: state.revision }
   var squares = List<(Position, Square)>(), reached = state.revision
-  for row in state.squares.all_by(it => it.revision).after(resumed) {
+  for row in state.squares.all_by(it => it.revision).after(progress.reached) {
     if not district.area.has(row.key()) { continue }
+    square = row.value()
+    if is_light and square.fire is none and not progress.may_show_on_fire(square) { continue }
     if squares.size == limit {
-      reached = row.value().revision - 1
+      reached = square.revision - 1
       break
     }
 
-    squares.push((row.key(), row.value()))
+    squares.push((row.key(), square))
   }
 
-  Changes {
-    squares,
-    cursor: "{district.edition}{state.version}-{reached}",
-    has_more: reached < state.revision,
-    is_fresh_start: resumed is none,
+  has_more = reached < state.revision
+  var next = "{district.edition}{state.version}-{reached}"
+  if is_light {
+    next += if has_more { unfinished_mark(progress) } else { "_" }
   }
+
+  Changes { squares, cursor: next, has_more, is_fresh_start: resumed is none }
+}
+
+fn unfinished_mark(progress: Progress) -> Text {
+  "_{progress.began}_" + (progress.finished.map(revision => "{revision}") else "")
 }
 
 // A cursor only says what a client has of one district, as it was drawn at the time, and of one
 // version of the map. Following any other would skip squares. That's so even if it stops short of
 // what a restore lost, since it may have passed over a square that had moved to a lost revision.
-fn revision_in(state: State, district: District, cursor: Str) -> Int? {
-  (version, number) = (try cursor.strip_prefix(district.edition)).cut_last('-')
-  revision = try (try number).to_int()
-  if 0 <= revision <= (try state.revision_of(version)) { revision } else { none }
+// Nor can a full download and a light one follow each other, so only a light cursor has a `_`.
+fn progress_in(state: State, district: District, cursor: Str, is_light: Bool) -> Progress? {
+  (version, numbers) = (try cursor.strip_prefix(district.edition)).cut_last('-')
+  latest = try state.revision_of(version)
+  parts = (try numbers).split('_').list()
+  reached = try read_revision(parts[0], latest)
+  if is_light != (parts.size > 1) { return none }
+  match parts[1..] {
+    [] | [""] => Progress { reached, began: state.revision, finished: reached }
+    [began, ""] => Progress { reached, began: try read_revision(began, latest) }
+    [began, finished] => Progress {
+      reached,
+      began: try read_revision(began, latest),
+      finished: try read_revision(finished, latest),
+    }
+    else => none
+  }
+}
+
+fn read_revision(text: Str, latest: Int) -> Int? {
+  revision = try text.to_int()
+  if 0 <= revision <= latest { revision } else { none }
 }
 
 pub data DuePlace { position: Position, square: Square, due_at: Moment }
