@@ -92,16 +92,19 @@ fn expected_square(model: Model, at: Position) -> ShownSquare {
 }
 
 type Phone {
+  is_light: Bool = false,
   squares: Map<(Int, Int), ShownSquare> = Map(),
   cursor: Text = "",
   may_start_afresh: Bool = true,  // Only a restore excuses that, after the first download.
 }
 
 fn Phone.download_page(edit self, patrol: TestClient) -> Updates {
-  updates = json.decode<Updates>(patrol.get("/updates?limit=2&cursor={@cursor}").body)
+  option = if @is_light { "&only=on_fire" } else { "" }
+  updates = json.decode<Updates>(patrol.get("/updates?limit=2&cursor={@cursor}{option}").body)
   expect @may_start_afresh or not updates.is_fresh_start
   if updates.is_fresh_start { @squares = Map() }
   for square in updates.squares { @squares[(square.x, square.y)] = square }
+  if @is_light { @squares.retain((_, square) => square.state is not :out) }
   @cursor = updates.cursor
   @may_start_afresh = false
   updates
@@ -113,8 +116,9 @@ fn Phone.catch_up(edit self, patrol: TestClient, model: Model) {
     if updates.has_more { continue }
 
     expect updates.required_checks == model.required and updates.check_gap_hours == model.gap_hours
+    wanted = if @is_light { model.on_fire() } else { model.visited() }
     expect @squares.values().sorted_by(it => (it.x, it.y))
-      == model.visited().filter(at => at.x >= 1).map(at => expected_square(model, at))
+      == wanted.filter(at => at.x >= 1).map(at => expected_square(model, at))
     return expect_same_due_places(patrol, updates.due, model)
   }
 }
@@ -283,6 +287,7 @@ test "the server's replies agree with the model, through policies and crashes" (
   set_time_limit(120s)
   with_server(() => {
     var rng = random.new(seed), model = Model {}, phone = Phone {}, ledger = Ledger {}
+    var light_phone = Phone { is_light: true }
     (ani, _) = add_patrol("ani", "siak", district)
     dewi = log_in("dewi")
     for step in 0..20 {
@@ -320,9 +325,11 @@ test "the server's replies agree with the model, through policies and crashes" (
 
       model.track_fires(now)
       if rng.below(2) == 0 { phone.catch_up(ani, model) }
+      if rng.below(2) == 0 { light_phone.catch_up(ani, model) }
     }
 
     phone.catch_up(ani, model)
+    light_phone.catch_up(ani, model)
     expect_same_fires(ani, model)
     expect_same_history(ani, model)
     for at in model.visited() { expect_same_reports(ani, ledger, model, at) }
@@ -339,6 +346,7 @@ test "whatever is restored, a phone that catches up has the server's map" (seed:
   set_time_limit(120s)
   with_server(() => {
     var rng = random.new(seed), model = Model {}, phones = List.filled(3, Phone {})
+    phones.grow_by(2, Phone { is_light: true })
     (ani, _) = add_patrol("ani", "siak", district)
     var backups = List.filled(1, (back_up(), copy model))
     for step in 0..24 {

@@ -119,6 +119,65 @@ fn Phone.download(edit self, state: State, model: Model) {
   }
 }
 
+// A phone that asks for light downloads, and drops each square that it hears is out.
+type LightPhone {
+  squares: Map<Position, SquareView> = Map(),
+  cursor: Text = "",
+
+  // What was on fire when it last finished a download, or at any page since.
+  may_have: Set<Position> = Set(),
+  gone_out: List<Position> = [],  // each time that a square has gone out since then
+}
+
+fn LightPhone.download(edit self, state: State, model: Model, limit: Int) {
+  district = District { area, edition: "first" }
+  changes = sync.changes_since(state, district, @cursor, limit, is_light: true)
+  on_fire = model.on_fire().filter(is_in_district)
+  expect changes.is_fresh_start == @cursor.is_empty()
+  expect changes.squares.size == limit or (changes.squares.size < limit and not changes.has_more)
+
+  listed = Set.of(changes.squares.map(it => it.0))
+  full = sync.changes_since(state, district, "", width * height).squares
+  expect changes.squares == full.filter(((at, _)) => listed.has(at))
+  for (at, square) in changes.squares {
+    if on_fire.has(at) {
+      @squares[at] = views.square(state, at, square)
+    } else {
+      expect not changes.is_fresh_start
+      expect @may_have.has(at) or @gone_out.count(it => it == at) >= 2
+      _ = @squares.swap_remove(at)
+    }
+  }
+
+  @cursor = changes.cursor
+  @may_have.extend(on_fire)
+  if changes.has_more { return }
+
+  expect @squares.keys().sorted() == on_fire
+  for at, kept in @squares {
+    expect_same_square(kept, at, model)
+    expect kept == views.square(state, at, state.square(at))
+  }
+
+  (@may_have, @gone_out) = (Set.of(on_fire), [])
+}
+
+// After each change, some phones download a page, and now and then one is replaced by a new one.
+fn use_light_phones(
+  edit rng: random.Rng,
+  edit phones: List<LightPhone>,
+  state: State,
+  was: Model,
+  model: Model,
+) {
+  gone_out = was.fire_at.keys().filter(at => not model.fire_at.has(at))
+  for idleness, edit phone in phones {
+    if rng.below(12) == 0 { phone = LightPhone {} }
+    if not phone.cursor.is_empty() { phone.gone_out.extend(gone_out) }
+    if rng.below(idleness + 1) == 0 { phone.download(state, model, rng.below(3) + 1) }
+  }
+}
+
 // Follows the pages to their end.
 fn expect_same_due_places(state: State, model: Model, now: Moment, limit: Int) {
   var due = List<(Moment, Position)>(), from = ""
@@ -240,6 +299,34 @@ test "fires that keep changing shape have the model's names and history" (seed: 
     expect_rules_hold(before, state)
     expect_same_fires(state, model)
     expect_history_explains(before, state)
+  }
+}
+
+// Each day's findings are new, and few checks are needed, so squares keep catching and going out.
+test "a light phone ends up with what's on fire, and isn't sent other ground" (seed: u64) {
+  set_time_limit(120s)
+  var rng = random.new(seed), state = State.new(), model = Model {}
+  var phones = List.filled(4, LightPhone {})
+  for day in 0..40 {
+    was = copy model
+    if day == 0 or rng.below(6) == 0 {
+      (model.required, model.gap_hours) = (rng.below(2) + 1, 48 * rng.below(2))
+      policy = Policy { required_checks: model.required, check_gap_hours: model.gap_hours }
+      set_policy(edit state, policy, on_day(day))
+    } else {
+      sightings = List.filled_by(rng.below(8), _ => Sighting {
+        x: rng.below(4),
+        y: rng.below(2) + 1,
+        seen_at: on_day(day),
+        finding: if rng.below(4) == 0 { :burning } else { :clear },
+      })
+
+      model.log.extend(sightings)
+      _ = record(edit state, sightings, "ani", on_day(day))
+    }
+
+    model.track_fires(on_day(day))
+    use_light_phones(edit rng, edit phones, state, was, model)
   }
 }
 

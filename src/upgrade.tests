@@ -102,3 +102,21 @@ test "saved data starts with no gap, and its cursors still work" with scenarios 
     expect ani.get("/squares/1/1").int_at("clear_checks") == 1
   })
 }
+
+test "a light phone hears when a square that an earlier release saved goes out" with scenarios {
+  with_data(data_before_gap, () => {
+    deploy()
+    ani = log_in_as_ani()
+    first = ani.get("/updates?only=on_fire&cursor={cursor_before_gap}")
+    expect first.json_at("is_fresh_start") == "true" and first.int_at("squares.size") == 1
+    expect first.text_at("squares.0.state") == "cooling"
+
+    upload(ani, [3, 4].map(day => seen_on(1, 1, day, "clear")))
+    kill()
+    start([])
+    second = ani.get("/updates?only=on_fire&cursor={first.text_at("cursor")}")
+    expect second.json_at("is_fresh_start") == "false"
+      and second.text_at("squares.0.state") == "out"
+    expect ani.get("/updates?only=on_fire").int_at("squares.size") == 0
+  })
+}
