@@ -41,11 +41,11 @@ fn start() -> exec.Child {
   server
 }
 
-fn upload_column(api: web.Client, x: Int, day: Int, finding: Str) {
+fn upload_column(api: web.Client, x: Int, day: Int, finding: Str, size: Size = height) {
   seen_at = "2025-09-0{day}T08:00:00+07:00"
-  observations = List.filled_by(height, y => Sighting { x, y, seen_at, finding })
+  observations = List.filled_by(size, y => Sighting { x, y, seen_at, finding })
   receipt = api.post_json<Receipt>("/observations", json.encode(Upload { observations }))
-  if receipt.added != height { panic("part of an upload is missing") }
+  if receipt.added != size { panic("part of an upload is missing") }
 }
 
 fn require_checks(api: web.Client, checks: Int) {
@@ -68,14 +68,19 @@ fn expect_fires(api: web.Client, expected: [(Int, Int)]) {
   }
 }
 
-fn count_downloaded(api: web.Client, state: Str) -> Int {
-  var cursor = "", count = 0
+// Follows the pages to their end, and returns the squares' states and the last cursor.
+fn download(api: web.Client, only: Str = "", from: Str = "") -> (List<Text>, Text) {
+  var cursor: Text = from, states = List<Text>()
   loop {
-    updates = api.get_json<Updates>("/updates?district=siak&limit=5000&cursor={cursor}")
-    count += updates.squares.count(square => square.state == state)
+    updates = api.get_json<Updates>("/updates?district=siak&limit=5000&only={only}&cursor={cursor}")
+    states.extend(updates.squares.map(square => square.state))
     cursor = updates.cursor
-    if not updates.has_more { return count }
+    if not updates.has_more { return (states, cursor) }
   }
+}
+
+fn expect_states(states: [Text], count: Int, state: Str) {
+  if states.size != count or states.any(it => it != state) { panic("the download is wrong") }
 }
 
 fn main() {
@@ -114,6 +119,14 @@ fn main() {
   _ = exec.stop(server, :kill, 0s)
   server = start()
   expect_fires(api, [(1, width)])
-  if count_downloaded(api, "cooling") != width * height { panic("the download is incomplete") }
+  expect_states(download(api).0, width * height, "cooling")
+
+  // A light phone that has the fire hears that it's out. A new one gets only what's burning.
+  (cooling, cursor) = download(api, "on_fire")
+  expect_states(cooling, width * height, "cooling")
+  require_checks(api, 1)
+  expect_states(download(api, "on_fire", cursor).0, width * height, "out")
+  upload_column(api, 500, 6, "burning", 100)
+  expect_states(download(api, "on_fire").0, 100, "burning")
   if exec.stop(server, :term, 10s) is not :exited(0) { panic("the server didn't stop cleanly") }
 }
