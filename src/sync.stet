@@ -33,6 +33,10 @@ pub fn changes_since(
   limit: Int,
   is_light: Bool = false,
 ) -> Changes {
+  claim every (position, square) in result.squares {
+    district.area.has(position) and square == state.square(position)
+  }
+
   resumed = progress_in(state, district, cursor, is_light)
   progress = resumed else Progress { reached: 0, began: state.revision }
   var squares = List<(Position, Square)>(), reached = state.revision
