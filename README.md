@@ -44,6 +44,9 @@ still work. So a phone gets a square's `next_check_at` and `earliest_out_at` whe
 changes. Drawing a district again sends its phones everything. An old `from` for `/due` gives the first
 page. Take a backup first here too, since the earlier release refuses data with the new fields.
 
+**Upgrading from a release without light downloads:** no square changes, and cursors still work for full
+downloads. Take a backup first, since the earlier release refuses the data once a square catches or goes out.
+
 ## If a commander's password is stolen
 
 1. Log in as a commander of higher rank. If there's none, start the server again with a name that has
@@ -125,7 +128,7 @@ was at fault.
 | `POST /login`, `POST /logout` | Logging in takes `{name, password}` |
 | `PUT /password` | `{old_password, password}`. The reply has a new token |
 | `POST /observations` | Up to 1,000, saved all or none. It's safe to send them again |
-| `GET /updates?cursor=&limit=` | The district's changed `squares`, the first page of what's `due`, `required_checks` and `check_gap_hours` |
+| `GET /updates?cursor=&limit=&only=` | The district's changed `squares`, the first page of what's `due`, `required_checks` and `check_gap_hours`. `only=on_fire` makes it a light download (below) |
 | `GET /due` | Squares on fire that are due for another look, longest overdue first |
 | `GET /squares/:x/:y`, `…/observations` | One square, and its observations, newest first. `counts` is true of those that make up `clear_checks` |
 | `GET /fires?status=` | Fires, or just those that are `active`, `out` or `joined` |
@@ -150,6 +153,32 @@ to give. `GET /healthz` needs no login.
 **To keep a copy of a district,** call `/updates` with the last reply's `cursor` until `has_more` is
 false. If `is_fresh_start` is true, drop the old copy first. Ground that's never listed is unvisited.
 If the server is restored from a backup, a patrol that had downloaded from a later map starts afresh.
+
+## A light download
+
+For a map of just what's on fire, add `only=on_fire`. A blank `only` is the same as none, and any other
+value gets 400.
+
+    curl -H "$ani" "$api/updates?only=on_fire"
+    curl -H "$ani" "$api/updates?only=on_fire&cursor=$cursor"  # later, with the last reply's cursor
+
+The first lists just the squares that are `burning`, `smoldering` or `cooling`, with the same fields and
+in the same order as a full download. Those that are left out don't use up `limit`. The district, the policy
+and `due` are the same as ever, and a phone follows `cursor` in the same way.
+
+- **When a square that the phone may have goes out, it's listed as `out`,** or the phone would show that
+  fire forever. Drop it from the copy, since later checks of it aren't sent. It's listed again if it
+  catches again. Now and then the phone won't have that square, and can ignore it.
+- **Ground that isn't in a light copy may be unvisited,** so don't show it as clear.
+- Adding or removing the option starts the download afresh.
+
+For a district with 100,000 squares that are out and 100 that are on fire, a new phone gets this much JSON,
+with the default `limit` and all 100 due:
+
+| | Pages | Size |
+|-|-|-|
+| Light | 1 | 39 KB, of which 17 KB is `due` |
+| Full | 201 | 22.6 MB, of which 3.4 MB is `due`, since each page has it |
 
 ## How sure it is
 
@@ -180,12 +209,14 @@ on files that the earlier release saved, and through crashes and disk faults.
 
 It's also proved that merging an upload stores each of its observations and no others, and that
 dividing a set of squares into groups puts each in exactly one, with just the squares that it's
-connected to.
+connected to. And each square that's chosen for a download, light or full, is in the district, and is as
+it's stored at that moment.
 
 **Where the proofs stop.** They take the store's word for its tables, and sign-in's for who is a
 commander. The first three for every route start from an empty server or from that recount. Whether an
 earlier release grouped its squares into the right fires isn't checked again. The proofs don't say that a
-request is accepted, and don't cover reading it, choosing the squares for a download, or writing a reply.
+request is accepted, and don't cover reading it, which squares a download leaves out, or writing a
+reply.
 
 **Checked on every change,** which is refused otherwise. These aren't proved:
 - Touching squares share a fire, and each fire is in one piece.
@@ -219,6 +250,10 @@ with the model too, and so are downloads through restored backups. Examples cove
 each route, simultaneous uploads, and crashes and disk faults during an upload. One starts on files that
 the release before the gap saved.
 
+What a light download leaves out is only tested too. Through random changes and pages, a phone that catches
+up has just the model's squares on fire, and is never sent ground that stayed clear or out. Its copy is
+also compared through crashes and restored backups.
+
 ## Size
 
 Everything is kept in memory as well as on disk, and nothing expires. Each change to the map is one
@@ -234,9 +269,13 @@ transaction, which other writes wait for. These were measured on four cores:
 | A gap that changes every square's count and cuts it in half, or its preview | 3.5 s, or 1.8 s | 44 s, or 30 s |
 | The first start with the five-minute rule, if it reopens all of it | 8 s | 8 minutes, or 25 s for 10,000 squares of it |
 | A district's first download, or a later one, if that fire is overdue elsewhere | 0.1 s, or 0.05 s | 1 s, or 0.5 s |
+| A new phone's light download, if all of it is out | 0.05 s | 0.5 s |
 | Peak memory | 240 MB | 1.8 GB |
 
-A change that needs over a minute of CPU or 2 GiB, or writes over 64 MiB, is refused and saves nothing,
+The other rows were measured before there were light downloads. With those, uploads and policies take about
+as long, and a run of policies on 1,000,000 squares took 9% more memory.
+
+A change that needs over a minute of CPU or 2 GiB, or writes over 96 MiB, is refused and saves nothing,
 apart from the upgrade's. A policy that would end a fire of 1,500,000 squares gets 413. A preview has the
 same limits on CPU and memory, but holds up no writes, and doesn't say whether the change would be too
 large to save. With 1,000,000 squares overdue elsewhere, about a quarter of 400 simultaneous requests for
