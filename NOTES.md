@@ -83,9 +83,9 @@ Each says what the program does until the owner decides.
 - A download starts afresh if its cursor can't be read or is from another district, or if the district
   has been drawn again, even with the same edges. A cursor has no checksum, so keep it as it's given.
 - A light download starts afresh from a full one's cursor, and a full download from a light one's.
-- A light download lists a square that's out if it was on fire when the phone last finished a download, or
-  if an earlier page of this download may have listed it as on fire. The server keeps no record of what
-  each phone has, so it also lists one that has gone out twice since then. Those use up `limit`.
+- The server keeps no record of what each phone has. So a light download lists a square that's out if it was
+  on fire when the phone last finished a download, or has gone out twice since then. It may also list one
+  that was on fire at some time from this download's first page to its previous one. All use up `limit`.
 - An upgrade doesn't send cooling squares to phones again just to fill in the two planning fields.
 - A restore loses all that came after its backup, even a dismissal, and the names of later fires are given out again.
 - A path that isn't UTF-8, or has a control byte or a segment of . or .., gets 400 before any route sees

@@ -462,3 +462,15 @@ test "a download starts afresh from the other kind's cursor, or a damaged one" {
     }
   })
 }
+
+// A cursor says when its download began, but not when each page was sent.
+test "ground that burns between two pages is listed as out if a later page has passed its start" {
+  with_mixed_ground(ani => {
+    first = light(ani, "limit=2")
+    upload_in_turn(ani, [seen_on(9, 9, 5, "burning"), seen_on(1, 1, 5, "burning")])
+    put_out(ani, 9, 9)
+    second = next_light(ani, first, 1)
+    expect places(second) == [(7, 0)]
+    expect places(next_light(ani, second)) == [(1, 1), (9, 9)]
+  })
+}

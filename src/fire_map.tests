@@ -124,9 +124,10 @@ type LightPhone {
   squares: Map<Position, SquareView> = Map(),
   cursor: Text = "",
 
-  // What was on fire when it last finished a download, or at any page since.
+  // What was on fire when it last finished a download, or from this one's first page to its latest.
   may_have: Set<Position> = Set(),
-  gone_out: List<Position> = [],  // each time that a square has gone out since then
+  gone_out: List<Position> = [],         // each time that a square has gone out since then
+  between_pages: Set<Position>? = none,  // what has been on fire since a page that wasn't the last
 }
 
 fn LightPhone.download(edit self, state: State, model: Model, limit: Int) {
@@ -151,6 +152,8 @@ fn LightPhone.download(edit self, state: State, model: Model, limit: Int) {
 
   @cursor = changes.cursor
   @may_have.extend(on_fire)
+  if @between_pages is some(burned) { @may_have.add_all(burned) }
+  @between_pages = if changes.has_more { Set() } else { none }
   if changes.has_more { return }
 
   expect @squares.keys().sorted() == on_fire
@@ -174,6 +177,7 @@ fn use_light_phones(
   for idleness, edit phone in phones {
     if rng.below(12) == 0 { phone = LightPhone {} }
     if not phone.cursor.is_empty() { phone.gone_out.extend(gone_out) }
+    if edit phone.between_pages is some(burned) { burned.extend(model.fire_at.keys()) }
     if rng.below(idleness + 1) == 0 { phone.download(state, model, rng.below(3) + 1) }
   }
 }
