@@ -182,41 +182,46 @@ with the default `limit` and all 100 due:
 
 ## How sure it is
 
-**Proved,** for any list of one square's observations, and any gap:
-- It's out exactly when it has burned and has the required clear checks, at different times, all more
-  than five minutes after every sign of burning, and each at least the gap after the one before. With
-  fewer, it's still on fire.
-- Its count leaves out such a check only if that's too soon after one that counts, and one more clear
-  check never lowers the count.
-- It has a `next_check_at` and an `earliest_out_at` exactly when it's cooling, and they're as above.
+**Proved,** for any observations of one square, and any policy:
+- It's out exactly when it has burned and has the required clear checks. Those have to be at different
+  times, all more than five minutes after every sign of burning, and each at least the gap after the one
+  before. With fewer, it's still on fire.
+- A check that's over five minutes after every sign always counts, unless it's too soon after one that
+  does. One more clear check never lowers the count.
+- It's burning or smoldering if it has a sign of burning, and nothing is dated over five minutes after that.
+  So new flames aren't hidden by an earlier check from a phone that's up to five minutes fast.
 - It's unvisited exactly when it has no observations, and clear exactly when it has some and all are clear.
+- It has a `next_check_at` and an `earliest_out_at` exactly when it's cooling, and they're worked out as
+  "The gap between checks" says.
 - Reordering or repeating the observations doesn't change its state.
-- A sign of burning isn't hidden by checks that an upload could have accepted before the sign's date.
 
 **Proved for every route,** including any that's added later:
-- Each square's stored summary is that of all its stored observations. So the rules above hold
-  of the state that's worked out for a reply, under the current policy.
+- A square's state comes from all of its saved observations and the current policy, so the rules above
+  hold on the map.
 - A square is in a fire exactly while it's on fire.
-- A square whose state, fire, times or count of checks changes is placed after every cursor that was
-  given out, even if only the policy changed. That includes its two planned times.
+- A square is put in line for download whenever its state, fire, count of checks or any of its times
+  changes, even if only the policy changed.
 - Observations and fire events are never altered or removed.
 - Only a commander changes the policy, the districts or the patrols' assignments.
 
-The recount at an upgrade is proved to make the first two of those true of an earlier release's squares,
-if each saved observation has a square and is kept under its own finding. It's also proved to queue each
-square that it changes, and to keep observations and events. That the first start runs it is only tested,
-on files that the earlier release saved, and through crashes and disk faults.
+**Also proved:**
+- Merging an upload saves each of its observations, and no others.
+- Grouping squares puts each in exactly one group, with just the squares that it's connected to.
+- Each square in a download, light or full, is in the district, and is as it's saved at that moment.
+- The upgrade to the five-minute rule leaves each square with the right state, and in a fire exactly if
+  it's on fire. It puts those that change in line for download, and keeps all observations and events.
 
-It's also proved that merging an upload stores each of its observations and no others, and that
-dividing a set of squares into groups puts each in exactly one, with just the squares that it's
-connected to. And each square that's chosen for a download, light or full, is in the district, and is as
-it's stored at that moment.
-
-**Where the proofs stop.** They take the store's word for its tables, and sign-in's for who is a
-commander. The first three for every route start from an empty server or from that recount. Whether an
-earlier release grouped its squares into the right fires isn't checked again. The proofs don't say that a
-request is accepted, and don't cover reading it, which squares a download leaves out, or writing a
-reply.
+**Where the proofs stop:**
+- They don't say that a phone gets every square that it needs. Following a cursor from page to page, and
+  what a light download leaves out, are only tested.
+- They don't say that a request is accepted, and don't cover reading it or writing the reply. So it's only
+  tested that an observation is refused if it's dated over five minutes ahead.
+- Beyond the rules above, it's only tested whether a square on fire is burning, smoldering or cooling.
+- They trust the store to keep what's saved, and sign-in to say who is a commander. A restore loses all
+  that came after its backup.
+- They start from an empty server, or from that upgrade. They trust the earlier release to have saved its
+  observations properly, and to have grouped its squares into the right fires. That the first start runs
+  the upgrade is only tested, on files that the earlier release saved, and through crashes and disk faults.
 
 **Checked on every change,** which is refused otherwise. These aren't proved:
 - Touching squares share a fire, and each fire is in one piece.
@@ -245,14 +250,14 @@ which fire an old one joins, that no other event is recorded without cause, pagi
 change on a copy of the map. Random uploads and policies are compared with a slow model that gives every
 field of a square, the exact fires and events, the previews, and the due places in order. That's done on
 the code itself, and through the HTTP API with crashes. There the lists of fires and events are read
-back too, and so is each accepted observation, with who sent it first and when. The recount is compared
+back too, and so is each accepted observation, with who sent it first and when. The upgrade is compared
 with the model too, and so are downloads through restored backups. Examples cover names, who may call
 each route, simultaneous uploads, and crashes and disk faults during an upload. One starts on files that
 the release before the gap saved.
 
-What a light download leaves out is only tested too. Through random changes and pages, a phone that catches
-up has just the model's squares on fire, and is never sent ground that stayed clear or out. Its copy is
-also compared through crashes and restored backups.
+Light downloads are tested through random changes and pages. A phone that catches up has just the model's
+squares on fire, and is never sent ground that stayed clear or out. Its copy is also compared through
+crashes and restored backups.
 
 ## Size
 
