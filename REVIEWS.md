@@ -73,3 +73,44 @@ README.md or NOTES.md names each of these gaps. I tried them, and they could hur
   dropping a torn end, and starts without the lost uploads, which is the store's way.
 - README.md's sizes for a light and a full download hold. A preview on 1,000,000 squares held up no upload.
 - I didn't try the upgrades from earlier releases' data.
+
+## 2027-01-07, a second review, of commit 757a962
+I found no new bug. The code is the same as in the review above, so its two bugs are still open. I looked
+where that one didn't, on the built server.
+
+### For the owner to decide
+README.md or NOTES.md names each of these gaps. I tried them, and they could hurt a user.
+- **Any one patrol can put out any fire at once, whatever the gap.** With a gap of 72 hours, 100 squares
+  were burning on the 1st. A patrol of another district sent one upload, with checks of them all dated the
+  2nd, 5th and 8th. The fire went out, and left its own patrol's due places. It stayed out when the sender
+  was dismissed. So a patrol's stolen phone is enough, and README.md only has steps for a commander's password.
+- **A restore lets a lost phone back in.** I copied the data folder, dismissed one patrol, reset another's
+  password, and put the copy back. Both old tokens could upload again. README.md only says to dismiss
+  commanders again.
+- **Flames that join two huge fires can't be reported.** Two fires of 1,500,000 squares were one column
+  apart. An upload of flames in that column got 413 after 39 s, and again when it was resent. Its other
+  observation, of flames far away, was refused with it, and both squares stayed `unvisited`.
+- **One patrol can fill the server, and nothing frees the room.** With `STET_MEMORY` at 256 MiB, it took
+  2,327 uploads of 1,000 clear squares, in 49 s. Another patrol's report of flames was still saved, but its
+  next one, after a restart, got 507. README.md's Size section doesn't mention that limit.
+- **The upgrade to the five-minute rule takes quadratic time,** and the server is down meanwhile. Reopening
+  100,000 squares took 5 s, 200,000 took 17 s, and 400,000 took 76 s.
+
+### What else I tried
+- Names and events: 18,000 random uploads and policies, against a model of my own of the rules in NOTES.md.
+  They made over 6,000 splits, 6,000 joins and 2,000 rekindlings. The events and their order, each fire's
+  status, size and `earliest_out_at`, and the paged lists all agreed, and no change was refused.
+- Upgrades: I built commits 22f41ba, c1b54e1, e737e23 and 5c34dad, and had each save 100 random maps. After
+  the upgrade, and through 30 more changes, squares, fires, events, due places and phones agreed with the
+  model. Old cursors still worked. An upgrade that was killed partway finished at the next start. The
+  last three of those builds refused data that this one had written to, and left it usable.
+- Six uploaders, policies and four phones at once, through 20 restarts, most of them kills. All 519,661
+  accepted observations were there, with no others, and the full and light copies were right.
+- Policies that end, rekindle, split or join 80,000 small fires, or break one fire into 20,000. The time
+  grew in line with the size, to 12 s at most.
+- 30 new phones at once during uploads, with 3,000,000 squares burning in another district. None was
+  refused, though the slowest waited 28 s. With 20,000 patrols, listing the commanders took 0.03 s.
+- A data file that can't grow, a linked data folder, two servers on one folder, and an upload that took
+  162 s to arrive.
+- Times finer than a millisecond, odd policies, patrols' names, idempotency keys, one list's `from` given to
+  another, changed passwords, and a `COMMANDER_NAME` that a patrol has.
