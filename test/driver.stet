@@ -7,12 +7,13 @@ import web
 
 data Login is Json { name: Text, password: Text }
 data Session is Json { token: Text }
+data Account is Json { id: Text }
 data Sighting is Json { x: Int, y: Int, seen_at: Text, finding: Text }
 data Upload is Json { observations: List<Sighting> }
 data Receipt is Json { added: Int }
 pub data Fire is Json { id: Int, size: Int }
 data Fires is Json { fires: List<Fire>, next: Text? }
-pub data Square is Json { state: Text }
+pub data Square is Json { state: Text, clear_checks: Int }
 data Updates is Json { squares: List<Square>, cursor: Text, has_more: Bool }
 
 // Starts the server, with the commander dewi, and waits until it says that it's ready.
@@ -50,6 +51,23 @@ pub fn log_in(name: Str) -> web.Client {
 pub fn draw_siak(commander: web.Client) {
   area = `{"min_x":0,"min_y":0,"max_x":999,"max_y":999}`
   _ = commander.request("/districts/siak", web.Request { method: "PUT", body: :json(area) })
+}
+
+// Adds a patrol to Siak, and returns its client and its id.
+pub fn add_patrol(commander: web.Client, name: Str) -> (web.Client, Text) {
+  new = json.object().put("name", name).put("password", "{name} password").put("district", "siak")
+  id = commander.post_json<Account>("/patrols", new.finish()).id
+  (log_in(name), id)
+}
+
+// The squares from (0,0) up to this size, row by row.
+pub fn rectangle(width: Size, height: Size) -> List<(Int, Int)> {
+  List.filled_by(width * height, i => (Int(i % width), Int(i / width)))
+}
+
+// Patches of 10 by 10 squares that don't touch, with this many along each side.
+pub fn patches(count: Size) -> List<(Int, Int)> {
+  rectangle(11 * count, 11 * count).filter(((x, y)) => x % 11 < 10 and y % 11 < 10)
 }
 
 // Reports the same of each square, in uploads of the largest size.
