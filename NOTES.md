@@ -28,6 +28,7 @@ Each says what the program does until the owner decides.
     however many pages that takes.
 12. A square in a light download is just as a full download would show it at that moment.
 13. A phone that never asks for a light download gets every changed square of its district.
+14. No upload or policy that has begun to change the map is thrown away because someone else writes.
 
 ## Other rules
 - On ground that has burned, checks are taken in order of date. The first that's over five minutes after

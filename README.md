@@ -242,7 +242,9 @@ package.stet keep any route from skipping that comparison, changing a rank or en
 Tests try equal, higher and lower ranks, every route as a dismissed commander, and requests that race a
 dismissal.
 
-**Checked by the compiler:** a preview saves nothing.
+**Checked by the compiler:** a preview saves nothing, and a route can only write through src/writes.stet.
+That writes then wait their turn is only tested. Scenes try each route's wait, test/long_change.stet writes
+during a long change on the built server, and `slow/run.sh` does so on up to 1,000,000 squares.
 
 **Only tested:** which fire keeps its name, rekindling, remembering the fire that a square was last in,
 which fire an old one joins, that no other event is recorded without cause, paging, due places, a fire's
@@ -280,9 +282,21 @@ transaction, which other writes wait for. These were measured on four cores:
 The other rows were measured before there were light downloads. With those, uploads and policies take about
 as long, and a run of policies on 1,000,000 squares took 9% more memory.
 
-A change that needs over a minute of CPU or 2 GiB, or writes over 96 MiB, is refused and saves nothing,
-apart from the upgrade's. A policy that would end a fire of 1,500,000 squares gets 413. A preview has the
-same limits on CPU and memory, but holds up no writes, and doesn't say whether the change would be too
-large to save. With 1,000,000 squares overdue elsewhere, about a quarter of 400 simultaneous requests for
+**Writes take turns,** and that includes logging in. Each keeps its turn until it's on the disk, which allows
+about 1,700 small uploads a second. Reads don't wait. These are the limits, apart from the upgrade's. A write
+that goes over one saves nothing:
+
+| A write that | Gets |
+|-|-|
+| Has waited a minute for its turn | 503, so send it again |
+| Has run for two minutes by the clock, not counting that wait | 503 |
+| Needs over 2 GiB to change the map, or writes over 96 MiB | 413 |
+
+A login or a change of one's own password may then wait for one more change, if that starts while the password
+is being checked. So a phone should allow about four minutes for a reply. A policy that would end a fire of 1,500,000 squares
+gets 413. A preview has the same two minutes and 2 GiB, but holds up no writes, and doesn't say whether the
+change would be too large to save.
+
+With 1,000,000 squares overdue elsewhere, about a quarter of 400 simultaneous requests for
 due places get 503. An upload reads the whole history of each square that it adds to, and so does a page
 of a square's observations. Each takes about 0.15 s for 300,000 observations.

@@ -11,4 +11,4 @@ limits src/main.stet
   // So only a higher rank disables an account, no rank changes, and nobody who's dismissed comes back.
   nobody may use members.allowed_by_app, members.as_self, members.set_role, members.enable, members.remove_account, members.delete_account
   // Whatever writes while the server is running has to wait its turn, or it could ruin a long change.
-  only src/main, src/upgrade may use saved_state.Store.take_step
+  only src/main, src/upgrade, src/writes may use saved_state.Store.take_step

@@ -7,6 +7,7 @@ import server/members { Member }
 import server/verbs { Verbs }
 import ./paging { PageQuery }
 import ./state { commander_role, database }
+import ./writes
 
 const highest_rank = 100
 
@@ -21,7 +22,7 @@ pub fn rank_from_settings() -> Int {
 
 pub fn add_routes(edit router: http.Router<Text>) {
   router.read("GET /commanders", list)
-  router.write("DELETE /commanders/:id", dismiss)
+  router.with(writes.route_options, group => group.write("DELETE /commanders/:id", dismiss))
 }
 
 fn is_serving_commander(member: Member) -> Bool {
@@ -51,7 +52,7 @@ fn list(_: Staff<Text>, query: PageQuery) -> CommanderPage {
 // `as_staff` refuses an equal or higher rank with 403. The account is disabled and not removed, so
 // the name on its observations can't pass to another.
 fn dismiss(commander: Staff<Text>, request: Request, id: Str) -> Response {
-  database.write(request, commander, (_, tx) => {
+  writes.change(request, commander, (_, tx) => {
     if not is_serving_commander(error.found(tx.members.get(id))) { fail error.not_found() }
     members.disable(edit tx, id, members.as_staff(commander), database)
     http.empty(204)

@@ -6,10 +6,11 @@ import server/verbs { Verbs }
 import ./grid { Area }
 import ./paging { PageQuery }
 import ./state { database, District, DistrictName }
+import ./writes
 
 pub fn add_routes(edit router: http.Router<Text>) {
   router.read("GET /districts", list)
-  router.write("PUT /districts/:name*", draw)
+  router.with(writes.route_options, group => group.write("PUT /districts/:name*", draw))
 }
 
 pub data DistrictView { name: Text, area: Area }
@@ -22,7 +23,7 @@ fn draw(commander: Staff<Text>, request: Request, name: http.WithSlashes, area: 
     DistrictName.of(name.text),
     "must be 1 to 64 lower-case letters, digits and hyphens",
   )
-  database.write(request, commander, (state, tx) => {
+  writes.change(request, commander, (state, tx) => {
     state.districts.put(chosen, District { area, edition: tx.new_id() })
     http.json_of(200, DistrictView { name: chosen, area })
   })

@@ -5,6 +5,7 @@ import ./evidence { Evidence, Finding, Observation }
 import ./grid { Coordinate, Position }
 import ./state { Policy, Report, ReportKey, Square, State }
 import ./tracking { Recounts }
+import ./writes
 
 // The limits for a route that changes the map. One observation can split a huge fire, and one
 // policy can reopen a whole season's. Each has to be a single change, or history would record
@@ -12,7 +13,7 @@ import ./tracking { Recounts }
 pub const route_options = http.Options {
   max_body: 1 << 20,
   cpu: 60s,
-  time_limit: 2m,
+  time_limit: writes.time_limit,
   memory: 2 << 30,
 }
 

@@ -36,7 +36,10 @@ fn sign_in(request: http.SignInRequest) -> auth.SignIn<Text> {
   members.identify_caller(request, database.members())
 }
 
-pub fn main() {
+pub fn main() { serve() }
+
+// A test that calls this, and not `main`, shares the server's line of writes.
+pub fn serve() {
   system.private_file_modes()  // so that this machine's other users can't read what it saves
   host = settings.host("HOST") else "127.0.0.1"
   port = settings.port("PORT") else 8080

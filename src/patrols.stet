@@ -6,12 +6,16 @@ import server/members
 import server/verbs { Verbs }
 import ./paging { PageQuery }
 import ./state { database, DistrictName, Patrol, State }
+import ./writes
 
 pub fn add_routes(edit router: http.Router<Text>) {
   router.read("GET /patrols", list)
-  router.write("PUT /patrols/:id/district", assign)
-  router.write("DELETE /patrols/:id", dismiss)
-  router.with(members.slow, group => {
+  router.with(writes.route_options, group => {
+    group.write("PUT /patrols/:id/district", assign)
+    group.write("DELETE /patrols/:id", dismiss)
+  })
+
+  router.with(writes.password_route_options, group => {
     group.write("POST /patrols", add)
     group.write("PUT /patrols/:id/password", reset_password)
   })
@@ -22,7 +26,7 @@ data PatrolView is Json { id: Text, name: Text, district: Text }
 
 fn add(commander: Staff<Text>, request: Request, new: NewPatrol) -> Response {
   hash = members.hash_password(new.password, database)
-  database.write(request, commander, (state, tx) => {
+  writes.change(request, commander, (state, tx) => {
     check_district(state, new.district)
     member = members.add_account(edit tx, new.name, hash, database)
     state.patrols.insert(member.id, Patrol { name: member.name, district: new.district })
@@ -50,7 +54,7 @@ fn list(_: Staff<Text>, request: Request, query: PageQuery) -> PatrolPage {
 data Assignment is Json { district: DistrictName }
 
 fn assign(commander: Staff<Text>, request: Request, id: Str, sent: Assignment) -> Response {
-  database.write(request, commander, (state, _) => {
+  writes.change(request, commander, (state, _) => {
     patrol = error.found(state.patrols.get(id))
     check_district(state, sent.district)
     state.patrols.put(id, Patrol { ..patrol, district: sent.district })
@@ -63,7 +67,7 @@ data NewPassword is Json { password: Text }
 // This ends the patrol's sessions too, as is needed when a phone is lost.
 fn reset_password(commander: Staff<Text>, request: Request, id: Str, new: NewPassword) -> Response {
   hash = members.hash_password(new.password, database)
-  database.write(request, commander, (state, tx) => {
+  writes.change(request, commander, (state, tx) => {
     _ = error.found(state.patrols.get(id))
     members.set_password(edit tx, id, hash, members.as_staff(commander), database)
     http.empty(204)
@@ -72,7 +76,7 @@ fn reset_password(commander: Staff<Text>, request: Request, id: Str, new: NewPas
 
 // The account is disabled and not removed, so the name on its observations can't pass to another.
 fn dismiss(commander: Staff<Text>, request: Request, id: Str) -> Response {
-  database.write(request, commander, (state, tx) => {
+  writes.change(request, commander, (state, tx) => {
     _ = error.found(state.patrols.get(id))
     members.disable(edit tx, id, members.as_staff(commander), database)
     state.patrols.remove(id)

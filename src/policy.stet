@@ -3,13 +3,15 @@ import server/http { Request, Response, SignedIn, Staff }
 import server/verbs { Verbs }
 import ./fire_map { Preview }
 import ./state { database, Policy }
+import ./writes
+
+// A preview has as long to run as a change, and no turn to wait for.
+const preview_options = http.Options { ..fire_map.route_options, time_limit: writes.max_run }
 
 pub fn add_routes(edit router: http.Router<Text>) {
   router.read("GET /policy", show)
-  router.with(fire_map.route_options, group => {
-    group.write("PATCH /policy", change)
-    group.read("POST /policy/preview", preview)
-  })
+  router.with(fire_map.route_options, group => group.write("PATCH /policy", change))
+  router.with(preview_options, group => group.read("POST /policy/preview", preview))
 }
 
 fn show(_: SignedIn<Text>, request: Request) -> Policy {
@@ -17,7 +19,7 @@ fn show(_: SignedIn<Text>, request: Request) -> Policy {
 }
 
 fn change(commander: Staff<Text>, request: Request, patch: http.Patch<Policy>) -> Response {
-  database.write(request, commander, (state, tx) => {
+  writes.change(request, commander, (state, tx) => {
     // allow(mass-assignment): A commander may set every part of the policy.
     policy = patch.applied_to(state.policy)
     fire_map.set_policy(edit state, policy, tx.now)

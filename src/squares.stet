@@ -9,6 +9,7 @@ import ./grid { Coordinate, Position }
 import ./paging { PageQuery }
 import ./state { database }
 import ./views { SquareView }
+import ./writes
 
 pub fn add_routes(edit router: http.Router<Text>) {
   router.with(fire_map.route_options, group => group.write("POST /observations", accept_upload))
@@ -49,7 +50,7 @@ data Upload is Json { observations: Sightings }
 data Receipt is Json { added: Int, already_known: Int }
 
 fn accept_upload(caller: SignedIn<Text>, request: Request, sent: Upload) -> Response {
-  database.write(request, caller, (state, tx) => {
+  writes.change(request, caller, (state, tx) => {
     if sent.observations.find_where(it => not is_believable(it.seen_at, tx.now)) is some(index) {
       refusal = error.bad_request("is in the future, or before 1990", code: "bad_time")
       fail error.with_field(refusal, "observations[{index}].seen_at")
