@@ -82,6 +82,14 @@ test "only the piece of a fire that reaches another one joins it" {
     == "111.2222, 1 started, 2 started, 3 split from 1, 3 joined 2"
 }
 
+// The store takes quadratic time over squares that one change writes twice.
+test "a piece that splits off and joins another fire is written once" {
+  fires = "#".repeat(41) + ".#"
+  upload = ".".repeat(20) + "c" + ".".repeat(20) + "#"
+  writes = after_uploads([fires, upload]).revision - after_uploads([fires]).revision
+  expect writes == 20 + 2 * 2  // An observed square is written for its summary, and for its fire.
+}
+
 test "a piece that has only just split off gives way to a smaller fire that has a name" {
   expect outcome(["######.#", "...c..#."])
     == "111.2222, 1 started, 2 started, 3 split from 1, 3 joined 2"
