@@ -83,6 +83,18 @@ fn expect_rules_hold(before: State, after: State) {
   expect tx.broken_rule.map(rule => "{rule.text()}") == none
 }
 
+// The store takes quadratic time over squares that one change writes twice. An upload observes few,
+// so it may write those for their summary and again for their fire. Each write is a revision.
+fn expect_squares_written_once(before: State, after: State) {
+  changed = after.squares.all_by(it => it.revision).after(before.revision).keys()
+  excused = changed.count(at => {
+    after.reports.count_under(at) > before.reports.count_under(at)
+      and after.square(at).fire != before.square(at).fire
+  })
+
+  expect after.revision - before.revision <= changed.size + excused
+}
+
 // A square only changes fires by the joins and splits that were just recorded.
 fn expect_history_explains(before: State, after: State) {
   events = after.events.all().after(before.events.size()).values()
@@ -251,6 +263,7 @@ test "the map, its history and its downloads agree with a slow model" (seed: u64
 
     model.track_fires(on_day(last_day))
     expect_rules_hold(before, state)
+    expect_squares_written_once(before, state)
     expect_same_map(state, model)
     expect_same_fires(state, model)
     expect_history_explains(before, state)
@@ -301,6 +314,7 @@ test "fires that keep changing shape have the model's names and history" (seed: 
 
     model.track_fires(on_day(day))
     expect_rules_hold(before, state)
+    expect_squares_written_once(before, state)
     expect_same_fires(state, model)
     expect_history_explains(before, state)
   }
@@ -370,6 +384,7 @@ test "recounting an earlier release's map is one change, as in the model" (seed:
   model.margin = 5m
   model.track_fires(on_day(last_day + 1))
   expect_rules_hold(before, state)
+  expect_squares_written_once(before, state)
   expect_same_map(state, model)
   expect_same_fires(state, model)
   for _ in all_positions() { phone.download(state, model) }
