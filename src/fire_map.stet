@@ -63,7 +63,7 @@ pub fn recount_checks(edit state: State, now: Moment) {
   claim state.queues_news_since(old state)
 
   positions = state.squares.all().keys()
-  summarize_squares(edit state, positions)
+  tracking.update_fires(edit state, positions, now, recount(state, positions))
 
   // Ground with no row has no observations, so its empty summary is right. This speeds up the
   // proof.
@@ -76,8 +76,6 @@ pub fn recount_checks(edit state: State, now: Moment) {
       unobserved_is_summarized(state, position)
     }
   }
-
-  tracking.update_fires(edit state, positions, now)
 }
 
 proof fn unobserved_is_summarized(state: State, position: Position) {

@@ -7,6 +7,10 @@ import ./state { Fire, FireChange, FireEvent, FireId, FireStatus, Square, State 
 // takes quadratic time over a change that writes many indexed rows twice.
 pub type Recounts = Map<Position, Evidence>
 
+// The new fire of each square that has split off. For the same reason, it's only saved once it's
+// known whether that fire joins another.
+type Offshoots = Map<Position, FireId>
+
 // Tracking leaves the observations and past events alone, changes a summary only to its recount,
 // and puts each square that it edits in line for download.
 spec fn only_moves_fires(state: State, was: State, recounts: Recounts) -> Bool {
@@ -83,8 +87,8 @@ pub fn update_fires(
   nearby = groups.map(group => fires_touching(state, group))
   sizes = Map.of(Set.of(nearby.flat_map(ids => ids)).keys(), id => (id, state.fire_size(id)))
   shrunk = put_out(edit state, went_out, recounts)
-  divide(edit state, shrunk, groups, recounts, now)
-  grow(edit state, groups, nearby, shrunk, sizes, recounts, now)
+  offshoots = divide(edit state, shrunk, groups, now)
+  grow(edit state, groups, nearby, shrunk, offshoots, sizes, recounts, now)
 
   // This comes after growing, so a fire that moves to the next square in one upload is still that
   // fire.
@@ -158,29 +162,24 @@ fn put_out(edit state: State, positions: [Position], recounts: Recounts) -> List
 
 // A fire that has lost squares is its largest remaining piece, and each other piece is a new fire.
 // Pieces count as one if the `groups` that have just caught connect them again.
-fn divide(
-  edit state: State,
-  shrunk: [FireId],
-  groups: [List<Position>],
-  recounts: Recounts,
-  now: Moment,
-) {
-  claim only_moves_fires(state, old state, recounts)
-  claim state.has_extent_of(old state)
+fn divide(edit state: State, shrunk: [FireId], groups: [List<Position>], now: Moment) -> Offshoots {
+  claim leaves_squares(state, old state)
+  claim every position, _ in result { state.is_in_a_fire(position) }
 
+  var offshoots = Offshoots()
   broken = shrunk.filter(id => grid.connected_groups(Set.of(state.squares_in(id))).size > 1)
-  if broken.is_empty() { return }
+  if broken.is_empty() { return offshoots }
 
   patch_at = number_patches(state, broken, groups)
   for id in broken {
-    invariant state.has_extent_of(old state)
-
     pieces = state.squares_in(id).group_by(position => patch_at[position]).values()
     for piece in pieces.sorted_by(piece => (-piece.size, piece[0]))[1..] {
       offshoot = new_fire(edit state, :split(id), now)
-      set_fire(edit state, piece, offshoot, recounts)
+      for position in piece { offshoots[position] = offshoot }
     }
   }
+
+  offshoots
 }
 
 // Numbers the squares of these fires so that two have the same number if they'll be connected once
@@ -209,25 +208,34 @@ type Sizes = Map<FireId, Int>
 // size there, so its name, which nobody has heard, gives way to any other.
 fn seniority(sizes: Sizes, id: FireId) -> (Int, FireId) { (-(sizes.get(id) else 0), id) }
 
-// Puts each group that has just caught into a fire, and joins the fires that the groups connect.
+// Puts each group that has just caught into a fire, joins the fires that the groups connect, and
+// saves the `offshoots`.
 // `nearby` has the fires that each group touched before any square went out.
 fn grow(
   edit state: State,
   groups: [List<Position>],
   nearby: [List<FireId>],
   shrunk: [FireId],
+  offshoots: Offshoots,
   sizes: Sizes,
   recounts: Recounts,
   now: Moment,
 ) {
+  proved require every position, _ in offshoots { state.is_in_a_fire(position) }
   claim only_moves_fires(state, old state, recounts)
   claim every position: Position {
     state.is_in_a_fire(position)
       == ((old state).is_in_a_fire(position) or any group in groups { group.has(position) })
   }
 
-  touched = groups.map(group => fires_touching(state, group))
+  touched = groups.map(group => fires_touching(state, group, offshoots))
   survivors = choose_survivors(touched, sizes)
+  for position, id in offshoots {
+    invariant state.has_extent_of(old state)
+
+    set_fire(edit state, [position], survivors.get(id) else id, recounts)
+  }
+
   for id in survivors.keys().sorted() {
     invariant state.has_extent_of(old state)
 
@@ -280,11 +288,11 @@ fn choose_survivors(touched: [List<FireId>], sizes: Sizes) -> Map<FireId, FireId
   survivors
 }
 
-fn fires_touching(state: State, group: [Position]) -> List<FireId> {
+fn fires_touching(state: State, group: [Position], offshoots: Offshoots = Map()) -> List<FireId> {
   var found = Set<FireId>()
   for position in group {
     for neighbor in position.neighbors() {
-      if state.square(neighbor).fire is some(id) { found.add(id) }
+      if (offshoots.get(neighbor) else state.square(neighbor).fire) is some(id) { found.add(id) }
     }
   }
 
