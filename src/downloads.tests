@@ -463,6 +463,43 @@ test "a download starts afresh from the other kind's cursor, or a damaged one" {
   })
 }
 
+fn with_wide_district(scene: fn(TestClient)) {
+  with_server(() => {
+    (ani, _) = add_patrol("ani", "siak", `{"min_x":0,"min_y":0,"max_x":999,"max_y":999}`)
+    require_checks(log_in("dewi"), 1)
+    scene(ani)
+  })
+}
+
+// Reports the same of the squares from (0,y) on.
+fn report_row(client: TestClient, y: Int, length: Size, day: Int, finding: Str) {
+  upload(client, List.filled_by(length, x => seen_on(x, y, day, finding)))
+}
+
+data ListedSquare is json.Json { x: Int, y: Int, state: Text }
+
+fn states(reply: Reply) -> List<Text> {
+  json.decode<List<ListedSquare>>(reply.json_at("squares")).map(it => it.state)
+}
+
+test "a light cursor that's cut short between two pages starts afresh" {
+  with_wide_district(ani => {
+    report_row(ani, 0, 40, 1, "burning")
+    first = light(ani)
+    report_row(ani, 0, 40, 2, "clear")
+    second = next_light(ani, first, 25)
+    expect states(second) == List.filled(25, "out") and has_more(second)
+    third = next_light(ani, second, 25)
+    expect states(third) == List.filled(15, "out") and not is_fresh(third)
+
+    cursor = second.text_at("cursor")
+    for length in 0..cursor.size {
+      cut = light(ani, "limit=25&cursor={cursor[..length]}")
+      expect is_fresh(cut) and places(cut) == []
+    }
+  })
+}
+
 // A cursor says when its download began, but not when each page was sent.
 test "ground that burns between two pages is listed as out if a later page has passed its start" {
   with_mixed_ground(ani => {
