@@ -163,6 +163,7 @@ fn LightPhone.download(edit self, state: State, model: Model, limit: Int) {
   }
 
   @cursor = changes.cursor
+  expect_only_whole_cursor_works(state, district, @cursor)
   @may_have.extend(on_fire)
   if @between_pages is some(burned) { @may_have.add_all(burned) }
   @between_pages = if changes.has_more { Set() } else { none }
@@ -175,6 +176,15 @@ fn LightPhone.download(edit self, state: State, model: Model, limit: Int) {
   }
 
   (@may_have, @gone_out) = (Set.of(on_fire), [])
+}
+
+// No part of a light cursor is taken for a cursor, even by a phone that has gone over to full ones.
+fn expect_only_whole_cursor_works(state: State, district: District, cursor: Str) {
+  for length in 0..cursor.size {
+    for is_light in [true, false] {
+      expect sync.changes_since(state, district, cursor[..length], 1, is_light).is_fresh_start
+    }
+  }
 }
 
 // After each change, some phones download a page, and now and then one is replaced by a new one.
