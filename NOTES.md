@@ -18,7 +18,7 @@ Each says what the program does until the owner decides.
    sets a fire's old ground burning and leaves that fire shown as out.
 5. A patrol that keeps downloading misses no change in its district, and no place that's due, even
    if the server is restored from a backup. With light downloads, that's no change in what's on fire,
-   which includes a square going out.
+   which includes a square going out. That holds even if its cursor is cut short.
 6. An observation that was accepted is never lost or altered.
 7. Only a commander decides how many checks are needed, and how far apart.
 8. Only a commander of higher rank dismisses a commander, who then can do nothing.
@@ -83,6 +83,7 @@ Each says what the program does until the owner decides.
   out isn't joined for ground that was already burning.
 - A download starts afresh if its cursor can't be read or is from another district, or if the district
   has been drawn again, even with the same edges. A cursor has no checksum, so keep it as it's given.
+  A light one that's cut short starts afresh, and a full one does that or repeats squares.
 - A light download starts afresh from a full one's cursor, and a full download from a light one's.
 - The server keeps no record of what each phone has. So a light download lists a square that's out if it was
   on fire when the phone last finished a download, or has gone out twice since then. It may also list one

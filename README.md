@@ -47,6 +47,9 @@ page. Take a backup first here too, since the earlier release refuses data with 
 **Upgrading from a release without light downloads:** no square changes, and cursors still work for full
 downloads. Take a backup first, since the earlier release refuses the data once a square catches or goes out.
 
+**Upgrading from the first release with light downloads:** each phone's next light download starts afresh.
+Full cursors still work, and the data doesn't change.
+
 ## If a commander's password is stolen
 
 1. Log in as a commander of higher rank. If there's none, start the server again with a name that has
@@ -170,7 +173,7 @@ and `due` are the same as ever, and a phone follows `cursor` in the same way.
   fire forever. Drop it from the copy, since later checks of it aren't sent. It's listed again if it
   catches again. Now and then the phone won't have that square, and can ignore it.
 - **Ground that isn't in a light copy may be unvisited,** so don't show it as clear.
-- Adding or removing the option starts the download afresh.
+- Adding or removing the option starts the download afresh, and so does a cursor that's cut short.
 
 For a district with 100,000 squares that are out and 100 that are on fire, a new phone gets this much JSON,
 with the default `limit` and all 100 due:

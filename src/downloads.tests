@@ -460,6 +460,22 @@ test "a download starts afresh from the other kind's cursor, or a damaged one" {
     for damage in ["1", "_", "x_", "999_", "1_999", "1_1_1"] {
       expect light(ani, "cursor={first.text_at("cursor")}{damage}").body == first.body
     }
+
+    for damage in ["999", "_", "_x_", "_999_", "_1_999", "_1_1_1_1"] {
+      cursor = first.text_at("cursor").replace("_end", "{damage}_end")
+      expect light(ani, "cursor={cursor}").body == first.body
+    }
+  })
+}
+
+test "an earlier release's light cursor starts afresh, since it may have been cut short" {
+  with_mixed_ground(ani => {
+    (first, full) = (light(ani), ani.get("/updates"))
+    for ending in ["_", "_1_", "_1_1"] {
+      cursor = "{full.text_at("cursor")}{ending}"
+      expect light(ani, "cursor={cursor}").body == first.body
+      expect ani.get("/updates?cursor={cursor}").body == full.body
+    }
   })
 }
 

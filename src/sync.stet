@@ -55,11 +55,17 @@ pub fn changes_since(
   has_more = reached < state.revision
   var next = "{district.edition}{state.version}-{reached}"
   if is_light {
-    next += if has_more { unfinished_mark(progress) } else { "_" }
+    if has_more { next += unfinished_mark(progress) }
+    next = "{light_prefix}{next}{light_suffix}"
   }
 
   Changes { squares, cursor: next, has_more, is_fresh_start: resumed is none }
 }
+
+// These go round a light cursor, so that one that's cut short is neither a light cursor nor a full
+// one. A full one needs no such care, since a shorter number only repeats squares.
+const light_prefix = "light_"
+const light_suffix = "_end"
 
 fn unfinished_mark(progress: Progress) -> Text {
   "_{progress.began}_" + (progress.finished.map(revision => "{revision}") else "")
@@ -68,15 +74,21 @@ fn unfinished_mark(progress: Progress) -> Text {
 // A cursor only says what a client has of one district, as it was drawn at the time, and of one
 // version of the map. Following any other would skip squares. That's so even if it stops short of
 // what a restore lost, since it may have passed over a square that had moved to a lost revision.
-// Nor can a full download and a light one follow each other, so only a light cursor has a `_`.
+// Nor can a full download and a light one follow each other.
 fn progress_in(state: State, district: District, cursor: Str, is_light: Bool) -> Progress? {
-  (version, numbers) = (try cursor.strip_prefix(district.edition)).cut_last('-')
+  inner: Str? = if is_light {
+    cursor.strip_prefix(light_prefix)?.strip_suffix(light_suffix)
+  } else {
+    cursor
+  }
+
+  (version, numbers) = (try inner?.strip_prefix(district.edition)).cut_last('-')
   latest = try state.revision_of(version)
   parts = (try numbers).split('_').list()
   reached = try read_revision(parts[0], latest)
-  if is_light != (parts.size > 1) { return none }
+  if parts.size > 1 and not is_light { return none }
   match parts[1..] {
-    [] | [""] => Progress { reached, began: state.revision, finished: reached }
+    [] => Progress { reached, began: state.revision, finished: reached }
     [began, ""] => Progress { reached, began: try read_revision(began, latest) }
     [began, finished] => Progress {
       reached,
