@@ -516,6 +516,52 @@ test "a light cursor that's cut short between two pages starts afresh" {
   })
 }
 
+// Follows a light cursor to its end, and returns the pages.
+fn light_pages(client: TestClient, last: Reply, limit: Int = 500) -> List<Reply> {
+  var pages: List<Reply> = [next_light(client, last, limit)]
+  while has_more(pages[pages.size - 1]) {
+    pages.push(next_light(client, pages[pages.size - 1], limit))
+  }
+
+  pages
+}
+
+test "a light cursor brings 500 squares that are out, and starts afresh rather than bring 501" {
+  with_wide_district(ani => {
+    report_row(ani, 0, 501, 1, "burning")
+    report_row(ani, 5, 1, 1, "burning")
+    first = light(ani, "limit=1000")
+    report_row(ani, 0, 500, 2, "clear")
+    second = next_light(ani, first)
+    expect states(second) == List.filled(500, "out")
+    expect not is_fresh(second) and not has_more(second)
+
+    upload(ani, [seen_on(500, 0, 2, "clear")])
+    for limit in [1, 500, 5_000] {
+      afresh = next_light(ani, first, limit)
+      expect places(afresh) == [(0, 5)] and is_fresh(afresh) and not has_more(afresh)
+    }
+  })
+}
+
+test "a light cursor brings as many squares that are out as its own district has on fire" {
+  with_wide_district(ani => {
+    for (y, length) in [(0, 600), (5, 600), (2_000, 1_000)] {
+      report_row(ani, y, length, 1, "burning")
+    }
+
+    first = light(ani, "limit=5000")
+    report_row(ani, 0, 600, 2, "clear")
+    followed = light_pages(ani, first)
+    expect followed.flat_map(states) == List.filled(600, "out") and not followed.any(is_fresh)
+
+    upload(ani, [seen_on(599, 5, 2, "clear")])
+    afresh = light_pages(ani, first)
+    expect afresh.map(is_fresh) == [true, false]
+    expect afresh.flat_map(page => places(page)) == List.filled_by(599, x => (Int(x), 5))
+  })
+}
+
 // A cursor says when its download began, but not when each page was sent.
 test "ground that burns between two pages is listed as out if a later page has passed its start" {
   with_mixed_ground(ani => {

@@ -14,7 +14,13 @@ data Receipt is Json { added: Int }
 pub data Fire is Json { id: Int, size: Int }
 data Fires is Json { fires: List<Fire>, next: Text? }
 pub data Square is Json { state: Text, clear_checks: Int }
-data Updates is Json { squares: List<Square>, cursor: Text, has_more: Bool }
+
+pub data Updates is Json {
+  is_fresh_start: Bool,
+  squares: List<Square>,
+  cursor: Text,
+  has_more: Bool,
+}
 
 // Starts the server, with the commander dewi, and waits until it says that it's ready.
 pub fn start() -> exec.Child {
@@ -93,11 +99,16 @@ pub fn active_fires(api: web.Client) -> List<Fire> {
   page.fires
 }
 
+pub fn download_page(api: web.Client, only: Str, cursor: Str, limit: Int) -> Updates {
+  api.get_json<Updates>("/updates?district=siak&limit={limit}&only={only}&cursor={cursor}")
+}
+
 // Follows the pages to their end, and returns the squares and the last cursor.
 pub fn download(api: web.Client, only: Str = "", from: Str = "") -> (List<Square>, Text) {
   var cursor: Text = from, squares = List<Square>()
   loop {
-    updates = api.get_json<Updates>("/updates?district=siak&limit=5000&only={only}&cursor={cursor}")
+    updates = download_page(api, only, cursor, 5_000)
+    if updates.is_fresh_start != cursor.is_empty() { panic("the download started afresh") }
     squares.extend(updates.squares)
     cursor = updates.cursor
     if not updates.has_more { return (squares, cursor) }

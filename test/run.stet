@@ -62,14 +62,24 @@ fn main() {
   _ = exec.stop(server, :kill, 0s)
   server = start()
   expect_fires(api, [(1, width)])
-  expect_states(download(api).0, width * height, "cooling")
+  (everything, full_cursor) = download(api)
+  expect_states(everything, width * height, "cooling")
 
-  // A light phone that has the fire hears that it's out. A new one gets only what's burning.
-  (cooling, cursor) = download(api, "on_fire")
+  // Once the fire is out, a light phone that had any of it gets just what's burning, as a new one
+  // does. A full phone hears of every square.
+  (cooling, light_cursor) = download(api, "on_fire")
   expect_states(cooling, width * height, "cooling")
+  half_way_cursor = driver.download_page(api, "on_fire", "", 500).cursor
   require_checks(api, 1)
-  expect_states(download(api, "on_fire", cursor).0, width * height, "out")
   upload_column(api, 500, 6, "burning", 100)
-  expect_states(download(api, "on_fire").0, 100, "burning")
+  for cursor in [light_cursor, half_way_cursor, ""] {
+    page = driver.download_page(api, "on_fire", cursor, 500)
+    expect_states(page.squares, 100, "burning")
+    if page.has_more or not page.is_fresh_start { panic("the light download didn't start afresh") }
+  }
+
+  (changed, _) = download(api, "", full_cursor)
+  expect_states(changed[..width * height], width * height, "out")
+  expect_states(changed[width * height..], 100, "burning")
   driver.stop(server)
 }
