@@ -2,9 +2,10 @@
 
 ## Open questions
 Each says what the program does until the owner decides.
-- **May a light download list a square that has gone out, if the phone may still show it as on fire?** It
-  does. The ticket says to list only squares that are on fire, but the phone would then show that one as
-  on fire forever, which breaks rule 5. Starting afresh instead would send every fire again each time.
+- **Which squares count toward a light download's fresh start, if small pages would bring more?** The most that
+  any `limit` would bring. Ground that catches and goes out between two pages is only listed if a later page
+  ends after it caught, so the number can depend on `limit`, which mustn't affect the decision. Counting
+  fewer could break rule 15.
 
 ## What must always hold
 1. A square is never called out until it has the required clear checks, all dated more than five
@@ -29,6 +30,8 @@ Each says what the program does until the owner decides.
 12. A square in a light download is just as a full download would show it at that moment.
 13. A phone that never asks for a light download gets every changed square of its district.
 14. No upload or policy that has begun to change the map is thrown away because someone else writes.
+15. While the map stands still, catching up sends a light phone at most 500 squares that are out, or as many
+    as its district has on fire if that's more.
 
 ## Other rules
 - On ground that has burned, checks are taken in order of date. The first that's over five minutes after

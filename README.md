@@ -172,6 +172,9 @@ and `due` are the same as ever, and a phone follows `cursor` in the same way.
 - **When a square that the phone may have goes out, it's listed as `out`,** or the phone would show that
   fire forever. Drop it from the copy, since later checks of it aren't sent. It's listed again if it
   catches again. Now and then the phone won't have that square, and can ignore it.
+- **If too many have gone out, the download starts afresh instead.** That's when the cursor's remaining pages
+  would bring over 500 squares that are out, and more than the district has on fire. `limit` makes no
+  difference. It can happen at any page if the map has changed, so always look at `is_fresh_start`.
 - **Ground that isn't in a light copy may be unvisited,** so don't show it as clear.
 - Adding or removing the option starts the download afresh, and so does a cursor that's cut short.
 
@@ -182,6 +185,8 @@ with the default `limit` and all 100 due:
 |-|-|-|
 | Light | 1 | 39 KB, of which 17 KB is `due` |
 | Full | 201 | 22.6 MB, of which 3.4 MB is `due`, since each page has it |
+
+A light phone that had those 100,000 while they were on fire gets the same one page.
 
 ## How sure it is
 
@@ -215,8 +220,8 @@ with the default `limit` and all 100 due:
   it's on fire. It puts those that change in line for download, and keeps all observations and events.
 
 **Where the proofs stop:**
-- They don't say that a phone gets every square that it needs. Following a cursor from page to page, and
-  what a light download leaves out, are only tested.
+- They don't say that a phone gets every square that it needs. Following a cursor from page to page, what
+  a light download leaves out, and when it starts afresh, are only tested.
 - They don't say that a request is accepted, and don't cover reading it or writing the reply. So it's only
   tested that an observation is refused if it's dated over five minutes ahead.
 - Beyond the rules above, it's only tested whether a square on fire is burning, smoldering or cooling.
@@ -262,7 +267,8 @@ the release before the gap saved.
 
 Light downloads are tested through random changes and pages. A phone that catches up has just the model's
 squares on fire, and is never sent ground that stayed clear or out. Its copy is also compared through
-crashes and restored backups.
+crashes and restored backups. Each cursor is tried cut short at every length. Other random tests check how many
+squares that are out it takes to catch up, and that a download starts afresh just when there'd be too many.
 
 ## Size
 
@@ -280,6 +286,7 @@ transaction, which other writes wait for. These were measured on four cores:
 | The first start with the five-minute rule, if it reopens all of it | 8 s | 8 minutes, or 25 s for 10,000 squares of it |
 | A district's first download, or a later one, if that fire is overdue elsewhere | 0.1 s, or 0.05 s | 1 s, or 0.5 s |
 | A new phone's light download, if all of it is out | 0.05 s | 0.5 s |
+| A light phone's fresh start, if it had all of it and all is now out | 0.1 s | 1 s |
 | Peak memory | 240 MB | 1.8 GB |
 
 The other rows were measured before there were light downloads. With those, uploads and policies take about

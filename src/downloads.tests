@@ -461,7 +461,7 @@ test "a download starts afresh from the other kind's cursor, or a damaged one" {
       expect light(ani, "cursor={first.text_at("cursor")}{damage}").body == first.body
     }
 
-    for damage in ["999", "_", "_x_", "_999_", "_1_999", "_1_1_1_1"] {
+    for damage in ["999", "_", "_1_1", "_x__1", "_999__1", "_1_999_1", "_1_1_x", "_1_1_1_1"] {
       cursor = first.text_at("cursor").replace("_end", "{damage}_end")
       expect light(ani, "cursor={cursor}").body == first.body
     }
@@ -559,6 +559,23 @@ test "a light cursor brings as many squares that are out as its own district has
     afresh = light_pages(ani, first)
     expect afresh.map(is_fresh) == [true, false]
     expect afresh.flat_map(page => places(page)) == List.filled_by(599, x => (Int(x), 5))
+  })
+}
+
+test "a light download starts afresh at a later page, if a policy puts out too many meanwhile" {
+  with_wide_district(ani => {
+    dewi = log_in("dewi")
+    require_checks(dewi, 2)
+    for (y, length) in [(0, 700), (5, 500)] { report_row(ani, y, length, 1, "burning") }
+    first = light(ani, "limit=5000")
+    report_row(ani, 0, 700, 2, "clear")
+    report_row(ani, 5, 500, 2, "smoldering")
+    second = next_light(ani, first, 1)
+    expect has_more(second) and not is_fresh(second)
+
+    require_checks(dewi, 1)
+    third = next_light(ani, second)
+    expect is_fresh(third) and states(third) == List.filled(500, "smoldering")
   })
 }
 

@@ -15,6 +15,7 @@ data Progress {
   reached: Int,           // by the last page
   began: Int,             // when this download's first page was sent
   finished: Int? = none,  // when the download before it ended
+  cheap_until: Int = 0,   // Until the map is past this, the rest can't have too many that are out.
 }
 
 // Whether a light download may have left the phone showing this square as on fire.
@@ -23,27 +24,35 @@ fn Progress.may_show_on_fire(self, square: Square) -> Bool {
     or (@finished is some(revision) and square.may_have_burned(revision, revision))
 }
 
+fn Progress.lists_if_light(self, square: Square) -> Bool {
+  square.fire is not none or @may_show_on_fire(square)
+}
+
 // Returns up to `limit` of the district's squares that have changed since `cursor` was given out. A
 // square that changes during a download moves past the cursor, so it's repeated and never missed.
 // A light download leaves out those that aren't on fire, unless the phone may think that they are.
+// It starts afresh if there are over `max_out` of those, and they outnumber the ones on fire.
 pub fn changes_since(
   state: State,
   district: District,
   cursor: Str,
   limit: Int,
   is_light: Bool = false,
+  max_out: Int = 500,
 ) -> Changes {
   claim every (position, square) in result.squares {
     district.area.has(position) and square == state.square(position)
   }
 
-  resumed = progress_in(state, district, cursor, is_light)
-  progress = resumed else Progress { reached: 0, began: state.revision }
+  var resumed = progress_in(state, district, cursor, is_light)
+  if is_light and resumed is some(sent) { resumed = if_cheap(state, district.area, sent, max_out) }
+  progress = resumed
+    else Progress { reached: 0, began: state.revision, cheap_until: state.revision }
   var squares = List<(Position, Square)>(), reached = state.revision
   for row in state.squares.all_by(it => it.revision).after(progress.reached) {
     if not district.area.has(row.key()) { continue }
     square = row.value()
-    if is_light and square.fire is none and not progress.may_show_on_fire(square) { continue }
+    if is_light and not progress.lists_if_light(square) { continue }
     if squares.size == limit {
       reached = square.revision - 1
       break
@@ -62,13 +71,52 @@ pub fn changes_since(
   Changes { squares, cursor: next, has_more, is_fresh_start: resumed is none }
 }
 
+// Returns none if the rest of this light download has too many squares that are out. Otherwise it
+// notes how long that's sure to hold, so that each page doesn't have to read all the later ones.
+fn if_cheap(state: State, area: Area, progress: Progress, max_out: Int) -> Progress? {
+  if state.revision <= progress.cheap_until { return progress }
+
+  (out, listed_on_fire) = count_remaining(state, area, progress)
+  var allowed = max(max_out, listed_on_fire)
+  if out > allowed { allowed = max(max_out, count_on_fire(state, area)) }
+  if out > allowed { return none }
+
+  // A revision changes one square, so at worst one more is out, and one fewer is on fire.
+  Progress { ..progress, cheap_until: state.revision + (allowed - out) / 2 }
+}
+
+// The squares that are out, and those on fire, that the remaining pages would list. Each page can
+// add to those that the phone may have, so this takes pages of one square, which list the most.
+fn count_remaining(state: State, area: Area, progress: Progress) -> (Int, Int) {
+  var page = progress, out = 0, on_fire = 0
+  for row in state.squares.all_by(it => it.revision).after(progress.reached) {
+    if not area.has(row.key()) { continue }
+    square = row.value()
+    if not page.lists_if_light(square) { continue }
+    if out + on_fire > 0 { page.reached = square.revision - 1 }
+    if square.fire is none { out += 1 } else { on_fire += 1 }
+  }
+
+  (out, on_fire)
+}
+
+fn count_on_fire(state: State, area: Area) -> Int {
+  var count = 0
+  for row in state.squares.all_by(it => it.fire) {
+    if area.has(row.key()) { count += 1 }
+  }
+
+  count
+}
+
 // These go round a light cursor, so that one that's cut short is neither a light cursor nor a full
 // one. A full one needs no such care, since a shorter number only repeats squares.
 const light_prefix = "light_"
 const light_suffix = "_end"
 
 fn unfinished_mark(progress: Progress) -> Text {
-  "_{progress.began}_" + (progress.finished.map(revision => "{revision}") else "")
+  finished = progress.finished.map(revision => "{revision}") else ""
+  "_{progress.began}_{finished}_{progress.cheap_until}"
 }
 
 // A cursor only says what a client has of one district, as it was drawn at the time, and of one
@@ -89,11 +137,11 @@ fn progress_in(state: State, district: District, cursor: Str, is_light: Bool) ->
   if parts.size > 1 and not is_light { return none }
   match parts[1..] {
     [] => Progress { reached, began: state.revision, finished: reached }
-    [began, ""] => Progress { reached, began: try read_revision(began, latest) }
-    [began, finished] => Progress {
+    [began, finished, cheap_until] => Progress {
       reached,
       began: try read_revision(began, latest),
-      finished: try read_revision(finished, latest),
+      finished: if finished.is_empty() { none } else { some(try read_revision(finished, latest)) },
+      cheap_until: try cheap_until.to_int(),
     }
     else => none
   }
