@@ -92,7 +92,7 @@ Each says what the program does until the owner decides.
   on fire when the phone last finished a download, or has gone out twice since then. It may also list one
   that was on fire at some time from this download's first page to its previous one. All use up `limit`.
 - An upgrade doesn't send cooling squares to phones again just to fill in the two planning fields.
-- A restore loses all that came after its backup, even a dismissal, and the names of later fires are given out again.
+- A restore loses all that came after its backup, even a dismissal, a new password or a logout, and the names of later fires are given out again.
 - A path that isn't UTF-8, or has a control byte or a segment of . or .., gets 400 before any route sees
   it. So for a district's name like that, the reply has no `field`.
 - A district can't be removed, and a dismissed patrol's name can't be used again.

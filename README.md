@@ -65,8 +65,38 @@ Full cursors still work, and the data doesn't change.
 4. Observations can't be withdrawn. Look at the fires that went out in `GET /events`, and have doubtful
    ground visited again. A square's observations say who sent each.
 
-Nobody outranks 100, so keep ranks as low as you can. Restoring a backup from before a dismissal undoes
-it, so dismiss that commander again.
+Nobody outranks 100, so keep ranks as low as you can. Keep a list of whom you dismiss, and whose passwords
+change, since a restore undoes those (below).
+
+## If a patrol's phone is lost
+
+Act at once, since one upload of false checks can put out a fire.
+
+1. Find the patrol's `id` with `GET /patrols`. Send `PUT /patrols/:id/password` with a new `password`, or
+   `DELETE /patrols/:id` if the patrol is leaving. Either stops all of its tokens, and its old password.
+2. Write down whose it was and when, somewhere outside the data folder. A restore would let that phone back in.
+3. Observations can't be withdrawn. Look in `GET /events` for fires that have gone out or split since the loss,
+   and at who sent their squares' checks. Have doubtful ground visited again, since a square that's out is
+   never due. A sign of burning that's dated after the false checks reopens it.
+
+If it was a commander's phone, they change their password with `PUT /password`, which stops their other tokens.
+Then go on from step 3 of the section above, or start at its step 1 if they can't log in.
+
+## After restoring a backup
+
+**A restore undoes everything that came after the backup, and the server can't know what that was.** Dismissed
+accounts, old passwords and the tokens on lost phones all work again, with no warning. So:
+
+1. Start the server where no phone can reach it, as with `HOST=127.0.0.1` and a `PORT` that no proxy uses. Don't
+   give it the `COMMANDER_NAME` of anyone who has been dismissed. Commanders have their old passwords for now.
+2. Add again any commander who was added since and still serves, at the same rank.
+3. **Repeat every dismissal** since the backup, with `DELETE /commanders/:id` and `DELETE /patrols/:id`.
+4. **Repeat every change of password,** whoever made it. Reset a patrol's with `PUT /patrols/:id/password`, and have
+   a commander use `PUT /password`. Do that too for anyone who has logged out since, as that token works again.
+   If you aren't sure whose changed, change them all, and check `GET /patrols` and `GET /commanders` name by name.
+5. Set the policy and the districts again, and add or move the patrols that were added or moved.
+6. Start it at its usual address. Have patrols log in again, and send again all that they've uploaded since the
+   backup, which is safe. Until then, ground that has caught since may be shown as clear or out.
 
 ## Squares and fires
 
@@ -226,7 +256,7 @@ A light phone that had those 100,000 while they were on fire gets the same one p
   tested that an observation is refused if it's dated over five minutes ahead.
 - Beyond the rules above, it's only tested whether a square on fire is burning, smoldering or cooling.
 - They trust the store to keep what's saved, and sign-in to say who is a commander. A restore loses all
-  that came after its backup.
+  that came after its backup, and a test follows the steps for shutting phones out again.
 - They start from an empty server, or from that upgrade. They trust the earlier release to have saved its
   observations properly, and to have grouped its squares into the right fires. That the first start runs
   the upgrade is only tested, on files that the earlier release saved, and through crashes and disk faults.
@@ -283,7 +313,7 @@ transaction, which other writes wait for. These were measured on four cores:
 | A gap that changes only the planned times of all of it, or its preview | 1.2 s, or 0.6 s | 15 s, or 8 s |
 | A gap that ends or reopens all of it, or its preview | 2 to 3 s, or 1.3 s | 25 to 40 s, or 15 to 22 s |
 | A gap that changes every square's count and cuts it in half, or its preview | 3.5 s, or 1.8 s | 44 s, or 30 s |
-| The first start with the five-minute rule, if it reopens all of it | 8 s | 8 minutes, or 25 s for 10,000 squares of it |
+| The first start with the five-minute rule, if it reopens all of it | 4 s | 41 s |
 | A district's first download, or a later one, if that fire is overdue elsewhere | 0.1 s, or 0.05 s | 1 s, or 0.5 s |
 | A new phone's light download, if all of it is out | 0.05 s | 0.5 s |
 | A light phone's fresh start, if it had all of it and all is now out | 0.1 s | 1 s |

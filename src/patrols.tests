@@ -1,5 +1,8 @@
 import server/scenarios { anonymous }
-import ./scenes { add_patrol, log_in, seen, siak, state_at, try_upload, upload, with_server }
+import ./scenes {
+  add_patrol, back_up, log_in, restore, seen, siak, state_at, try_login, try_upload, upload,
+  with_server,
+}
 
 with scenarios
 
@@ -53,5 +56,32 @@ test "a new password ends the old sessions" {
     reset = log_in("dewi").put("/patrols/{id}/password", `{"password":"ani password"}`)
     expect reset.status() == 204 and renewed.get("/policy").status() == 401
     expect log_in("ani").get("/policy").status() == 200
+  })
+}
+
+test "a restore lets lost phones back in, and README.md's steps shut them out again" {
+  with_server(() => {
+    (ani, ani_id) = add_patrol("ani", "siak", siak)
+    (budi, budi_id) = add_patrol("budi", "siak", siak)
+    (dewi, lost_by_dewi) = (log_in("dewi"), log_in("dewi"))
+    phones = [ani, budi, lost_by_dewi]
+    backup = back_up()
+    for is_restored in [false, true] {
+      if is_restored { restore(backup) }
+      expect phones.all(phone => try_upload(phone, [seen(0, 0, 1, "clear")]).status() == 200)
+
+      reset = `{"password":"a new password"}`
+      change = `{"old_password":"dewi password","password":"a new password"}`
+      expect dewi.delete("/patrols/{ani_id}").status() == 204
+      expect dewi.put("/patrols/{budi_id}/password", reset).status() == 204
+      expect dewi.put("/password", change).status() == 200
+
+      expect phones.all(phone => try_upload(phone, [seen(0, 0, 2, "clear")]).status() == 401)
+      expect ["ani", "budi", "dewi"].map(name => try_login(name).status()) == [403, 401, 401]
+      for name in ["budi", "dewi"] {
+        expect anonymous().post("/login", "name={name}&password=a+new+password", :form).status()
+          == 200
+      }
+    }
   })
 }
