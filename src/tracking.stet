@@ -172,14 +172,27 @@ fn divide(edit state: State, shrunk: [FireId], groups: [List<Position>], now: Mo
 
   patch_at = number_patches(state, broken, groups)
   for id in broken {
-    pieces = state.squares_in(id).group_by(position => patch_at[position]).values()
-    for piece in pieces.sorted_by(piece => (-piece.size, piece[0]))[1..] {
+    invariant every position, _ in offshoots { state.is_in_a_fire(position) }
+
+    for piece in pieces_of(state, id, patch_at)[1..] {
+      invariant every position, _ in offshoots { state.is_in_a_fire(position) }
+
       offshoot = new_fire(edit state, :split(id), now)
       for position in piece { offshoots[position] = offshoot }
     }
   }
 
   offshoots
+}
+
+// A fire's squares in each patch, largest piece first.
+fn pieces_of(state: State, id: FireId, patch_at: Map<Position, Int>) -> List<List<Position>> {
+  claim every piece in result {
+    every position in piece { state.is_in_a_fire(position) }
+  }
+
+  pieces = state.squares_in(id).group_by(position => patch_at[position]).values()
+  pieces.sorted_by(piece => (-piece.size, piece[0]))
 }
 
 // Numbers the squares of these fires so that two have the same number if they'll be connected once
