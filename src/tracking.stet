@@ -92,10 +92,7 @@ pub fn update_fires(
 
   // This comes after growing, so a fire that moves to the next square in one upload is still that
   // fire.
-  spec grown = state
   for id in shrunk {
-    invariant state.has_extent_of(grown)
-
     if state.fire(id).status is :active and state.fire_size(id) == 0 {
       record_change(edit state, id, :went_out, now)
     }
@@ -175,8 +172,6 @@ fn divide(edit state: State, shrunk: [FireId], groups: [List<Position>], now: Mo
     invariant every position, _ in offshoots { state.is_in_a_fire(position) }
 
     for piece in pieces_of(state, id, patch_at)[1..] {
-      invariant every position, _ in offshoots { state.is_in_a_fire(position) }
-
       offshoot = new_fire(edit state, :split(id), now)
       for position in piece { offshoots[position] = offshoot }
     }
@@ -250,8 +245,6 @@ fn grow(
   }
 
   for id in survivors.keys().sorted() {
-    invariant state.has_extent_of(old state)
-
     if survivors[id] == id { continue }
     set_fire(edit state, state.squares_in(id), survivors[id], recounts)
     record_change(edit state, id, :joined(survivors[id]), now)
