@@ -51,6 +51,7 @@ Each says what the program does until the owner decides.
 - Anyone who is signed in may report on, and read, any square. A patrol's district only chooses what it
   downloads.
 - A district is one rectangle, and districts may overlap.
+- One account's waiting writes get their turns in order, but another account's may go between them.
 - There's no quota, and no bound on the map's size. README.md says what slows down or is refused.
 - An observation is refused, with the rest of its upload, if it's dated before 1990 or over five
   minutes ahead of the server's clock. A wrong date could leave burning ground shown as out.

@@ -293,7 +293,8 @@ the code itself, and through the HTTP API with crashes. There the lists of fires
 back too, and so is each accepted observation, with who sent it first and when. The upgrade is compared
 with the model too, and so are downloads through restored backups. Examples cover names, who may call
 each route, simultaneous uploads, and crashes and disk faults during an upload. One starts on files that
-the release before the gap saved.
+the release before the gap saved. The random changes also count how often each square is written, since a
+change that writes many twice takes quadratic time.
 
 Light downloads are tested through random changes and pages. A phone that catches up has just the model's
 squares on fire, and is never sent ground that stayed clear or out. Its copy is also compared through
@@ -308,7 +309,7 @@ transaction, which other writes wait for. These were measured on four cores:
 | With one fire of | 100,000 squares | 1,000,000 squares |
 |-|-|-|
 | An upload of 1,000 observations | 30 ms, and 50 ms more if any square goes out | 30 ms, and 0.5 s more |
-| Cutting it in half, or joining the halves | 1 s | 14 s |
+| Cutting it in half, even if a half joins another fire, or joining the halves | 1 s | 14 s |
 | A policy that ends or reopens all of it | 2.5 s | 33 s |
 | A gap that changes only the planned times of all of it, or its preview | 1.2 s, or 0.6 s | 15 s, or 8 s |
 | A gap that ends or reopens all of it, or its preview | 2 to 3 s, or 1.3 s | 25 to 40 s, or 15 to 22 s |
@@ -319,7 +320,7 @@ transaction, which other writes wait for. These were measured on four cores:
 | A light phone's fresh start, if it had all of it and all is now out | 0.1 s | 1 s |
 | Peak memory | 240 MB | 1.8 GB |
 
-The other rows were measured before there were light downloads. With those, uploads and policies take about
+Most rows were measured before there were light downloads. With those, uploads and policies take about
 as long, and a run of policies on 1,000,000 squares took 9% more memory.
 
 **Writes take turns,** and that includes logging in. Each keeps its turn until it's on the disk, which allows
