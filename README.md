@@ -334,10 +334,10 @@ that goes over one saves nothing:
 | Needs over 2 GiB to change the map, or writes over 96 MiB | 413 |
 
 A login or a change of one's own password may then wait for one more change, if that starts while the password
-is being checked. So a phone should allow about four minutes for a reply. A policy that would end a fire of 1,500,000 squares
-gets 413. A preview has the same two minutes and 2 GiB, but holds up no writes, and doesn't say whether the
-change would be too large to save.
+is being checked. So a phone should allow about four minutes for a reply. A policy that would end a fire of
+1,500,000 squares gets 413. A preview has the same two minutes and 2 GiB, but holds up no writes, and doesn't
+say whether the change would be too large to save.
 
-With 1,000,000 squares overdue elsewhere, about a quarter of 400 simultaneous requests for
-due places get 503. An upload reads the whole history of each square that it adds to, and so does a page
-of a square's observations. Each takes about 0.15 s for 300,000 observations.
+With 1,000,000 squares overdue elsewhere, about a quarter of 400 simultaneous requests for due places get
+503. An upload reads the whole history of each square that it adds to, and so does a page of a square's
+observations. Each takes about 0.15 s for 300,000 observations.
