@@ -1,7 +1,7 @@
 import tasks
 import server/scenarios { Reply, checkpoint, kill, start }
 import ./scenes {
-  add_patrol, back_up, log_in, seen, siak, start_with_commander, try_login, upload, with_server,
+  add_patrol, back_up, log_in, seen_on, siak, start_with_commander, try_login, upload, with_server,
 }
 
 with scenarios
@@ -63,7 +63,7 @@ test "a dismissed commander is shut out for good, and what they did stays" {
   with_server(() => {
     (ani, ani_id) = add_patrol("ani", "siak", siak)
     dewi = log_in("dewi")
-    upload(dewi, [seen(1, 1, 1, "burning")])
+    upload(dewi, [seen_on(1, 1, 1, "burning")])
     expect dewi.patch("/policy", `{"required_checks":5}`).status() == 200
     start_with_commander("budi", 2)
     budi = log_in("budi")

@@ -1,9 +1,8 @@
 import json
 import server/scenarios { Reply, TestClient, kill, start, wait }
-import ./fire_map { Sighting }
 import ./scenes {
-  add_patrol, back_up, log_in, require_checks, restore, seen, seen_at, seen_on, set_gap, siak,
-  nine_on, upload, upload_in_turn, with_server,
+  add_patrol, back_up, log_in, nine_on, observation, require_checks, restore, seen_at, seen_on,
+  set_gap, siak, upload, upload_in_turn, with_server,
 }
 
 with scenarios
@@ -20,7 +19,11 @@ fn next_updates(client: TestClient, last: Reply) -> Reply {
 test "a patrol downloads just what has changed in its district, even after a crash" {
   with_server(() => {
     (ani, _) = add_patrol("ani", "siak", siak)
-    upload(ani, [seen(0, 0, 5, "burning"), seen(9, 9, 5, "clear"), seen(10, 0, 5, "burning")])
+    upload(ani, [
+      seen_on(0, 0, 5, "burning"),
+      seen_on(9, 9, 5, "clear"),
+      seen_on(10, 0, 5, "burning"),
+    ])
     first = ani.get("/updates")
     expect columns(first, "squares").sorted() == [0, 9]
     expect first.json_at("is_fresh_start") == "true" and first.json_at("has_more") == "false"
@@ -29,7 +32,7 @@ test "a patrol downloads just what has changed in its district, even after a cra
     start([])
 
     // The first changes nothing.
-    upload(ani, [seen(0, 0, 1, "clear"), seen(5, 5, 1, "smoldering")])
+    upload(ani, [seen_on(0, 0, 1, "clear"), seen_on(5, 5, 1, "smoldering")])
     second = next_updates(ani, first)
     expect columns(second, "squares") == [5] and second.json_at("is_fresh_start") == "false"
     expect columns(next_updates(ani, second), "squares") == []
@@ -39,10 +42,10 @@ test "a patrol downloads just what has changed in its district, even after a cra
 test "a square that changes between two pages is sent again" {
   with_server(() => {
     (ani, _) = add_patrol("ani", "siak", siak)
-    for x in [0, 2, 4] { upload(ani, [seen(x, 0, 1, "burning")]) }
+    for x in [0, 2, 4] { upload(ani, [seen_on(x, 0, 1, "burning")]) }
     first = ani.get("/updates?limit=2")
     expect columns(first, "squares") == [0, 2] and first.json_at("has_more") == "true"
-    upload(ani, [seen(0, 0, 2, "clear")])
+    upload(ani, [seen_on(0, 0, 2, "clear")])
     expect columns(next_updates(ani, first), "squares") == [4, 0]
   })
 }
@@ -50,9 +53,9 @@ test "a square that changes between two pages is sent again" {
 test "a square is sent again when a join over the border renames its fire, or the policy ends it" {
   with_server(() => {
     (ani, _) = add_patrol("ani", "siak", siak)
-    upload(ani, [9, 11, 12].map(x => seen(x, 0, 1, "burning")) + [seen(9, 0, 2, "clear")])
+    upload(ani, [9, 11, 12].map(x => seen_on(x, 0, 1, "burning")) + [seen_on(9, 0, 2, "clear")])
     first = ani.get("/updates")
-    upload(ani, [seen(10, 0, 1, "burning")])
+    upload(ani, [seen_on(10, 0, 1, "burning")])
     second = next_updates(ani, first)
     expect first.int_at("squares.0.fire.id") == 2 and second.int_at("squares.0.fire.id") == 1
 
@@ -66,7 +69,7 @@ test "a patrol starts afresh when it's moved, its district is redrawn, or its cu
     (ani, id) = add_patrol("ani", "siak", siak)
     dewi = log_in("dewi")
     _ = dewi.put("/districts/dumai", `{"min_x":10,"min_y":0,"max_x":19,"max_y":9}`)
-    upload(ani, [0, 10, 20].map(x => seen(x, 0, 1, "clear")))
+    upload(ani, [0, 10, 20].map(x => seen_on(x, 0, 1, "clear")))
     in_siak = ani.get("/updates")
 
     _ = dewi.put("/patrols/{id}/district", `{"district":"dumai"}`)
@@ -85,15 +88,15 @@ test "a patrol starts afresh when it's moved, its district is redrawn, or its cu
 test "after a restore, a patrol that was ahead of the backup starts afresh, and sees new fires" {
   with_server(() => {
     (ani, _) = add_patrol("ani", "siak", siak)
-    upload(ani, [seen(1, 1, 1, "clear")])
+    upload(ani, [seen_on(1, 1, 1, "clear")])
     behind = ani.get("/updates")
     backup = back_up()
-    upload(ani, [3, 4, 5].map(x => seen(x, 0, 1, "clear")))
+    upload(ani, [3, 4, 5].map(x => seen_on(x, 0, 1, "clear")))
     ahead = next_updates(ani, behind)
 
     restore(backup)
-    upload(ani, [seen(1, 1, 2, "burning")])
-    upload(ani, [20, 21, 22].map(x => seen(x, 0, 1, "clear")))
+    upload(ani, [seen_on(1, 1, 2, "burning")])
+    upload(ani, [20, 21, 22].map(x => seen_on(x, 0, 1, "clear")))
     afresh = next_updates(ani, ahead)
     expect columns(afresh, "squares") == [1] and afresh.text_at("squares.0.state") == "burning"
     expect afresh.json_at("is_fresh_start") == "true"
@@ -106,9 +109,9 @@ test "after a restore, a patrol that was ahead of the backup starts afresh, and 
 test "a restore doesn't hide a square that a half-finished download had yet to reach" {
   with_server(() => {
     (ani, _) = add_patrol("ani", "siak", siak)
-    for x in [0, 2, 4] { upload(ani, [seen(x, 0, 1, "burning")]) }
+    for x in [0, 2, 4] { upload(ani, [seen_on(x, 0, 1, "burning")]) }
     backup = back_up()
-    upload(ani, [seen(0, 0, 2, "clear")])
+    upload(ani, [seen_on(0, 0, 2, "clear")])
     first = ani.get("/updates?limit=1")
     expect columns(first, "squares") == [2]
 
@@ -130,14 +133,14 @@ test "a commander has to name a district" {
 test "the district's squares that aren't out yet are due, longest overdue first" {
   with_server(() => {
     (ani, _) = add_patrol("ani", "siak", siak)
-    upload(ani, [0, 2, 4, 10].map(x => seen(x, 0, 1, "burning")) + [seen(6, 0, 1, "clear")])
-    upload(ani, [2, 3, 4].map(day => seen(4, 0, day, "clear")) + [seen(0, 0, 9, "clear")])
+    upload(ani, [0, 2, 4, 10].map(x => seen_on(x, 0, 1, "burning")) + [seen_on(6, 0, 1, "clear")])
+    upload(ani, [2, 3, 4].map(day => seen_on(4, 0, day, "clear")) + [seen_on(0, 0, 9, "clear")])
     expect columns(ani.get("/updates"), "due.places") == [2, 0]
 
     first = ani.get("/updates?limit=1")
     rest = ani.get("/due?from={first.text_at("due.next")}")
     expect columns(rest, "places") == [0] and rest.json_at("next") == "null"
-    expect rest.text_at("places.0.due_at") == "2027-02-10T08:00:00.000Z"
+    expect rest.text_at("places.0.due_at") == nine_on(10)
     expect rest.int_at("places.0.checks_needed") == 2
   })
 }
@@ -147,7 +150,7 @@ test "a place falls due by the time that it was seen, though nothing has changed
     (ani, _) = add_patrol("ani", "siak", siak)
     dewi = log_in("dewi")
     _ = dewi.patch("/policy", `{"revisit_hours":26}`)
-    upload(ani, [seen(3, 0, 28, "smoldering")])  // This was 25 hours ago.
+    upload(ani, [observation(3, 0, "{Clock.now() - 25h}", "smoldering")])
     first = ani.get("/updates")
     expect columns(first, "due.places") == []
 
@@ -182,8 +185,8 @@ test "a cooling square waits for the gap if that's longer, in one list with the 
       seen_on(5, 0, 3, "burning"),
       seen_on(9, 9, 1, "clear"),
       seen_at(9, 9, "01T09:01:00", "clear"),
-      json.encode(Sighting { x: 20, y: 20, seen_at: Clock.now() - 96h, finding: :burning }),
-      json.encode(Sighting { x: 20, y: 20, seen_at: Clock.now() - 48h, finding: :clear }),
+      observation(20, 20, "{Clock.now() - 96h}", "burning"),
+      observation(20, 20, "{Clock.now() - 48h}", "clear"),
     ])
 
     limit = each(1, 500)

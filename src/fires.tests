@@ -1,19 +1,25 @@
 import tasks
 import server/scenarios { TestClient, kill, start }
-import ./scenes { log_in, nine_on, require_checks, seen, seen_on, set_gap, upload, with_server }
+import ./scenes {
+  log_in, nine_on, require_checks, seen_on, set_gap, upload, upload_in_turn, with_server,
+}
 
 with scenarios
 
 test "a join and a split are shown on both fires, and outlast a crash" {
   with_server(() => {
     dewi = log_in("dewi")
-    upload(dewi, [seen(0, 0, 5, "burning"), seen(2, 2, 5, "burning"), seen(3, 2, 5, "smoldering")])
-    upload(dewi, [seen(1, 1, 1, "smoldering")])
+    upload(dewi, [
+      seen_on(0, 0, 5, "burning"),
+      seen_on(2, 2, 5, "burning"),
+      seen_on(3, 2, 5, "smoldering"),
+    ])
+    upload(dewi, [seen_on(1, 1, 1, "smoldering")])
     expect dewi.get("/fires/2").body
       == `{"id":2,"name":"Jelutung 2","status":"joined","size":0,"joined_into":{"id":1,"name":"Ramin 1"},"earliest_out_at":null}`
     expect dewi.get("/fires/1/squares").int_at("squares.size") == 4
 
-    upload(dewi, [2, 3, 4].map(day => seen(1, 1, day, "clear")))
+    upload(dewi, [2, 3, 4].map(day => seen_on(1, 1, day, "clear")))
     kill()
     start([])
     expect dewi.get("/squares/0/0").json_at("fire") == `{"id":3,"name":"Meranti 3"}`
@@ -34,14 +40,14 @@ test "a join and a split are shown on both fires, and outlast a crash" {
 test "a fire is shown as out until it's rekindled" {
   with_server(() => {
     dewi = log_in("dewi")
-    upload(dewi, [seen(0, 0, 1, "burning")])
-    upload(dewi, [2, 3, 4].map(day => seen(0, 0, day, "clear")))
+    upload(dewi, [seen_on(0, 0, 1, "burning")])
+    upload(dewi, [2, 3, 4].map(day => seen_on(0, 0, day, "clear")))
     out =
       `{"id":1,"name":"Ramin 1","status":"out","size":0,"joined_into":null,"earliest_out_at":null}`
     expect dewi.get("/fires/1").body == out
     expect dewi.get("/fires?status=out").json_at("fires") == "[{out}]"
 
-    upload(dewi, [seen(0, 0, 5, "smoldering")])
+    upload(dewi, [seen_on(0, 0, 5, "smoldering")])
     expect dewi.get("/fires/1").text_at("status") == "active"
     expect dewi.get("/fires?status=out").json_at("fires") == "[]"
     history = dewi.get("/fires/1/events")
@@ -61,17 +67,16 @@ fn history_in_words(client: TestClient) -> List<Text> {
     .reversed()
 }
 
-// Sends each x, day and finding as an upload of its own.
-fn upload_each(client: TestClient, findings: [(Int, Int, Str)]) {
-  for (x, day, finding) in findings { upload(client, [seen_on(x, 0, day, finding)]) }
-}
-
 test "a fire that's out joins the active one that takes over its ground" {
   with_server(() => {
     dewi = log_in("dewi")
     require_checks(dewi, 1)
-    upload_each(dewi, [(0, 1, "burning"), (2, 1, "burning"), (2, 2, "clear")])
-    upload_each(dewi, [(1, 2, "burning"), (2, 3, "smoldering")])
+    upload_in_turn(dewi, [
+      seen_on(0, 0, 1, "burning"),
+      seen_on(2, 0, 1, "burning"),
+      seen_on(2, 0, 2, "clear"),
+    ])
+    upload_in_turn(dewi, [seen_on(1, 0, 2, "burning"), seen_on(2, 0, 3, "smoldering")])
     expect history_in_words(dewi) == [
       "Ramin 1 started",
       "Jelutung 2 started",
@@ -103,7 +108,12 @@ test "when a policy reopens two fires as one, the younger joins the older" {
   with_server(() => {
     dewi = log_in("dewi")
     require_checks(dewi, 1)
-    upload_each(dewi, [(0, 1, "burning"), (0, 2, "clear"), (1, 2, "burning"), (1, 3, "clear")])
+    upload_in_turn(dewi, [
+      seen_on(0, 0, 1, "burning"),
+      seen_on(0, 0, 2, "clear"),
+      seen_on(1, 0, 2, "burning"),
+      seen_on(1, 0, 3, "clear"),
+    ])
     expect dewi.get("/fires?status=out").int_at("fires.size") == 2
 
     require_checks(dewi, 2)
@@ -115,7 +125,9 @@ test "when a policy reopens two fires as one, the younger joins the older" {
 test "patrols that upload parts of one fire at the same time end up with one fire" {
   with_server(() => {
     dewi = log_in("dewi")
-    _ = simulate(only: [], () => tasks.map_index(4, x => upload(dewi, [seen(x, 0, 1, "burning")])))
+    _ = simulate(only: [], () => tasks.map_index(4, x => upload(dewi, [
+      seen_on(x, 0, 1, "burning"),
+    ])))
     active = dewi.get("/fires?status=active")
     expect active.int_at("fires.size") == 1 and active.int_at("fires.0.size") == 4
   })
@@ -126,13 +138,17 @@ test "a fire can be out when its slowest square can, once they're all cooling" {
     dewi = log_in("dewi")
     set_gap(dewi, 72)
     upload(dewi, [0, 1, 2].map(x => seen_on(x, 0, 1, "burning")))
-    upload_each(dewi, [(0, 2, "clear"), (0, 9, "clear"), (1, 3, "clear")])
+    upload_in_turn(dewi, [
+      seen_on(0, 0, 2, "clear"),
+      seen_on(0, 0, 9, "clear"),
+      seen_on(1, 0, 3, "clear"),
+    ])
     expect dewi.get("/fires/1").json_at("earliest_out_at") == "null"
 
     // The square with the most checks is the slowest, and then one that was checked earlier is.
-    upload_each(dewi, [(2, 5, "clear")])
+    upload(dewi, [seen_on(2, 0, 5, "clear")])
     expect dewi.get("/fires/1").text_at("earliest_out_at") == nine_on(12)
-    upload_each(dewi, [(1, 6, "smoldering"), (1, 7, "clear")])
+    upload_in_turn(dewi, [seen_on(1, 0, 6, "smoldering"), seen_on(1, 0, 7, "clear")])
     expect dewi.get("/fires").text_at("fires.0.earliest_out_at") == nine_on(13)
   })
 }

@@ -4,7 +4,7 @@ import server/access_test { Customer }
 import server/request_search
 import server/scenarios { as_user }
 import ./scenes {
-  add_patrol, log_in, seen, siak, start_with_commander, try_login, upload, with_server,
+  add_patrol, log_in, seen_on, siak, start_with_commander, try_login, upload, with_server,
 }
 
 // Adds a commander for each customer to dismiss, and one who outranks them.
@@ -28,8 +28,12 @@ fn set_up_customer(name: Str) -> Customer {
   patrol = joined.with_login(joined.put("/password", change.finish()))
   (spare, spare_id) = add_patrol("{name}-spare", name, siak)
   expect commander.delete("/patrols/{spare_id}").status() == 204
-  upload(patrol, [seen(1, 1, 1, "burning"), seen(3, 1, 1, "smoldering")])
-  upload(patrol, [seen(2, 1, 1, "burning"), seen(2, 1, 2, "clear"), seen(2, 1, 3, "clear")])
+  upload(patrol, [seen_on(1, 1, 1, "burning"), seen_on(3, 1, 1, "smoldering")])
+  upload(patrol, [
+    seen_on(2, 1, 1, "burning"),
+    seen_on(2, 1, 2, "clear"),
+    seen_on(2, 1, 3, "clear"),
+  ])
 
   Customer {
     people: [patrol],

@@ -1,6 +1,6 @@
 import server/scenarios { anonymous }
 import ./scenes {
-  add_patrol, back_up, log_in, restore, seen, siak, state_at, try_login, try_upload, upload,
+  add_patrol, back_up, log_in, restore, seen_on, siak, state_at, try_login, try_upload, upload,
   with_server,
 }
 
@@ -34,11 +34,13 @@ test "a patrol can't set the policy" {
 test "a dismissed patrol is shut out, and its observations stay" {
   with_server(() => {
     (ani, id) = add_patrol("ani", "siak", siak)
-    upload(ani, [seen(50, 50, 1, "burning")])  // A patrol may report a fire outside its district.
+
+    // A patrol may report a fire outside its district.
+    upload(ani, [seen_on(50, 50, 1, "burning")])
 
     dewi = log_in("dewi")
     expect dewi.delete("/patrols/{id}").status() == 204
-    expect try_upload(ani, [seen(50, 50, 2, "clear")]).status() == 401
+    expect try_upload(ani, [seen_on(50, 50, 2, "clear")]).status() == 401
     expect anonymous().post("/login", "name=ani&password=ani+password", :form).status() == 403
     expect state_at(dewi, 50, 50) == "burning"
     expect dewi.get("/squares/50/50/observations").text_at("observations.0.reporter") == "ani"
@@ -68,7 +70,7 @@ test "a restore lets lost phones back in, and README.md's steps shut them out ag
     backup = back_up()
     for is_restored in [false, true] {
       if is_restored { restore(backup) }
-      expect phones.all(phone => try_upload(phone, [seen(0, 0, 1, "clear")]).status() == 200)
+      expect phones.all(phone => try_upload(phone, [seen_on(0, 0, 1, "clear")]).status() == 200)
 
       reset = `{"password":"a new password"}`
       change = `{"old_password":"dewi password","password":"a new password"}`
@@ -76,7 +78,7 @@ test "a restore lets lost phones back in, and README.md's steps shut them out ag
       expect dewi.put("/patrols/{budi_id}/password", reset).status() == 204
       expect dewi.put("/password", change).status() == 200
 
-      expect phones.all(phone => try_upload(phone, [seen(0, 0, 2, "clear")]).status() == 401)
+      expect phones.all(phone => try_upload(phone, [seen_on(0, 0, 2, "clear")]).status() == 401)
       expect ["ani", "budi", "dewi"].map(name => try_login(name).status()) == [403, 401, 401]
       for name in ["budi", "dewi"] {
         expect anonymous().post("/login", "name={name}&password=a+new+password", :form).status()

@@ -1,6 +1,8 @@
 import tasks
 import server/scenarios { TestClient, kill, start }
-import ./scenes { add_patrol, log_in, seen, seen_on, set_gap, siak, state_at, upload, with_server }
+import ./scenes {
+  add_patrol, log_in, seen_on, set_gap, siak, state_at, upload, upload_in_turn, with_server,
+}
 
 with scenarios
 
@@ -8,8 +10,8 @@ test "a new number of checks applies to the whole map at once" {
   with_server(() => {
     dewi = log_in("dewi")
     expect dewi.get("/policy").int_at("required_checks") == 3
-    upload(dewi, [0, 1, 2].map(x => seen(x, 0, 1, "burning")))
-    upload(dewi, [seen(1, 0, 2, "clear"), seen(1, 0, 3, "clear")])
+    upload(dewi, [0, 1, 2].map(x => seen_on(x, 0, 1, "burning")))
+    upload(dewi, [seen_on(1, 0, 2, "clear"), seen_on(1, 0, 3, "clear")])
 
     expect dewi.patch("/policy", `{"required_checks":2}`).int_at("required_checks") == 2
     expect state_at(dewi, 1, 0) == "out"
@@ -37,9 +39,13 @@ test "the number of checks is from 1 to 100" {
 test "a check that arrives as the number is raised doesn't put its fire out" {
   with_server(() => {
     dewi = log_in("dewi")
-    upload(dewi, [seen(0, 0, 1, "burning"), seen(0, 0, 2, "clear"), seen(0, 0, 3, "clear")])
+    upload(dewi, [
+      seen_on(0, 0, 1, "burning"),
+      seen_on(0, 0, 2, "clear"),
+      seen_on(0, 0, 3, "clear"),
+    ])
     _ = simulate(only: [], () => tasks.map_index(2, i => {
-      if i == 0 { return upload(dewi, [seen(0, 0, 4, "clear")]) }
+      if i == 0 { return upload(dewi, [seen_on(0, 0, 4, "clear")]) }
       expect dewi.patch("/policy", `{"required_checks":4}`).status() == 200
     }))
 
@@ -72,7 +78,7 @@ test "a request that sets both the gap and the number of checks is one change" {
   with_server(() => {
     (ani, _) = add_patrol("ani", "siak", siak)
     upload(ani, [seen_on(1, 1, 1, "burning")])
-    for day in [2, 3, 4] { upload(ani, [seen_on(1, 1, day, "clear")]) }
+    upload_in_turn(ani, [2, 3, 4].map(day => seen_on(1, 1, day, "clear")))
     expect state_at(ani, 1, 1) == "out"
     (cursor, events) = (ani.get("/updates").text_at("cursor"), ani.get("/events").body)
 
@@ -94,9 +100,9 @@ test "a request that sets both the gap and the number of checks is one change" {
 test "checks that arrive as a gap is set are counted under it" {
   with_server(() => {
     dewi = log_in("dewi")
-    upload(dewi, [seen(0, 0, 1, "burning")])
+    upload(dewi, [seen_on(0, 0, 1, "burning")])
     _ = simulate(only: [], () => tasks.map_index(4, i => {
-      if i == 3 { set_gap(dewi, 48) } else { upload(dewi, [seen(0, 0, i + 2, "clear")]) }
+      if i == 3 { set_gap(dewi, 48) } else { upload(dewi, [seen_on(0, 0, i + 2, "clear")]) }
     }))
 
     square = dewi.get("/squares/0/0")
@@ -118,7 +124,7 @@ test "a preview changes nothing, and says what the policy then does" {
     (ani, _) = add_patrol("ani", "siak", siak)
     dewi = log_in("dewi")
     upload(ani, [0, 1, 2].map(x => seen_on(x, 0, 1, "burning")))
-    for day in [2, 3, 4] { upload(ani, [seen_on(1, 0, day, "clear")]) }
+    upload_in_turn(ani, [2, 3, 4].map(day => seen_on(1, 0, day, "clear")))
     expect ani.get("/squares/2/0").text_at("fire.name") == "Jelutung 2"
     since = "/updates?cursor={ani.get("/updates").text_at("cursor")}"
     paths = ["/policy", "/events", "/fires", since[..]]

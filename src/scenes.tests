@@ -31,21 +31,10 @@ pub fn add_patrol(name: Str, district: Str, area: Str) -> (TestClient, Text) {
   (log_in(name), id)
 }
 
-// A scene starts on 1 March 2027, so any day of February is in the past.
-pub fn seen(x: Int, y: Int, day: Int, finding: Str) -> Text {
-  `{"x":`
-    + "{x},\"y\":{y},\"seen_at\":\"2027-02-{day.zero_pad(2)}T08:00:00Z\","
-    + "\"finding\":\"{finding}\"}"
-}
-
-// The same at a given time in September 2026, such as "01T09:04:00".
+// An observation, as a patrol sends it. The time is in September 2026, such as "01T09:04:00", which
+// is months before a scene starts.
 pub fn seen_at(x: Int, y: Int, time: Str, finding: Str) -> Text {
-  json.object()
-    .put("x", x)
-    .put("y", y)
-    .put("seen_at", "2026-09-{time}Z")
-    .put("finding", finding)
-    .finish()
+  observation(x, y, "2026-09-{time}Z", finding)
 }
 
 // The same at 09:00 on a day of that month.
@@ -55,6 +44,11 @@ pub fn seen_on(x: Int, y: Int, day: Int, finding: Str) -> Text {
 
 // That time, as a reply gives it.
 pub fn nine_on(day: Int) -> Text { "2026-09-{day.zero_pad(2)}T09:00:00.000Z" }
+
+// An observation at any time, in whatever form it's given.
+pub fn observation(x: Int, y: Int, time: Str, finding: Str) -> Text {
+  json.object().put("x", x).put("y", y).put("seen_at", time).put("finding", finding).finish()
+}
 
 pub fn require_checks(commander: TestClient, checks: Int) {
   body = json.object().put("required_checks", checks).finish()

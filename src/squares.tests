@@ -1,8 +1,8 @@
 import tasks
 import server/scenarios { TestClient }
 import ./scenes {
-  add_patrol, log_in, require_checks, seen, nine_on, seen_at, seen_on, set_gap, siak, state_at,
-  try_upload, upload, upload_in_turn, with_server,
+  add_patrol, log_in, nine_on, observation, require_checks, seen_at, seen_on, set_gap, siak,
+  state_at, try_upload, upload, upload_in_turn, with_server,
 }
 
 with scenarios
@@ -10,18 +10,18 @@ with scenarios
 test "a square goes out after three checks, and a late report of smoke reopens it" {
   with_server(() => {
     dewi = log_in("dewi")
-    upload(dewi, [seen(4, 5, 6, "clear"), seen(4, 5, 2, "clear")])
+    upload(dewi, [seen_on(4, 5, 6, "clear"), seen_on(4, 5, 2, "clear")])
     expect state_at(dewi, 4, 5) == "clear"
-    upload(dewi, [seen(4, 5, 1, "burning")])
+    upload(dewi, [seen_on(4, 5, 1, "burning")])
     expect state_at(dewi, 4, 5) == "cooling"
-    upload(dewi, [seen(4, 5, 4, "clear")])
+    upload(dewi, [seen_on(4, 5, 4, "clear")])
     expect state_at(dewi, 4, 5) == "out"
 
-    upload(dewi, [seen(4, 5, 5, "smoldering")])
+    upload(dewi, [seen_on(4, 5, 5, "smoldering")])
     square = dewi.get("/squares/4/5")
     expect square.text_at("state") == "cooling" and square.int_at("clear_checks") == 1
-    expect square.text_at("last_burning_at") == "2027-02-05T08:00:00.000Z"
-    expect square.text_at("last_seen_at") == "2027-02-06T08:00:00.000Z"
+    expect square.text_at("last_burning_at") == nine_on(5)
+    expect square.text_at("last_seen_at") == nine_on(6)
     expect state_at(dewi, 5, 4) == "unvisited"
 
     first = dewi.get("/squares/4/5/observations?limit=2")
@@ -67,26 +67,27 @@ test "a check counts once it's more than five minutes after the last sign" {
 test "a check that's sent again counts once, even in another time zone" {
   with_server(() => {
     dewi = log_in("dewi")
-    check = seen(0, 0, 2, "clear")
-    upload(dewi, [seen(0, 0, 1, "burning"), check, check])
-    receipt = try_upload(dewi, [check.replace("08:00:00Z", "15:00:00+07:00")])
+    check = seen_on(0, 0, 2, "clear")
+    upload(dewi, [seen_on(0, 0, 1, "burning"), check, check])
+    receipt = try_upload(dewi, [observation(0, 0, "2026-09-02T16:00:00+07:00", "clear")])
     expect receipt.body == `{"added":0,"already_known":1}`
     expect dewi.get("/squares/0/0").int_at("clear_checks") == 1
   })
 }
 
+// A scene starts at 09:00 on 1 March 2027.
 test "an upload with a bad observation is refused whole, and names it" {
   with_server(() => {
     dewi = log_in("dewi")
-    good = seen(0, 0, 1, "clear")
+    good = seen_on(0, 0, 1, "clear")
     for (bad, field) in [
-      (good.replace("02-01T08:00", "03-01T09:06"), "seen_at"),
-      (good.replace("2027-02-01", "1989-12-31"), "seen_at"),
-      (good.replace("2027-02-01T08:00:00Z", "0000-01-01T00:00:00+23:59"), "seen_at"),
-      (good.replace("T08:00:00Z", ""), "seen_at"),
-      (seen(1_000_000, 0, 1, "clear"), "x"),
-      (seen(0, -1, 1, "clear"), "y"),
-      (seen(0, 0, 1, "out"), "finding"),
+      (observation(0, 0, "2027-03-01T09:06:00Z", "clear"), "seen_at"),
+      (observation(0, 0, "1989-12-31T08:00:00Z", "clear"), "seen_at"),
+      (observation(0, 0, "0000-01-01T00:00:00+23:59", "clear"), "seen_at"),
+      (observation(0, 0, "2027-02-01", "clear"), "seen_at"),
+      (seen_on(1_000_000, 0, 1, "clear"), "x"),
+      (seen_on(0, -1, 1, "clear"), "y"),
+      (seen_on(0, 0, 1, "out"), "finding"),
     ] {
       reply = try_upload(dewi, [good, bad])
       expect reply.status() == 400 and reply.text_at("field") == "observations[1].{field}"
@@ -94,27 +95,29 @@ test "an upload with a bad observation is refused whole, and names it" {
 
     expect try_upload(dewi, List.filled(1_001, good)).status() == 400
     expect state_at(dewi, 0, 0) == "unvisited"
-    upload(dewi, [good.replace("02-01T08:00", "03-01T09:04")])  // a clock that's a little fast
-    upload(dewi, [good.replace("2027-02-01", "1990-01-01")])
+
+    // a clock that's a little fast
+    upload(dewi, [observation(0, 0, "2027-03-01T09:04:00Z", "clear")])
+    upload(dewi, [observation(0, 0, "1990-01-01T08:00:00Z", "clear")])
   })
 }
 
 test "whatever fails, an acknowledged upload is kept, and a retry doesn't count twice" {
   with_server(() => {
     dewi = log_in("dewi")
-    upload(dewi, [seen(0, 0, 1, "burning")])
+    upload(dewi, [seen_on(0, 0, 1, "burning")])
     replies =
-      simulate(() => tasks.map_index(3, i => try_upload(dewi, [seen(0, 0, i + 2, "clear")])))
+      simulate(() => tasks.map_index(3, i => try_upload(dewi, [seen_on(0, 0, i + 2, "clear")])))
 
     saved = dewi.get("/squares/0/0/observations")
     for i, reply in replies {
-      if reply.end is :status(200) { expect saved.contains("2027-02-0{i + 2}") }
+      if reply.end is :status(200) { expect saved.contains(nine_on(i + 2)) }
     }
 
     checks = saved.int_at("observations.size") - 1
     expect dewi.get("/squares/0/0").int_at("clear_checks") == checks
 
-    for i in 0..3 { upload(dewi, [seen(0, 0, i + 2, "clear")]) }
+    for i in 0..3 { upload(dewi, [seen_on(0, 0, i + 2, "clear")]) }
     expect dewi.get("/squares/0/0").int_at("clear_checks") == 3
   })
 }

@@ -4,7 +4,7 @@ import tasks
 import server/scenarios { Reply, anonymous, set_disk_fault, wait }
 import ./main
 import ./scenes {
-  add_patrol, seen, siak, start_with_commander, state_at, try_login, try_upload, upload,
+  add_patrol, seen_on, siak, start_with_commander, state_at, try_login, try_upload, upload,
   with_server,
 }
 
@@ -50,7 +50,7 @@ fn write_everything() -> (List<Int>, List<Bool>) {
   expect Clock.now() < long_change_begins
   wait(long_change_begins + 1s - Clock.now())
   replies = tasks.map_index(11, i => match i {
-    0 => try_upload(ani, [seen(5, 5, 1, "burning")])
+    0 => try_upload(ani, [seen_on(5, 5, 1, "burning")])
     1 => chief.patch("/policy", `{"required_checks":1}`)
     2 => chief.put("/districts/riau", siak)
     3 => chief.post("/patrols", `{"name":"gita","password":"gita password","district":"siak"}`)
@@ -102,7 +102,7 @@ test "a stranger who is made to wait between guesses holds up no upload" {
       () => for x in 0..10 {
         wait(1s)
         began = Clock.monotonic()
-        upload(ani, [seen(x, 0, 1, "burning")])
+        upload(ani, [seen_on(x, 0, 1, "burning")])
         expect Clock.monotonic() - began < 200ms
       },
     )
@@ -118,7 +118,7 @@ test "a login that's under way when the disk stalls an upload still succeeds" {
       () => {
         wait(500ms)
         set_disk_fault(:slow(20s))
-        upload(ani, [seen(0, 0, 1, "burning")])
+        upload(ani, [seen_on(0, 0, 1, "burning")])
         set_disk_fault(:ok)
       },
     )
