@@ -7,7 +7,9 @@ import ./evidence { Finding, SquareState }
 import ./fire_map { Sighting }
 import ./grid { Position }
 import ./model { Ground, Model, random_offset }
-import ./scenes { add_patrol, back_up, log_in, restore, try_upload, upload, with_server }
+import ./scenes {
+  add_patrol, back_up, log_in, read_pages, restore, try_upload, upload, with_server,
+}
 
 // The replies are declared again here, so that renaming a field in a route is noticed.
 data Label { id: Int }
@@ -24,7 +26,7 @@ data ShownSquare is Json {
   earliest_out_at: Moment?,
 }
 
-data DuePlace {
+data DuePlace is Json {
   x: Int,
   y: Int,
   state: SquareState,
@@ -124,11 +126,9 @@ fn Phone.catch_up(edit self, patrol: TestClient, model: Model) {
 }
 
 fn expect_same_due_places(patrol: TestClient, first: DuePage, model: Model) {
-  var places = copy first.places, next = copy first.next
-  while next is some(from) {
-    page = json.decode<DuePage>(patrol.get("/due?limit=2&from={from}").body)
-    places.extend(page.places)
-    next = page.next
+  var places = copy first.places
+  if first.next is some(from) {
+    places.append(read_pages<DuePlace>(patrol, "/due", "places", from: from))
   }
 
   expected = model.due(Clock.now()).filter(((_, at)) => at.x >= 1).map(((due_at, at)) => {
@@ -148,18 +148,6 @@ fn expect_same_due_places(patrol: TestClient, first: DuePage, model: Model) {
 
   expect places.map(it => it.due_at).is_sorted()
   expect places.sorted_by(it => (it.due_at, it.x, it.y)) == expected
-}
-
-// Follows a list's pages to their end. `path` may have a query of its own.
-fn read_pages<T: Json + Owned>(patrol: TestClient, path: Str, list: Str) -> List<T> {
-  first_page = if path.contains("?") { "{path}&limit=2" } else { "{path}?limit=2" }
-  var items = List<T>(), from = ""
-  loop {
-    reply = patrol.get("{first_page}&from={from}")
-    items.append(json.decode<List<T>>(reply.json_at(list)))
-    if reply.json_at("next") == "null" { return items }
-    from = reply.text_at("next")
-  }
 }
 
 fn expected_fire(model: Model, id: Int) -> ShownFire {

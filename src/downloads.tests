@@ -1,20 +1,12 @@
-import json
+import json { Json }
 import server/scenarios { Reply, TestClient, kill, start, wait }
 import ./scenes {
-  add_patrol, back_up, log_in, nine_on, observation, require_checks, restore, seen_at, seen_on,
-  set_gap, siak, upload, upload_in_turn, with_server,
+  add_patrol, back_up, has_more, is_fresh, log_in, next_updates, nine_on, observation, places,
+  read_pages, require_checks, restore, seen_at, seen_on, set_gap, siak, states, upload,
+  upload_in_turn, with_server,
 }
 
 with scenarios
-
-// The x of each place in one of a reply's lists.
-fn columns(reply: Reply, list: Str) -> List<Int> {
-  List.filled_by(reply.int_at("{list}.size"), i => reply.int_at("{list}.{i}.x"))
-}
-
-fn next_updates(client: TestClient, last: Reply) -> Reply {
-  client.get("/updates?cursor={last.text_at("cursor")}")
-}
 
 test "a patrol downloads just what has changed in its district, even after a crash" {
   with_server(() => {
@@ -25,8 +17,8 @@ test "a patrol downloads just what has changed in its district, even after a cra
       seen_on(10, 0, 5, "burning"),
     ])
     first = ani.get("/updates")
-    expect columns(first, "squares").sorted() == [0, 9]
-    expect first.json_at("is_fresh_start") == "true" and first.json_at("has_more") == "false"
+    expect places(first).sorted() == [(0, 0), (9, 9)]
+    expect is_fresh(first) and not has_more(first)
 
     kill()
     start([])
@@ -34,8 +26,8 @@ test "a patrol downloads just what has changed in its district, even after a cra
     // The first changes nothing.
     upload(ani, [seen_on(0, 0, 1, "clear"), seen_on(5, 5, 1, "smoldering")])
     second = next_updates(ani, first)
-    expect columns(second, "squares") == [5] and second.json_at("is_fresh_start") == "false"
-    expect columns(next_updates(ani, second), "squares") == []
+    expect places(second) == [(5, 5)] and not is_fresh(second)
+    expect places(next_updates(ani, second)) == []
   })
 }
 
@@ -44,9 +36,9 @@ test "a square that changes between two pages is sent again" {
     (ani, _) = add_patrol("ani", "siak", siak)
     for x in [0, 2, 4] { upload(ani, [seen_on(x, 0, 1, "burning")]) }
     first = ani.get("/updates?limit=2")
-    expect columns(first, "squares") == [0, 2] and first.json_at("has_more") == "true"
+    expect places(first) == [(0, 0), (2, 0)] and has_more(first)
     upload(ani, [seen_on(0, 0, 2, "clear")])
-    expect columns(next_updates(ani, first), "squares") == [4, 0]
+    expect places(next_updates(ani, first)) == [(4, 0), (0, 0)]
   })
 }
 
@@ -74,11 +66,11 @@ test "a patrol starts afresh when it's moved, its district is redrawn, or its cu
 
     _ = dewi.put("/patrols/{id}/district", `{"district":"dumai"}`)
     moved = next_updates(ani, in_siak)
-    expect columns(moved, "squares") == [10] and moved.json_at("is_fresh_start") == "true"
+    expect places(moved) == [(10, 0)] and is_fresh(moved)
 
     _ = dewi.put("/districts/dumai", `{"min_x":10,"min_y":0,"max_x":29,"max_y":9}`)
     redrawn = next_updates(ani, moved)
-    expect columns(redrawn, "squares") == [10, 20] and redrawn.json_at("is_fresh_start") == "true"
+    expect places(redrawn) == [(10, 0), (20, 0)] and is_fresh(redrawn)
     for cursor in ["3", "{redrawn.text_at("cursor")}0", "{redrawn.text_at("cursor")}x"] {
       expect ani.get("/updates?cursor={cursor}").body == redrawn.body
     }
@@ -98,11 +90,11 @@ test "after a restore, a patrol that was ahead of the backup starts afresh, and 
     upload(ani, [seen_on(1, 1, 2, "burning")])
     upload(ani, [20, 21, 22].map(x => seen_on(x, 0, 1, "clear")))
     afresh = next_updates(ani, ahead)
-    expect columns(afresh, "squares") == [1] and afresh.text_at("squares.0.state") == "burning"
-    expect afresh.json_at("is_fresh_start") == "true"
+    expect places(afresh) == [(1, 1)] and afresh.text_at("squares.0.state") == "burning"
+    expect is_fresh(afresh)
 
     resumed = next_updates(ani, behind)
-    expect columns(resumed, "squares") == [1] and resumed.json_at("is_fresh_start") == "false"
+    expect places(resumed) == [(1, 1)] and not is_fresh(resumed)
   })
 }
 
@@ -113,10 +105,10 @@ test "a restore doesn't hide a square that a half-finished download had yet to r
     backup = back_up()
     upload(ani, [seen_on(0, 0, 2, "clear")])
     first = ani.get("/updates?limit=1")
-    expect columns(first, "squares") == [2]
+    expect places(first) == [(2, 0)]
 
     restore(backup)
-    expect columns(next_updates(ani, first), "squares") == [0, 2, 4]
+    expect places(next_updates(ani, first)) == [(0, 0), (2, 0), (4, 0)]
   })
 }
 
@@ -135,11 +127,11 @@ test "the district's squares that aren't out yet are due, longest overdue first"
     (ani, _) = add_patrol("ani", "siak", siak)
     upload(ani, [0, 2, 4, 10].map(x => seen_on(x, 0, 1, "burning")) + [seen_on(6, 0, 1, "clear")])
     upload(ani, [2, 3, 4].map(day => seen_on(4, 0, day, "clear")) + [seen_on(0, 0, 9, "clear")])
-    expect columns(ani.get("/updates"), "due.places") == [2, 0]
+    expect places(ani.get("/updates"), "due.places") == [(2, 0), (0, 0)]
 
     first = ani.get("/updates?limit=1")
     rest = ani.get("/due?from={first.text_at("due.next")}")
-    expect columns(rest, "places") == [0] and rest.json_at("next") == "null"
+    expect places(rest, "places") == [(0, 0)] and rest.json_at("next") == "null"
     expect rest.text_at("places.0.due_at") == nine_on(10)
     expect rest.int_at("places.0.checks_needed") == 2
   })
@@ -152,26 +144,22 @@ test "a place falls due by the time that it was seen, though nothing has changed
     _ = dewi.patch("/policy", `{"revisit_hours":26}`)
     upload(ani, [observation(3, 0, "{Clock.now() - 25h}", "smoldering")])
     first = ani.get("/updates")
-    expect columns(first, "due.places") == []
+    expect places(first, "due.places") == []
 
     wait(1h)
     later = next_updates(ani, first)
-    expect columns(later, "squares") == [] and columns(later, "due.places") == [3]
+    expect places(later) == [] and places(later, "due.places") == [(3, 0)]
 
     _ = dewi.patch("/policy", `{"revisit_hours":48}`)
-    expect columns(dewi.get("/due?district=siak"), "places") == []
+    expect places(dewi.get("/due?district=siak"), "places") == []
   })
 }
 
-// The x and the due time of each due place, read in pages of `limit`.
-fn due_in_pages(client: TestClient, limit: Int) -> List<(Int, Text)> {
-  var places = List<(Int, Text)>(), from = ""
-  loop {
-    page = client.get("/due?limit={limit}&from={from}")
-    for i, x in columns(page, "places") { places.push((x, page.text_at("places.{i}.due_at"))) }
-    if page.json_at("next") == "null" { return places }
-    from = page.text_at("next")
-  }
+data ListedPlace is Json { x: Int, due_at: Text }
+
+// The x and the due time of each due place.
+fn due_times(client: TestClient, limit: Int) -> List<(Int, Text)> {
+  read_pages<ListedPlace>(client, "/due", "places", limit).map(it => (it.x, it.due_at))
 }
 
 test "a cooling square waits for the gap if that's longer, in one list with the burning ones" {
@@ -190,12 +178,12 @@ test "a cooling square waits for the gap if that's longer, in one list with the 
     ])
 
     limit = each(1, 500)
-    expect due_in_pages(ani, limit) == [(5, nine_on(4)), (0, nine_on(5))]
+    expect due_times(ani, limit) == [(5, nine_on(4)), (0, nine_on(5))]
     unburned = ani.get("/squares/9/9")
     expect unburned.text_at("state") == "clear" and unburned.int_at("clear_checks") == 2
 
     expect dewi.patch("/policy", `{"revisit_hours":120}`).status() == 200
-    expect due_in_pages(ani, limit) == [(0, nine_on(7)), (5, nine_on(8))]
+    expect due_times(ani, limit) == [(0, nine_on(7)), (5, nine_on(8))]
     due = ani.get("/due")
     expect due.text_at("places.0.next_check_at") == nine_on(5)
     expect due.json_at("places.1.next_check_at") == "null"
@@ -215,14 +203,14 @@ test "no due place is skipped if the wait changes between pages, or `from` is da
     ])
     upload(ani, [seen_on(4, 0, 3, "burning")])
     first = ani.get("/due?limit=1")
-    expect columns(first, "places") == [0]
+    expect places(first, "places") == [(0, 0)]
 
     expect dewi.patch("/policy", `{"revisit_hours":1}`).status() == 200
-    expect columns(ani.get("/due?from={first.text_at("next")}"), "places") == [4, 2]
+    expect places(ani.get("/due?from={first.text_at("next")}"), "places") == [(4, 0), (2, 0)]
 
     // The first is one that the release before the gap gave out.
     for from in ["DIpv6qcGWmgkwSQAgKCg", ".", "1_2", "9000000000000000000_0_0.1_0_-1"] {
-      expect columns(ani.get("/due?from={from}"), "places") == [0, 4, 2]
+      expect places(ani.get("/due?from={from}"), "places") == [(0, 0), (4, 0), (2, 0)]
     }
   })
 }
@@ -237,14 +225,14 @@ test "a policy sends a cooling square again just if it changes the square's plan
     )
     first = ani.get("/updates")
     require_checks(dewi, 4)
-    expect columns(next_updates(ani, first), "squares") == []
+    expect places(next_updates(ani, first)) == []
 
     set_gap(dewi, 72)
     second = next_updates(ani, first)
-    expect columns(second, "squares") == [2]
+    expect places(second) == [(2, 0)]
     expect second.text_at("squares.0.next_check_at") == nine_on(5)
     expect dewi.patch("/policy", `{"check_gap_hours":72,"revisit_hours":1}`).status() == 200
-    expect columns(next_updates(ani, second), "squares") == []
+    expect places(next_updates(ani, second)) == []
   })
 }
 
@@ -256,23 +244,6 @@ fn light(client: TestClient, query: Str = "") -> Reply {
 
 fn next_light(client: TestClient, last: Reply, limit: Int = 500) -> Reply {
   light(client, "limit={limit}&cursor={last.text_at("cursor")}")
-}
-
-fn places(reply: Reply, list: Str = "squares") -> List<(Int, Int)> {
-  List.filled_by(reply.int_at("{list}.size"), i => {
-    (reply.int_at("{list}.{i}.x"), reply.int_at("{list}.{i}.y"))
-  })
-}
-
-fn is_fresh(reply: Reply) -> Bool { json.decode<Bool>(reply.json_at("is_fresh_start")) }
-
-fn has_more(reply: Reply) -> Bool { json.decode<Bool>(reply.json_at("has_more")) }
-
-// Each square's state and its fire's name.
-fn labels(reply: Reply) -> List<Text> {
-  List.filled_by(reply.int_at("squares.size"), i => {
-    "{reply.text_at("squares.{i}.state")} in {reply.text_at("squares.{i}.fire.name")}"
-  })
 }
 
 // Gives the scene a patrol whose district has clear ground, a fire that's out, and two that aren't.
@@ -301,7 +272,7 @@ test "a light download is a full one without the ground that's clear or out" {
   with_mixed_ground(ani => {
     (first, full) = (light(ani), ani.get("/updates"))
     expect places(first) == [(1, 1), (2, 1), (7, 0)]
-    expect labels(first) == ["burning in Ramin 1", "smoldering in Ramin 1", "cooling in Meranti 3"]
+    expect states(first) == ["burning in Ramin 1", "smoldering in Ramin 1", "cooling in Meranti 3"]
     expect is_fresh(first) and not has_more(first)
     expect places(first, "due.places") == [(1, 1), (2, 1), (7, 0)]
     expect places(full) == [(9, 9), (1, 1), (5, 5), (2, 1), (7, 0), (8, 8)]
@@ -338,7 +309,7 @@ test "a light cursor brings changes to what's on fire, and outlasts a restart" {
 
     upload(ani, [seen_on(1, 1, 2, "clear")])
     third = next_light(ani, second)
-    expect places(third) == [(1, 1)] and labels(third) == ["cooling in Ramin 1"]
+    expect places(third) == [(1, 1)] and states(third) == ["cooling in Ramin 1"]
     expect third.int_at("squares.0.clear_checks") == 1
 
     kill()
@@ -354,7 +325,7 @@ test "a light cursor brings ground that catches, whether it was out or clear" {
     upload_in_turn(ani, [seen_on(5, 5, 5, "smoldering"), seen_on(9, 9, 5, "burning")])
     second = next_light(ani, first)
     expect places(second) == [(5, 5), (9, 9)]
-    expect labels(second) == ["smoldering in Jelutung 2", "burning in Pulai 5"]
+    expect states(second) == ["smoldering in Jelutung 2", "burning in Pulai 5"]
   })
 }
 
@@ -363,7 +334,7 @@ test "a light cursor brings a square that a policy reopens" {
     first = light(ani)
     require_checks(log_in("dewi"), 4)
     second = next_light(ani, first)
-    expect places(second) == [(5, 5)] and labels(second) == ["cooling in Jelutung 2"]
+    expect places(second) == [(5, 5)] and states(second) == ["cooling in Jelutung 2"]
     expect second.int_at("squares.0.clear_checks") == 3 and second.int_at("required_checks") == 4
   })
 }
@@ -495,12 +466,6 @@ fn report_row(client: TestClient, y: Int, length: Size, day: Int, finding: Str) 
   upload(client, List.filled_by(length, x => seen_on(x, y, day, finding)))
 }
 
-data ListedSquare is json.Json { x: Int, y: Int, state: Text }
-
-fn states(reply: Reply) -> List<Text> {
-  json.decode<List<ListedSquare>>(reply.json_at("squares")).map(it => it.state)
-}
-
 test "a light cursor that's cut short between two pages starts afresh" {
   with_wide_district(ani => {
     report_row(ani, 0, 40, 1, "burning")
@@ -578,7 +543,7 @@ test "a light download starts afresh at a later page, if a policy puts out too m
 
     require_checks(dewi, 1)
     third = next_light(ani, second)
-    expect is_fresh(third) and states(third) == List.filled(500, "smoldering")
+    expect is_fresh(third) and states(third) == List.filled(500, "smoldering in Jelutung 2")
   })
 }
 

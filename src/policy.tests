@@ -1,7 +1,7 @@
 import tasks
 import server/scenarios { TestClient, kill, start }
 import ./scenes {
-  add_patrol, log_in, seen_on, set_gap, siak, state_at, upload, upload_in_turn, with_server,
+  add_patrol, log_in, places, seen_on, set_gap, siak, state_at, upload, upload_in_turn, with_server,
 }
 
 with scenarios
@@ -138,11 +138,7 @@ test "a preview changes nothing, and says what the policy then does" {
     expect state_at(ani, 1, 0) == "cooling" and ani.get("/squares/1/0").int_at("clear_checks") == 2
     expect ani.get("/fires/2").text_at("joined_into.name") == "Ramin 1"
     expect ani.get("/fires/1").json_at("earliest_out_at") == "null"
-    updates = ani.get(since)
-    expect List
-        .filled_by(updates.int_at("squares.size"), i => updates.int_at("squares.{i}.x"))
-        .sorted()
-      == [1, 2]
+    expect places(ani.get(since)).sorted() == [(1, 0), (2, 0)]
     expect preview_gap(dewi, 24) == [0, 1, 2]
     expect dewi.post("/policy/preview", "\{}").json_at("policy") == dewi.get("/policy").body
   })

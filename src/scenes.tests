@@ -1,5 +1,5 @@
 // Helpers for tests that run the real server on a simulated network, disk and clock.
-import json
+import json { Json }
 import server/scenarios { Reply, TestClient, anonymous, as_user, kill, start }
 import ./main
 
@@ -75,6 +75,52 @@ pub fn upload_in_turn(client: TestClient, observations: [Text]) {
 
 pub fn state_at(client: TestClient, x: Int, y: Int) -> Text {
   client.get("/squares/{x}/{y}").text_at("state")
+}
+
+// Follows a list's pages to their end, and returns the items. `path` may have a query of its own.
+pub fn read_pages<T: Json + Owned>(
+  client: TestClient,
+  path: Str,
+  list: Str,
+  limit: Int = 2,
+  from: Str = "",
+) -> List<T> {
+  separator = if path.contains("?") { "&" } else { "?" }
+  var items = List<T>(), next: Text = from
+  loop {
+    page = client.get("{path}{separator}limit={limit}&from={next}")
+    items.append(json.decode<List<T>>(page.json_at(list)))
+    if page.json_at("next") == "null" { return items }
+    next = page.text_at("next")
+  }
+}
+
+data NamedFire { name: Text }
+data ListedSquare is Json { x: Int, y: Int, state: Text, fire: NamedFire? }
+
+fn listed_squares(reply: Reply, list: Str) -> List<ListedSquare> {
+  json.decode<List<ListedSquare>>(reply.json_at(list))
+}
+
+// The x and y of each square in one of a reply's lists.
+pub fn places(reply: Reply, list: Str = "squares") -> List<(Int, Int)> {
+  listed_squares(reply, list).map(it => (it.x, it.y))
+}
+
+// Each square's state and any fire that it's in, such as "out" or "burning in Ramin 1".
+pub fn states(reply: Reply) -> List<Text> {
+  listed_squares(reply, "squares").map(it => {
+    if it.fire is some(fire) { "{it.state} in {fire.name}" } else { it.state }
+  })
+}
+
+pub fn is_fresh(reply: Reply) -> Bool { json.decode<Bool>(reply.json_at("is_fresh_start")) }
+
+pub fn has_more(reply: Reply) -> Bool { json.decode<Bool>(reply.json_at("has_more")) }
+
+// A full download from the cursor of an earlier one.
+pub fn next_updates(client: TestClient, last: Reply) -> Reply {
+  client.get("/updates?cursor={last.text_at("cursor")}")
 }
 
 // A copy of the store's files, such as an operator would keep. Some may not exist yet.

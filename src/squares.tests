@@ -1,8 +1,9 @@
+import json { Json }
 import tasks
 import server/scenarios { TestClient }
 import ./scenes {
-  add_patrol, log_in, nine_on, observation, require_checks, seen_at, seen_on, set_gap, siak,
-  state_at, try_upload, upload, upload_in_turn, with_server,
+  add_patrol, log_in, nine_on, observation, read_pages, require_checks, seen_at, seen_on, set_gap,
+  siak, state_at, try_upload, upload, upload_in_turn, with_server,
 }
 
 with scenarios
@@ -138,18 +139,12 @@ fn expect_cooling(client: TestClient, checks: Int, next_check: Int, earliest_out
   expect square.text_at("earliest_out_at") == nine_on(earliest_out)
 }
 
+data ListedReport is Json { seen_at: Text, counts: Bool }
+
 // The times of the observations of (1,1) that count, newest first. Each is read on its own page.
 fn counted_times(client: TestClient) -> List<Text> {
-  var times = List<Text>(), from = ""
-  loop {
-    page = client.get("/squares/1/1/observations?limit=1&from={from}")
-    if page.json_at("observations.0.counts") != "false" {
-      times.push(page.text_at("observations.0.seen_at"))
-    }
-
-    if page.json_at("next") == "null" { return times }
-    from = page.text_at("next")
-  }
+  reports = read_pages<ListedReport>(client, "/squares/1/1/observations", "observations", limit: 1)
+  reports.filter(it => it.counts).map(it => it.seen_at)
 }
 
 test "three checks in one visit count as one" {
