@@ -2,8 +2,9 @@
 // routes.
 import server/scenarios { kill, start }
 import ./scenes {
-  add_patrol, back_up, has_more, is_fresh, log_in, next_updates, nine_on, places, require_checks,
-  restore, seen_on, set_gap, siak, upload, with_server,
+  add_patrol, back_up, has_more, is_fresh, log_in, next_updates, nine_on, places, report_row,
+  require_checks, restore, seen_on, set_gap, siak, states, upload, wide_siak, with_server,
+  with_wide_district,
 }
 
 with scenarios
@@ -140,5 +141,72 @@ test "a policy sends a cooling square again just if it changes the square's plan
     expect second.text_at("squares.0.next_check_at") == nine_on(5)
     expect dewi.patch("/policy", `{"check_gap_hours":72,"revisit_hours":1}`).status() == 200
     expect places(next_updates(ani, second)) == []
+  })
+}
+
+test "a full cursor that's cut short between two pages skips nothing" {
+  with_wide_district(ani => {
+    report_row(ani, 0, 40, 1, "burning")
+    first = ani.get("/updates")
+    report_row(ani, 0, 40, 2, "clear")
+    second = ani.get("/updates?limit=25&cursor={first.text_at("cursor")}")
+    expect states(second) == List.filled(25, "out")
+    expect states(next_updates(ani, second)) == List.filled(15, "out")
+
+    cursor = second.text_at("cursor")
+    for length in 0..cursor.size {
+      expect states(ani.get("/updates?cursor={cursor[..length]}")) == List.filled(40, "out")
+    }
+  })
+}
+
+test "a patrol that names another district gets that one, and starts afresh" {
+  with_wide_district(ani => {
+    _ = log_in("dewi").put("/districts/dumai", `{"min_x":5,"min_y":0,"max_x":9,"max_y":9}`)
+    upload(ani, [1, 7].map(x => seen_on(x, 0, 1, "burning")))
+    own = ani.get("/updates")
+    expect places(own) == [(1, 0), (7, 0)]
+
+    other = ani.get("/updates?district=dumai&cursor={own.text_at("cursor")}")
+    expect places(other) == [(7, 0)] and is_fresh(other)
+    expect other.text_at("district.name") == "dumai"
+    expect places(ani.get("/due?district=dumai"), "places") == [(7, 0)]
+  })
+}
+
+test "a patrol starts afresh even if its district is drawn again with the same edges" {
+  with_wide_district(ani => {
+    upload(ani, [1, 7].map(x => seen_on(x, 0, 1, "burning")))
+    first = ani.get("/updates")
+    expect log_in("dewi").put("/districts/siak", wide_siak).status() == 200
+    second = next_updates(ani, first)
+    expect places(second) == [(1, 0), (7, 0)] and is_fresh(second)
+  })
+}
+
+test "squares that go out are listed last of an upload's, and first of a policy's" {
+  with_wide_district(ani => {
+    upload(ani, [0, 2, 4].map(x => seen_on(x, 0, 1, "burning")))
+    first = ani.get("/updates")
+    upload(ani, [seen_on(0, 0, 2, "clear"), seen_on(2, 0, 2, "smoldering")])
+    expect places(next_updates(ani, first)) == [(2, 0), (0, 0)]
+
+    // The gap changes the count of (0,0), which stays out, and the policy puts (4,0) out.
+    dewi = log_in("dewi")
+    upload(ani, [seen_on(0, 0, 3, "clear")])
+    require_checks(dewi, 2)
+    upload(ani, [seen_on(4, 0, 2, "clear")])
+    second = ani.get("/updates")
+    expect dewi.patch("/policy", `{"required_checks":1,"check_gap_hours":48}`).status() == 200
+    expect places(next_updates(ani, second)) == [(4, 0), (0, 0)]
+  })
+}
+
+test "a change lists the squares that go out, then those that split off, join and catch" {
+  with_wide_district(ani => {
+    upload(ani, [3, 4, 5, 6, 7, 9, 10, 12].map(x => seen_on(x, 0, 1, "burning")))
+    first = ani.get("/updates")
+    upload(ani, [seen_on(11, 0, 2, "burning"), seen_on(6, 0, 2, "clear")])
+    expect places(next_updates(ani, first)) == [(6, 0), (7, 0), (12, 0), (11, 0)]
   })
 }

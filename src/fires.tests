@@ -1,7 +1,8 @@
 import tasks
 import server/scenarios { TestClient, kill, start }
 import ./scenes {
-  log_in, nine_on, require_checks, seen_on, set_gap, upload, upload_in_turn, with_server,
+  back_up, log_in, nine_on, report_row, require_checks, restore, seen_on, set_gap, state_at,
+  try_upload, upload, upload_in_turn, with_server, with_wide_district,
 }
 
 with scenarios
@@ -150,5 +151,52 @@ test "a fire can be out when its slowest square can, once they're all cooling" {
     expect dewi.get("/fires/1").text_at("earliest_out_at") == nine_on(12)
     upload_in_turn(dewi, [seen_on(1, 0, 6, "smoldering"), seen_on(1, 0, 7, "clear")])
     expect dewi.get("/fires").text_at("fires.0.earliest_out_at") == nine_on(13)
+  })
+}
+
+test "ground that burns and goes out in one upload has no fire, until a policy reopens it" {
+  with_wide_district(ani => {
+    upload(ani, [seen_on(0, 0, 1, "burning"), seen_on(0, 0, 2, "clear")])
+    expect state_at(ani, 0, 0) == "out"
+    expect ani.get("/fires").int_at("fires.size") == 0 and history_in_words(ani) == []
+
+    require_checks(log_in("dewi"), 2)
+    expect state_at(ani, 0, 0) == "cooling" and history_in_words(ani) == ["Ramin 1 started"]
+  })
+}
+
+test "a piece that split off in an earlier upload has a size when it joins another fire" {
+  with_wide_district(ani => {
+    report_row(ani, 0, 7, 1, "burning")
+    upload_in_turn(ani, [
+      seen_on(8, 0, 1, "burning"),
+      seen_on(3, 0, 2, "clear"),
+      seen_on(7, 0, 2, "burning"),
+    ])
+
+    expect history_in_words(ani) == [
+      "Ramin 1 started",
+      "Jelutung 2 started",
+      "Meranti 3 split Ramin 1",
+      "Jelutung 2 joined Meranti 3",
+    ]
+    expect [1, 3].map(id => ani.get("/fires/{id}").int_at("size")) == [3, 5]
+  })
+}
+
+test "after a restore, a lost fire's name is given out again, and its upload can be resent" {
+  with_wide_district(ani => {
+    (kept, lost) = (seen_on(0, 0, 1, "burning"), seen_on(5, 0, 1, "burning"))
+    upload(ani, [kept])
+    backup = back_up()
+    upload(ani, [lost])
+    expect ani.get("/squares/5/0").text_at("fire.name") == "Jelutung 2"
+
+    restore(backup)
+    expect state_at(ani, 5, 0) == "unvisited"
+    upload(ani, [seen_on(9, 0, 1, "burning")])
+    expect ani.get("/squares/9/0").text_at("fire.name") == "Jelutung 2"
+    expect try_upload(ani, [kept, lost]).body == `{"added":1,"already_known":1}`
+    expect ani.get("/squares/5/0").text_at("fire.name") == "Meranti 3"
   })
 }

@@ -1,8 +1,8 @@
 // Light downloads, as a phone sees them.
 import server/scenarios { Reply, TestClient, kill, start }
 import ./scenes {
-  add_patrol, has_more, is_fresh, log_in, next_updates, places, require_checks, seen_on, states,
-  upload, upload_in_turn, with_server,
+  add_patrol, has_more, is_fresh, log_in, next_updates, places, report_row, require_checks, seen_on,
+  states, upload, upload_in_turn, with_server, with_wide_district,
 }
 
 with scenarios
@@ -220,19 +220,6 @@ test "an earlier release's light cursor starts afresh, since it may have been cu
       expect ani.get("/updates?cursor={cursor}").body == full.body
     }
   })
-}
-
-fn with_wide_district(scene: fn(TestClient)) {
-  with_server(() => {
-    (ani, _) = add_patrol("ani", "siak", `{"min_x":0,"min_y":0,"max_x":999,"max_y":999}`)
-    require_checks(log_in("dewi"), 1)
-    scene(ani)
-  })
-}
-
-// Reports the same of the squares from (0,y) on.
-fn report_row(client: TestClient, y: Int, length: Size, day: Int, finding: Str) {
-  upload(client, List.filled_by(length, x => seen_on(x, y, day, finding)))
 }
 
 test "a light cursor that's cut short between two pages starts afresh" {

@@ -47,6 +47,18 @@ test "a dismissed patrol is shut out, and its observations stay" {
   })
 }
 
+test "a dismissed patrol isn't listed, and its name can't be used again" {
+  with_server(() => {
+    (_, id) = add_patrol("ani", "siak", siak)
+    dewi = log_in("dewi")
+    expect dewi.delete("/patrols/{id}").status() == 204
+    expect dewi.get("/patrols").int_at("patrols.size") == 0
+    expect dewi.delete("/patrols/{id}").status() == 404
+    namesake = `{"name":"ani","password":"ani password","district":"siak"}`
+    expect dewi.post("/patrols", namesake).status() == 409
+  })
+}
+
 test "a new password ends the old sessions" {
   with_server(() => {
     (ani, id) = add_patrol("ani", "siak", siak)

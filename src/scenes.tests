@@ -20,6 +20,7 @@ pub fn start_with_commander(name: Str, rank: Int) {
 }
 
 pub const siak = `{"min_x":0,"min_y":0,"max_x":9,"max_y":9}`
+pub const wide_siak = `{"min_x":0,"min_y":0,"max_x":999,"max_y":999}`
 
 // Has the commander draw a district and add a patrol to it. Returns its client and its id.
 pub fn add_patrol(name: Str, district: Str, area: Str) -> (TestClient, Text) {
@@ -29,6 +30,15 @@ pub fn add_patrol(name: Str, district: Str, area: Str) -> (TestClient, Text) {
     json.object().put("name", name).put("password", "{name} password").put("district", district)
   id = commander.post("/patrols", body.finish()).text_at("id")
   (log_in(name), id)
+}
+
+// Gives the scene the patrol ani, whose district is 1,000 squares wide. One check is required.
+pub fn with_wide_district(scene: fn(TestClient)) {
+  with_server(() => {
+    (ani, _) = add_patrol("ani", "siak", wide_siak)
+    require_checks(log_in("dewi"), 1)
+    scene(ani)
+  })
 }
 
 // An observation, as a patrol sends it. The time is in September 2026, such as "01T09:04:00", which
@@ -71,6 +81,11 @@ pub fn upload(client: TestClient, observations: [Text]) {
 // Sends each observation as an upload of its own.
 pub fn upload_in_turn(client: TestClient, observations: [Text]) {
   for it in observations { upload(client, [it]) }
+}
+
+// Reports the same of the squares from (0,y) on, in one upload.
+pub fn report_row(client: TestClient, y: Int, length: Size, day: Int, finding: Str) {
+  upload(client, List.filled_by(length, x => seen_on(x, y, day, finding)))
 }
 
 pub fn state_at(client: TestClient, x: Int, y: Int) -> Text {
