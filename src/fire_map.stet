@@ -1,10 +1,11 @@
 // The changes that can be made to the map. Routes edit its tables only through these.
 import json { Json }
 import server/http
+import ./draft { Draft }
 import ./evidence { Evidence, Finding, Observation }
 import ./grid { Coordinate, Position }
 import ./state { Policy, Report, ReportKey, Square, State }
-import ./tracking { Recounts }
+import ./tracking
 import ./writes
 
 // The limits for a route that changes the map. One observation can split a huge fire, and one
@@ -44,8 +45,12 @@ pub fn record(edit state: State, sightings: [Sighting], reporter: Str, now: Mome
 
   (observed, added) = add_reports(edit state, sightings, reporter, now)
   positions = observed.keys()
-  summarize_squares(edit state, positions)
-  tracking.update_fires(edit state, positions, now)
+
+  // Unlike a policy, an upload saves its summaries before it works out the fires. That puts the
+  // squares with just a new summary first in a download, and phones get them in that order. The
+  // others are written twice, which is cheap for the 1,000 squares that an upload can observe.
+  recount(state, positions).save(edit state)
+  save_with_fires(edit state, Draft(), positions, now)
   added
 }
 
@@ -63,7 +68,7 @@ pub fn recount_checks(edit state: State, now: Moment) {
   claim state.queues_news_since(old state)
 
   positions = state.squares.all().keys()
-  tracking.update_fires(edit state, positions, now, recount(state, positions))
+  save_with_fires(edit state, recount(state, positions), positions, now)
 
   // Ground with no row has no observations, so its empty summary is right. This speeds up the
   // proof.
@@ -119,32 +124,40 @@ fn add_reports(
   (observed, added)
 }
 
-fn summarize_squares(edit state: State, positions: [Position]) {
-  claim identical(state.reports, (old state).reports)
+// Saves a draft of new summaries, along with what it does to the fires. `changed` has each square
+// whose state may have changed.
+fn save_with_fires(edit state: State, take draft: Draft, changed: [Position], now: Moment) {
+  require draft.fires.is_empty()
+  claim state.keeps_records_of(old state)
   claim state.queues_edits_since(old state)
-  claim if state.has_right_keys() {
-    every position in positions { state.is_summarized(position) }
+  claim every it: Position {
+    state.square(it).evidence
+      == ((old draft).summaries.get(it) else (old state).square(it).evidence)
   }
 
-  claim every other: Position {
-    positions.has(other) or state.square(other) == (old state).square(other)
+  claim every it: Position {
+    if changed.has(it) {
+      state.has_fire_if_on_fire(it)
+    } else {
+      state.is_in_a_fire(it) == (old state).is_in_a_fire(it)
+    }
   }
 
-  for position in positions { summarize_square(edit state, position) }
+  tracking.update_fires(edit state, edit draft, changed, now)
+  draft.save(edit state)
 }
 
-fn summarize_square(edit state: State, position: Position) {
-  claim identical(state.reports, (old state).reports)
-  claim state.queues_edits_since(old state)
-  claim if state.has_right_keys() { state.is_summarized(position) }
-  claim every other: Position {
-    other == position or state.square(other) == (old state).square(other)
+// A draft with each square's summary under the current policy.
+fn recount(state: State, positions: [Position]) -> Draft {
+  claim result.fires.is_empty()
+  claim every position: Position { result.summaries.has(position) == positions.has(position) }
+  claim if state.has_right_keys() {
+    every position, summary in result.summaries { state.is_summary(position, summary) }
   }
 
-  state.put_square(position, Square {
-    ..state.square(position),
-    evidence: summary_of(state, position),
-  })
+  var draft = Draft()
+  for position in positions { draft.set_summary(position, summary_of(state, position)) }
+  draft
 }
 
 // Starting again from all of a square's observations is what makes their order irrelevant.
@@ -178,8 +191,8 @@ pub fn set_policy(edit state: State, policy: Policy, now: Moment) {
 
   affected = affected_squares(state, was)
   has_new_gap = policy.check_gap_hours != was.policy.check_gap_hours
-  recounts = if has_new_gap { recount(state, affected) } else { Recounts() }
-  tracking.update_fires(edit state, affected, now, recounts)
+  draft = if has_new_gap { recount(state, affected) } else { Draft() }
+  save_with_fires(edit state, draft, affected, now)
   queue_new_plans(edit state, was, affected)
   prove every position: Position {
     if was.is_valid() { state.is_summarized(position) }
@@ -197,17 +210,6 @@ proof fn unaffected_stays_summarized(state: State, was: State, position: Positio
   require not summary.depends_on_gap()
 
   claim state.is_summary(position, summary)
-}
-
-fn recount(state: State, positions: [Position]) -> Recounts {
-  claim every position: Position { result.has(position) == positions.has(position) }
-  claim if state.has_right_keys() {
-    every position, summary in result { state.is_summary(position, summary) }
-  }
-
-  var recounts = Recounts()
-  for position in positions { recounts[position] = summary_of(state, position) }
-  recounts
 }
 
 // What a policy would bring about.

@@ -371,7 +371,7 @@ fn record_without_margin(edit state: State, edit model: Model, sightings: [Sight
     state.put_square(at, Square { ..state.square(at), evidence: summary })
   }
 
-  tracking.update_fires(edit state, positions, now)
+  save_with_fires(edit state, Draft(), positions, now)
 }
 
 test "recounting an earlier release's map is one change, as in the model" (seed: u64) {

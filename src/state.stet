@@ -253,6 +253,11 @@ pub spec fn State.keeps_history_of(self, was: State) -> Bool {
   }
 }
 
+// Whether the observations, the policy and the past events are those of `was`.
+pub spec fn State.keeps_records_of(self, was: State) -> Bool {
+  identical(@reports, was.reports) and @policy == was.policy and @keeps_history_of(was)
+}
+
 pub spec fn State.has_right_keys(self) -> Bool {
   every key: ReportKey {
     if @reports.row(key) is some(report) { report.finding.name == key.2 }
