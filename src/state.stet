@@ -1,4 +1,6 @@
 // The stored data, and the rules that every change to it has to pass.
+part state_claims, state_queries
+
 import json { Json }
 import server/saved_state { Tx }
 import server/store
@@ -166,173 +168,6 @@ pub fn State.queue_square(edit self, position: Position, square: Square) {
   @squares.put(position, Square { ..square, revision: @revision, spell })
 }
 
-// Returns none for a version that this map never had, such as one that was lost in a restore.
-pub fn State.revision_of(self, version: Str) -> Int? {
-  if version == @version { @revision } else { @past_versions.get(version) }
-}
-
-pub fn State.observations_of(self, position: Position) -> List<Observation> {
-  claim if @has_right_keys() { @lists_observations(position, result) }
-
-  rows = @reports.all().under(position).to_list()
-  prove every (key, report) in rows {
-    key.0 == position and identical(@reports.row(key), some(report))
-  }
-
-  prove every key: ReportKey {
-    if key.0 == position and @reports.row(key) is not none {
-      any row in rows { row.0 == key }
-    }
-  }
-
-  found = rows.map((((_, seen_at, _), report)) => Observation { seen_at, finding: report.finding })
-  prove if @has_right_keys() {
-    every it in found { @has_observation(position, it) }
-  }
-
-  prove every it: Observation {
-    if @has_right_keys() and @has_observation(position, it) { found.has(it) }
-  }
-
-  found
-}
-
-pub fn State.state_of(self, square: Square) -> SquareState {
-  square.evidence.state(@policy.required_checks)
-}
-
-pub fn State.plan_of(self, square: Square) -> Plan? {
-  square.evidence.plan(@policy.required_checks, @policy.check_gap_hours)
-}
-
-// Whether what's worked out from the square's row is the same as under the policy of `was`.
-pub fn State.shows_like(self, was: State, square: Square) -> Bool {
-  @state_of(square) == was.state_of(square) and @plan_of(square) == was.plan_of(square)
-}
-
-pub fn State.fire(self, id: FireId) -> Fire { @fires.get(id) else panic("fires are never removed") }
-
-pub fn State.fire_size(self, id: FireId) -> Int { @squares.count_by(it => it.fire, id) }
-
-pub fn State.squares_in(self, id: FireId) -> List<Position> {
-  claim every position in result { @square(position).fire == id }
-
-  @squares.all_with_key(it => it.fire, id).keys()
-}
-
-// The latest of a fire's squares' earliest times to be out, if they're all cooling. Of those with
-// the same number of checks, only the one that was checked last has to be read.
-pub fn State.earliest_out_of(self, id: FireId) -> Moment? {
-  if @squares.all_by(it => it.progress).under(id).count() < @fire_size(id) { return none }
-
-  var times = List<Moment>(), checks = Int(@policy.required_checks)
-  loop {
-    fewer = @squares.all_by(it => it.progress).under(id).before((id, checks))
-    [square] = fewer.reversed().limit(1).values() else break
-    times.push(@plan_of(square)?.earliest_out_at else panic("the index has only cooling squares"))
-    checks = square.evidence.clear_checks
-  }
-
-  times.max()
-}
-
-// ## Terms for claims
-
-// Every report that `was` had is as it was, and any other is under its own finding.
-pub spec fn State.keeps_reports_of(self, was: State) -> Bool {
-  every key: ReportKey {
-    identical(@reports.row(key), was.reports.row(key))
-      or (was.reports.row(key) is none and @reports.row(key)?.finding.name == key.2)
-  }
-}
-
-// Every event that `was` had is as it was.
-pub spec fn State.keeps_history_of(self, was: State) -> Bool {
-  every number: Int {
-    was.events.row(number) is none or identical(@events.row(number), was.events.row(number))
-  }
-}
-
-// Whether the observations, the policy and the past events are those of `was`.
-pub spec fn State.keeps_records_of(self, was: State) -> Bool {
-  identical(@reports, was.reports) and @policy == was.policy and @keeps_history_of(was)
-}
-
-pub spec fn State.has_right_keys(self) -> Bool {
-  every key: ReportKey {
-    if @reports.row(key) is some(report) { report.finding.name == key.2 }
-  }
-}
-
-pub spec fn State.has_a_square_for_each_report(self) -> Bool {
-  every key: ReportKey { @reports.row(key) is none or @squares.row(key.0) is not none }
-}
-
-pub spec fn State.has_observation(self, position: Position, it: Observation) -> Bool {
-  @reports.row((position, it.seen_at, it.finding.name)) is not none
-}
-
-// Whether the list has all of a square's stored observations, and no others.
-pub spec fn State.lists_observations(self, position: Position, list: [Observation]) -> Bool {
-  every it: Observation { list.has(it) == @has_observation(position, it) }
-}
-
-// Whether this summarizes the square's stored observations, however they're listed.
-pub spec fn State.is_summary(self, position: Position, summary: Evidence) -> Bool {
-  every list: List<Observation> {
-    if @lists_observations(position, list) { summary.summarizes(list, @policy.check_gap_hours) }
-  }
-}
-
-pub spec fn State.is_summarized(self, position: Position) -> Bool {
-  @is_summary(position, @square(position).evidence)
-}
-
-// What's proved of a new server, and kept by every change. Nothing tests this as the server starts.
-pub spec fn State.is_valid(self) -> Bool {
-  @has_right_keys()
-    and (every position: Position { @is_summarized(position) })
-    and every position: Position { @has_fire_if_on_fire(position) }
-}
-
-pub proof fn new_state_is_valid() {
-  claim State {}.is_valid()
-
-  prove every position: Position {
-    every list: List<Observation> {
-      if State {}.lists_observations(position, list) { list.is_empty() }
-    }
-  }
-}
-
-// Whether each square's row that has been edited is after every cursor that `was` gave out.
-pub spec fn State.queues_edits_since(self, was: State) -> Bool {
-  was.revision <= @revision and every position: Position {
-    identical(@squares.row(position), was.squares.row(position))
-      or (@squares.row(position) is some(saved) and was.revision < saved.revision <= @revision)
-  }
-}
-
-// The harm: a phone goes on showing a square as it was. This is about what's shown, and not about
-// rows, since a policy changes states and plans by itself.
-pub spec fn State.queues_news_since(self, was: State) -> Bool {
-  every position: Position { @queues_news_of(position, was) }
-}
-
-pub spec fn State.queues_news_of(self, position: Position, was: State) -> Bool {
-  (now, earlier) = (@square(position), was.square(position))
-  was.revision < now.revision <= @revision or (now == earlier and @shows_like(was, now))
-}
-
-pub spec fn State.is_in_a_fire(self, position: Position) -> Bool {
-  @square(position).fire is not none
-}
-
-// Whether the same squares are in fires as in `was`, though not always in the same fires.
-pub spec fn State.has_extent_of(self, was: State) -> Bool {
-  every position: Position { @is_in_a_fire(position) == was.is_in_a_fire(position) }
-}
-
 // ## Rules for every change
 
 pub const database = saved_state.Database<State>.new()
@@ -486,11 +321,6 @@ pub State is saved_state.Stored {
       proved require if before.is_valid() { after.queues_news_since(before) }
     }
   }
-}
-
-pub fn State.has_fire_if_on_fire(self, position: Position) -> Bool {
-  square = @square(position)
-  (square.fire is not none) == @state_of(square).is_on_fire
 }
 
 // The squares that gained an observation, or whose summary was edited or depends on a new gap.
