@@ -1,13 +1,94 @@
-// The longer tests that `State.rules` makes of fires. They share no code with tracking.stet, apart
-// from the proved functions in grid.stet.
+// The rules on fires and their history, which every change has to pass. They share no code with
+// tracking.stet, apart from the proved functions in grid.stet.
+import server/saved_state { Tx }
 import ./grid { Position }
 import ./state { FireId, State }
+
+pub fn check_fires(before: State, after: State, edit tx: Tx) {
+  tx.guard_rule(
+    "touching squares are in the same fire",
+    after.squares.all_changes(before.squares, (position, _, _) => shares_its_fire(after, position)),
+  )
+
+  tx.guard_rule("a fire is in one piece", are_in_one_piece(before, after))
+
+  tx.guard_rule(
+    "a fire is active exactly while it has squares",
+    affected_fires(before, after).all(id => is_active_if_it_has_squares(after, id)),
+  )
+
+  tx.guard_rule(
+    "a fire keeps its name, and has an event for each change",
+    after.fires.all_changes(before.fires, (id, old_fire, new_fire) => {
+      (old_fire is none or old_fire?.name == new_fire?.name)
+        and after.events.count_by(it => it.fire, id) > before.events.count_by(it => it.fire, id)
+    }),
+  )
+
+  tx.guard_rule(
+    "a square only changes fires by a join or a split that's on record",
+    are_moves_recorded(before, after),
+  )
+
+  tx.guard_rule("fires that join end up as one", are_joins_real(before, after))
+  tx.guard_rule("a name stays on its own ground", do_names_stay(before, after))
+
+  tx.guard_rule(
+    "a fire doesn't go out as another splits from it",
+    do_split_fires_go_on(before, after),
+  )
+
+  tx.guard_rule(
+    "a fire isn't left out when its old ground burns again",
+    are_old_fires_reopened(before, after),
+  )
+
+  tx.guard_rule(
+    "a fire that has joined another stays joined",
+    after.fires.all_old_rows(before.fires, fire => fire.status is not :joined(_)),
+  )
+}
+
+pub fn check_events(before: State, after: State, edit tx: Tx) {
+  kept_history = tx.keeps_rule(
+    "history is never rewritten",
+    after.events.all_old_rows(before.events, _ => false),
+  )
+  proved require kept_history
+}
+
+fn shares_its_fire(state: State, position: Position) -> Bool {
+  id = state.square(position).fire else return true
+  position.neighbors().all(neighbor => (state.square(neighbor).fire else id) == id)
+}
+
+// The fires that were edited, or gained or lost a square. Counting a large fire's squares is too
+// slow to repeat for each square.
+fn affected_fires(before: State, after: State) -> Set<FireId> {
+  var ids = Set<FireId>()
+  _ = after.fires.all_changes(before.fires, (id, _, _) => {
+    ids.add(id)
+    true
+  })
+
+  _ = after.squares.all_changes(before.squares, (_, old_square, new_square) => {
+    if old_square?.fire is some(id) { ids.add(id) }
+    if new_square?.fire is some(id) { ids.add(id) }
+    true
+  })
+
+  ids
+}
+
+fn is_active_if_it_has_squares(state: State, id: FireId) -> Bool {
+  state.fires.get(id) is some(found) and (found.status is :active) == (state.fire_size(id) > 0)
+}
 
 // The squares that one change added to a fire, and took from it.
 data Shift { gained: Set<Position> = Set(), lost: Set<Position> = Set() }
 
 // Whether every fire is in one piece, given that they all were before.
-pub fn are_in_one_piece(before: State, after: State) -> Bool {
+fn are_in_one_piece(before: State, after: State) -> Bool {
   shifts(before, after).all((id, shift) => {
     is_small = shift.gained.size + shift.lost.size < after.fire_size(id)
     (is_small and is_joined_nearby(shift, position => after.square(position).fire == id))
@@ -56,7 +137,7 @@ fn border(group: [Position], changed: Set<Position>) -> List<Position> {
 // Whether each fire that's recorded as joining another now shares a fire with it. A piece that has
 // just split off stands for the fire that it came from. A fire with nothing left burning may join
 // one that its old ground has caught in.
-pub fn are_joins_real(before: State, after: State) -> Bool {
+fn are_joins_real(before: State, after: State) -> Bool {
   (joined_into, split_from) = links(before, after)
   heirs = heirs_of_fires(before, after)
   apart = joined_into.filter((id, into) => {
@@ -73,7 +154,7 @@ pub fn are_joins_real(before: State, after: State) -> Bool {
 
 // Whether each fire that's still burning somewhere has kept some of that ground, or has joined
 // another.
-pub fn do_names_stay(before: State, after: State) -> Bool {
+fn do_names_stay(before: State, after: State) -> Bool {
   heirs_of_fires(before, after).all((id, heirs) => {
     heirs.is_empty() or heirs.has(id) or after.fires.get(id)?.status is some(:joined(_))
   })
@@ -81,7 +162,7 @@ pub fn do_names_stay(before: State, after: State) -> Bool {
 
 // Whether no fire goes out in the change in which another splits from it. That one is on its
 // ground, and should have kept its name.
-pub fn do_split_fires_go_on(before: State, after: State) -> Bool {
+fn do_split_fires_go_on(before: State, after: State) -> Bool {
   (_, split_from) = links(before, after)
   parents = Set.of(split_from.values())
   after.events.all_changes(before.events, (_, _, added) => {
@@ -90,7 +171,7 @@ pub fn do_split_fires_go_on(before: State, after: State) -> Bool {
 }
 
 // Whether no square that's on fire again leaves its old fire shown as out.
-pub fn are_old_fires_reopened(before: State, after: State) -> Bool {
+fn are_old_fires_reopened(before: State, after: State) -> Bool {
   retaken_ground(before, after).all(((old_fire, _)) => after.fire(old_fire).status is not :out)
 }
 
@@ -139,7 +220,7 @@ fn has_passed(heirs: Map<FireId, Set<FireId>>, from: FireId, to: FireId) -> Bool
 
 // Whether each square that went from one fire to another got there by one of this change's splits,
 // one of its joins, or a split and then a join.
-pub fn are_moves_recorded(before: State, after: State) -> Bool {
+fn are_moves_recorded(before: State, after: State) -> Bool {
   (joined_into, split_from) = links(before, after)
   var recorded = Set.of(joined_into.map((id, into) => (id, into)))
   for piece, from in split_from { recorded.add((from, joined_into.get(piece) else piece)) }

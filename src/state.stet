@@ -1,12 +1,15 @@
-// The stored data, and the rules that every change to it has to pass.
+// The stored data, and how a square is saved. `State.rules` names the modules whose rules every
+// change has to pass.
 part state_claims, state_queries
 
 import json { Json }
 import server/saved_state { Tx }
 import server/store
+import ./access_rules
 import ./evidence { Evidence, Finding, GapHours, Observation, Plan, RequiredChecks, SquareState }
 import ./fire_rules
 import ./grid { Area, Position }
+import ./square_rules
 
 // The lowest role that a commander has. A patrol's is 0.
 pub const commander_role = 1
@@ -168,8 +171,6 @@ pub fn State.queue_square(edit self, position: Position, square: Square) {
   @squares.put(position, Square { ..square, revision: @revision, spell })
 }
 
-// ## Rules for every change
-
 pub const database = saved_state.Database<State>.new()
 
 pub State is saved_state.Stored {
@@ -182,138 +183,26 @@ pub State is saved_state.Stored {
   }
 
   fn rules(before: State, after: State, edit tx: Tx) {
-    // A new table won't compile until it's listed here.
+    // A new table won't compile until it's listed here, so that its rules aren't forgotten.
     State {
-      policy,
+      policy: _,
       has_recounted_checks: _,
-      revision,
+      revision: _,
       version: _,
       past_versions: _,
-      districts,
-      patrols,
-      reports,
-      squares,
-      fires,
-      events,
+      districts: _,
+      patrols: _,
+      reports: _,
+      squares: _,
+      fires: _,
+      events: _,
     } = after
 
-    is_commander = tx.role >= commander_role
-    kept_policy =
-      tx.keeps_rule("only a commander sets the policy", is_commander or policy == before.policy)
-    proved require kept_policy
-
-    kept_districts = tx.keeps_rule(
-      "only a commander draws a district",
-      districts.all_changes(before.districts, (_, _, _) => is_commander),
-    )
-    proved require kept_districts
-
-    kept_patrols = tx.keeps_rule(
-      "only a commander assigns a patrol",
-      patrols.all_changes(before.patrols, (_, _, _) => is_commander),
-    )
-    proved require kept_patrols
-
-    kept_reports = tx.keeps_rule(
-      "an observation is never altered or removed",
-      reports.all_old_rows(before.reports, _ => false),
-    )
-    proved require kept_reports
-
-    kept_keys = tx.keeps_rule(
-      "an observation is kept under its own finding",
-      reports.all_changes(before.reports, ((_, _, name), _, report) => {
-        report is some(saved) and saved.finding.name == name
-      }),
-    )
-    proved require kept_keys
-
-    tx.guard_rule(
-      "a square is on the map once it has been observed, and not before",
-      squares.all_changes(before.squares, (position, _, _) => {
-        squares.has(position) and reports.count_under(position) > 0
-      }) and reports.all_changes(before.reports, ((position, _, _), _, _) => squares.has(position)),
-    )
-
-    kept_cursors = tx.keeps_rule(
-      "a changed square is after every cursor that was given out",
-      before.revision <= revision and squares.all_changes(before.squares, (_, _, square) => {
-        square is some(saved) and before.revision < saved.revision <= revision
-      }),
-    )
-    proved require kept_cursors
-
-    tx.guard_rule(
-      "a square is in a fire exactly while it's on fire",
-      squares.all_changes(before.squares, (position, _, _) => after.has_fire_if_on_fire(position))
-        and (policy.counts_like(before.policy)
-          or squares.all().all(row => after.has_fire_if_on_fire(row.key()))),
-    )
-
-    // A square's state and plan aren't stored, so a policy can change them without touching its
-    // row.
-    tx.guard_rule(
-      "a square that a policy changes is after every cursor too",
-      policy.counts_like(before.policy) or squares.all().all(row => {
-        square = row.value()
-        square.revision > before.revision or after.shows_like(before, square)
-      }),
-    )
-
-    tx.guard_rule(
-      "a square's evidence is the summary of all its observations",
-      squares_with_new_evidence(before, after).all(position => {
-        after.square(position).evidence
-          == evidence.summarize(after.observations_of(position), policy.check_gap_hours)
-      }),
-    )
-
-    tx.guard_rule(
-      "touching squares are in the same fire",
-      squares.all_changes(before.squares, (position, _, _) => after.shares_its_fire(position)),
-    )
-
-    tx.guard_rule("a fire is in one piece", fire_rules.are_in_one_piece(before, after))
-
-    tx.guard_rule(
-      "a fire is active exactly while it has squares",
-      affected_fires(before, after).all(id => after.is_active_if_it_has_squares(id)),
-    )
-
-    tx.guard_rule(
-      "a fire keeps its name, and has an event for each change",
-      fires.all_changes(before.fires, (id, old_fire, new_fire) => {
-        (old_fire is none or old_fire?.name == new_fire?.name)
-          and events.count_by(it => it.fire, id) > before.events.count_by(it => it.fire, id)
-      }),
-    )
-
-    tx.guard_rule(
-      "a square only changes fires by a join or a split that's on record",
-      fire_rules.are_moves_recorded(before, after),
-    )
-
-    tx.guard_rule("fires that join end up as one", fire_rules.are_joins_real(before, after))
-    tx.guard_rule("a name stays on its own ground", fire_rules.do_names_stay(before, after))
-
-    tx.guard_rule(
-      "a fire doesn't go out as another splits from it",
-      fire_rules.do_split_fires_go_on(before, after),
-    )
-
-    tx.guard_rule(
-      "a fire isn't left out when its old ground burns again",
-      fire_rules.are_old_fires_reopened(before, after),
-    )
-
-    tx.guard_rule(
-      "a fire that has joined another stays joined",
-      fires.all_old_rows(before.fires, fire => fire.status is not :joined(_)),
-    )
-
-    kept_history =
-      tx.keeps_rule("history is never rewritten", events.all_old_rows(before.events, _ => false))
-    proved require kept_history
+    access_rules.check_caller(before, after, edit tx)
+    square_rules.check_reports(before, after, edit tx)
+    square_rules.check_squares(before, after, edit tx)
+    fire_rules.check_fires(before, after, edit tx)
+    fire_rules.check_events(before, after, edit tx)
 
     // Only a test that breaks a rule on purpose skips this.
     if not tx.skips_proof {
@@ -321,53 +210,4 @@ pub State is saved_state.Stored {
       proved require if before.is_valid() { after.queues_news_since(before) }
     }
   }
-}
-
-// The squares that gained an observation, or whose summary was edited or depends on a new gap.
-fn squares_with_new_evidence(before: State, after: State) -> Set<Position> {
-  var positions = Set<Position>()
-  _ = after.reports.all_changes(before.reports, ((position, _, _), _, _) => {
-    positions.add(position)
-    true
-  })
-
-  _ = after.squares.all_changes(before.squares, (position, old_square, new_square) => {
-    if old_square?.evidence != new_square?.evidence { positions.add(position) }
-    true
-  })
-
-  if after.policy.check_gap_hours != before.policy.check_gap_hours {
-    for row in after.squares.all() {
-      if row.value().evidence.depends_on_gap() { positions.add(row.key()) }
-    }
-  }
-
-  positions
-}
-
-fn State.shares_its_fire(self, position: Position) -> Bool {
-  id = @square(position).fire else return true
-  position.neighbors().all(neighbor => (@square(neighbor).fire else id) == id)
-}
-
-// The fires that were edited, or gained or lost a square. Counting a large fire's squares is too
-// slow to repeat for each square.
-fn affected_fires(before: State, after: State) -> Set<FireId> {
-  var ids = Set<FireId>()
-  _ = after.fires.all_changes(before.fires, (id, _, _) => {
-    ids.add(id)
-    true
-  })
-
-  _ = after.squares.all_changes(before.squares, (_, old_square, new_square) => {
-    if old_square?.fire is some(id) { ids.add(id) }
-    if new_square?.fire is some(id) { ids.add(id) }
-    true
-  })
-
-  ids
-}
-
-fn State.is_active_if_it_has_squares(self, id: FireId) -> Bool {
-  @fires.get(id) is some(found) and (found.status is :active) == (@fire_size(id) > 0)
 }
