@@ -1,5 +1,6 @@
 // The rules on observations and squares, which every change has to pass.
 import server/saved_state { Tx }
+import ./changed_rows { each_change }
 import ./evidence
 import ./grid { Position }
 import ./state { State }
@@ -65,14 +66,12 @@ pub fn check_squares(before: State, after: State, edit tx: Tx) {
 // The squares that gained an observation, or whose summary was edited or depends on a new gap.
 fn squares_with_new_evidence(before: State, after: State) -> Set<Position> {
   var positions = Set<Position>()
-  _ = after.reports.all_changes(before.reports, ((position, _, _), _, _) => {
+  each_change(before.reports, after.reports, ((position, _, _), _, _) => {
     positions.add(position)
-    true
   })
 
-  _ = after.squares.all_changes(before.squares, (position, old_square, new_square) => {
+  each_change(before.squares, after.squares, (position, old_square, new_square) => {
     if old_square?.evidence != new_square?.evidence { positions.add(position) }
-    true
   })
 
   if after.policy.check_gap_hours != before.policy.check_gap_hours {
