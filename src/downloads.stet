@@ -4,6 +4,7 @@ import json { Json }
 import server/http { Request, SignedIn }
 import server/verbs { Verbs }
 import ./districts { DistrictView }
+import ./due
 import ./evidence { SquareState }
 import ./paging { PageQuery, PageSize, default_page_size }
 import ./state { database, District, State }
@@ -81,7 +82,7 @@ data DuePage { places: List<DueView>, next: Text? }
 DuePage is Json { writes_null = true }
 
 fn due_page(state: State, district: District, now: Moment, from: Str, limit: Int) -> DuePage {
-  page = sync.due_places(state, district.area, now, from, limit)
+  page = due.due_places(state, district.area, now, from, limit)
   places = page.items.map(place => DueView {
     x: place.position.x,
     y: place.position.y,

@@ -1,6 +1,7 @@
 // Plays random uploads, policies and downloads on a small map, and compares it with a slow model.
 import random
 import server/saved_state
+import ./due
 import ./evidence { Evidence }
 import ./grid { Area }
 import ./model { Ground, Model, label_by_paths, random_offset }
@@ -206,19 +207,19 @@ fn use_light_phones(
 
 // Follows the pages to their end.
 fn expect_same_due_places(state: State, model: Model, now: Moment, limit: Int) {
-  var due = List<(Moment, Position)>(), from = ""
+  var listed = List<(Moment, Position)>(), from = ""
   loop {
-    page = sync.due_places(state, area, now, from, limit)
+    page = due.due_places(state, area, now, from, limit)
     expect page.items.size <= limit
     for place in page.items {
       expect_same_square(views.square(state, place.position, place.square), place.position, model)
-      due.push((place.due_at, place.position))
+      listed.push((place.due_at, place.position))
     }
 
     from = page.next else break
   }
 
-  expect due == model.due(now).filter(((_, at)) => is_in_district(at))
+  expect listed == model.due(now).filter(((_, at)) => is_in_district(at))
 }
 
 // Many observations are a whole number of days old, so these make places fall due just as they're

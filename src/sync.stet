@@ -1,7 +1,6 @@
-// What a patrol needs to hear about its district: what has changed, and where to look next.
-import server/store
-import ./grid { Area, Coordinate, Position }
-import ./state { District, DueKey, Square, State }
+// The squares of its district that a phone needs, to bring its copy up to date.
+import ./grid { Area, Position }
+import ./state { District, Square, State }
 
 pub data Changes {
   squares: List<(Position, Square)>,
@@ -150,67 +149,4 @@ fn progress_in(state: State, district: District, cursor: Str, is_light: Bool) ->
 fn read_revision(text: Str, latest: Int) -> Int? {
   revision = try text.to_int()
   if 0 <= revision <= latest { revision } else { none }
-}
-
-pub data DuePlace { position: Position, square: Square, due_at: Moment }
-
-// Returns a page of the places that are due for another look, longest overdue first. Time alone
-// makes a place due, so this list can't be followed by a cursor as changes are.
-pub fn due_places(
-  state: State,
-  area: Area,
-  now: Moment,
-  from: Str,
-  limit: Int,
-) -> store.Page<DuePlace> {
-  policy = state.policy
-  waits = [1h * policy.revisit_hours, 1h * max(policy.revisit_hours, policy.check_gap_hours)]
-  var passed = read_bookmarks(from)
-  var queues = [
-    state.squares.all_by(it => it.last_seen_unchecked).after(passed[0]).through(now - waits[0]),
-    state.squares.all_by(it => it.last_check_cooling).after(passed[1]).through(now - waits[1]),
-  ]
-
-  // Each queue is in order of due time, so this merges them.
-  var heads = [queues[0].next()?.walk_key(), queues[1].next()?.walk_key()]
-  var items = List<DuePlace>()
-  loop {
-    i = match (heads[0], heads[1]) {
-      (none, none) => return store.Page { items, next: none }
-      (some(a), some(b)) => if (a.0 + waits[0], a.1) < (b.0 + waits[1], b.1) { 0 } else { 1 }
-      (some(_), none) => 0
-      (none, some(_)) => 1
-    }
-
-    (since, position) = heads[i] else panic("that queue has a head")
-    if area.has(position) {
-      if items.size == limit { return store.Page { items, next: write_bookmarks(passed) } }
-      items.push(DuePlace { position, square: state.square(position), due_at: since + waits[i] })
-    }
-
-    passed[i] = (since, position)
-    heads[i] = queues[i].next()?.walk_key()
-  }
-}
-
-// A page starts after the last key that was passed in each queue. Unlike a due time, those don't
-// move when `revisit_hours` changes between two pages.
-fn write_bookmarks(passed: [DueKey?; 2]) -> Text {
-  passed
-    .map(key => if key is some((time, at)) { "{time.micros()}_{at.x}_{at.y}" } else { "" })
-    .join(".")
-}
-
-// A queue starts from its beginning if its bookmark can't be read, which skips nothing.
-fn read_bookmarks(text: Str) -> [DueKey?; 2] {
-  (first, second) = text.cut('.')
-  [read_bookmark(first), read_bookmark(second else "")]
-}
-
-fn read_bookmark(text: Str) -> DueKey? {
-  [some(micros), some(x), some(y)] = text.split('_').map(part => part.to_int()) else return none
-  (
-    try Moment.checked_from_micros(micros),
-    Position { x: try Coordinate.of(x), y: try Coordinate.of(y) },
-  )
 }
