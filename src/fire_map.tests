@@ -5,8 +5,8 @@ import ./due
 import ./evidence { Evidence }
 import ./grid { Area }
 import ./model { Ground, Model, label_by_paths, random_offset }
+import ./phones { Phone }
 import ./state { commander_role, District, FireId }
-import ./sync
 import ./views { SquareView }
 
 const width = 5
@@ -112,30 +112,28 @@ fn expect_history_explains(before: State, after: State) {
 }
 
 const area = Area { min_x: 1, min_y: 1, max_x: 3, max_y: 2 }
+const district = District { area, edition: "first" }
 
 fn is_in_district(at: Position) -> Bool { at.x is 1..=3 and at.y is 1..=2 }
 
-// A patrol's phone.
-type Phone { squares: Map<Position, SquareView> = Map(), cursor: Text = "" }
-
-// Downloads two squares at most. If that's the last page, the copy has to match the map.
-fn Phone.download(edit self, state: State, model: Model) {
-  changes = sync.changes_since(state, District { area, edition: "first" }, @cursor, 2)
-  for (at, square) in changes.squares { @squares[at] = views.square(state, at, square) }
-  @cursor = changes.cursor
-  if changes.has_more { return }
-
-  expect @squares.keys().sorted() == model.visited().filter(is_in_district)
-  for at, kept in @squares {
+// A phone that has had its last page has these squares, as the map shows them now.
+fn expect_same_copy(phone: Phone, wanted: [Position], state: State, model: Model) {
+  expect phone.squares.keys().sorted() == wanted.filter(is_in_district)
+  for at, kept in phone.squares {
     expect_same_square(kept, at, model)
     expect kept == views.square(state, at, state.square(at))
   }
 }
 
-// A phone that asks for light downloads, and drops each square that it hears is out.
-type LightPhone {
-  squares: Map<Position, SquareView> = Map(),
-  cursor: Text = "",
+fn download_full_page(edit phone: Phone, state: State, model: Model) {
+  if not phone.download(state, 2).has_more {
+    expect_same_copy(phone, model.visited(), state, model)
+  }
+}
+
+// A phone that asks for light downloads, and what would excuse sending it a square that's out.
+type LightUser {
+  phone: Phone = Phone { district, is_light: true },
 
   // What was on fire when it last finished a download, or from this one's first page to its latest.
   may_have: Set<Position> = Set(),
@@ -143,47 +141,37 @@ type LightPhone {
   between_pages: Set<Position>? = none,  // what has been on fire since a page that wasn't the last
 }
 
-fn LightPhone.download(edit self, state: State, model: Model, limit: Int) {
-  district = District { area, edition: "first" }
-  changes = sync.changes_since(state, district, @cursor, limit, is_light: true)
+fn LightUser.download(edit self, state: State, model: Model, limit: Int) {
+  is_new = @phone.cursor.is_empty()
+  changes = @phone.download(state, limit)
   on_fire = model.on_fire().filter(is_in_district)
-  expect changes.is_fresh_start == @cursor.is_empty()
+  expect changes.is_fresh_start == is_new
   expect changes.squares.size == limit or (changes.squares.size < limit and not changes.has_more)
 
   listed = Set.of(changes.squares.map(it => it.0))
-  full = sync.changes_since(state, district, "", width * height).squares
+  full = Phone { district }.next_page(state, width * height).squares
   expect changes.squares == full.filter(((at, _)) => listed.has(at))
-  for (at, square) in changes.squares {
-    if on_fire.has(at) {
-      @squares[at] = views.square(state, at, square)
-    } else {
-      expect not changes.is_fresh_start
-      expect @may_have.has(at) or @gone_out.count(it => it == at) >= 2
-      _ = @squares.swap_remove(at)
-    }
+  for at in listed.filter(at => not on_fire.has(at)) {
+    expect not changes.is_fresh_start
+    expect @may_have.has(at) or @gone_out.count(it => it == at) >= 2
   }
 
-  @cursor = changes.cursor
-  expect_only_whole_cursor_works(state, district, @cursor)
+  expect_only_whole_cursor_works(state, changes.cursor)
   @may_have.extend(on_fire)
   if @between_pages is some(burned) { @may_have.add_all(burned) }
   @between_pages = if changes.has_more { Set() } else { none }
   if changes.has_more { return }
 
-  expect @squares.keys().sorted() == on_fire
-  for at, kept in @squares {
-    expect_same_square(kept, at, model)
-    expect kept == views.square(state, at, state.square(at))
-  }
-
+  expect_same_copy(@phone, on_fire, state, model)
   (@may_have, @gone_out) = (Set.of(on_fire), [])
 }
 
 // No part of a light cursor is taken for a cursor, even by a phone that has gone over to full ones.
-fn expect_only_whole_cursor_works(state: State, district: District, cursor: Str) {
+fn expect_only_whole_cursor_works(state: State, cursor: Str) {
   for length in 0..cursor.size {
     for is_light in [true, false] {
-      expect sync.changes_since(state, district, cursor[..length], 1, is_light).is_fresh_start
+      phone = Phone { district, is_light, cursor: cursor[..length] }
+      expect phone.next_page(state, 1).is_fresh_start
     }
   }
 }
@@ -191,17 +179,17 @@ fn expect_only_whole_cursor_works(state: State, district: District, cursor: Str)
 // After each change, some phones download a page, and now and then one is replaced by a new one.
 fn use_light_phones(
   edit rng: random.Rng,
-  edit phones: List<LightPhone>,
+  edit users: List<LightUser>,
   state: State,
   was: Model,
   model: Model,
 ) {
   gone_out = was.fire_at.keys().filter(at => not model.fire_at.has(at))
-  for idleness, edit phone in phones {
-    if rng.below(12) == 0 { phone = LightPhone {} }
-    if not phone.cursor.is_empty() { phone.gone_out.extend(gone_out) }
-    if edit phone.between_pages is some(burned) { burned.extend(model.fire_at.keys()) }
-    if rng.below(idleness + 1) == 0 { phone.download(state, model, rng.below(3) + 1) }
+  for idleness, edit user in users {
+    if rng.below(12) == 0 { user = LightUser {} }
+    if not user.phone.cursor.is_empty() { user.gone_out.extend(gone_out) }
+    if edit user.between_pages is some(burned) { burned.extend(model.fire_at.keys()) }
+    if rng.below(idleness + 1) == 0 { user.download(state, model, rng.below(3) + 1) }
   }
 }
 
@@ -258,7 +246,7 @@ fn random_sighting(edit rng: random.Rng) -> Sighting {
 
 test "the map, its history and its downloads agree with a slow model" (seed: u64) {
   set_time_limit(120s)
-  var rng = random.new(seed), state = State.new(), model = Model {}, phone = Phone {}
+  var rng = random.new(seed), state = State.new(), model = Model {}, phone = Phone { district }
   for _ in 0..25 {
     before = copy state
     if rng.below(5) == 0 {
@@ -282,7 +270,7 @@ test "the map, its history and its downloads agree with a slow model" (seed: u64
       expect_same_due_places(state, model, on_day(last_day) + delay, rng.below(7) + 1)
     }
 
-    for _ in 0..rng.below(3) { phone.download(state, model) }
+    for _ in 0..rng.below(3) { download_full_page(edit phone, state, model) }
   }
 
   // The same observations give the same map in another order, and in other batches.
@@ -335,7 +323,7 @@ test "fires that keep changing shape have the model's names and history" (seed: 
 test "a light phone ends up with what's on fire, and isn't sent other ground" (seed: u64) {
   set_time_limit(120s)
   var rng = random.new(seed), state = State.new(), model = Model {}
-  var phones = List.filled(4, LightPhone {})
+  var users = List.filled(4, LightUser {})
   for day in 0..40 {
     was = copy model
     if day == 0 or rng.below(6) == 0 {
@@ -355,7 +343,7 @@ test "a light phone ends up with what's on fire, and isn't sent other ground" (s
     }
 
     model.track_fires(on_day(day))
-    use_light_phones(edit rng, edit phones, state, was, model)
+    use_light_phones(edit rng, edit users, state, was, model)
   }
 }
 
@@ -377,7 +365,7 @@ fn record_without_margin(edit state: State, edit model: Model, sightings: [Sight
 
 test "recounting an earlier release's map is one change, as in the model" (seed: u64) {
   set_time_limit(120s)
-  var rng = random.new(seed), state = State.new(), phone = Phone {}
+  var rng = random.new(seed), state = State.new(), phone = Phone { district }
   var model = Model { required: rng.below(2) + 1, margin: 0s }
   state.policy.required_checks = model.required
   for _ in 0..8 {
@@ -387,7 +375,7 @@ test "recounting an earlier release's map is one change, as in the model" (seed:
     })
 
     record_without_margin(edit state, edit model, sightings)
-    for _ in 0..rng.below(3) { phone.download(state, model) }
+    for _ in 0..rng.below(3) { download_full_page(edit phone, state, model) }
   }
 
   before = copy state
@@ -398,5 +386,5 @@ test "recounting an earlier release's map is one change, as in the model" (seed:
   expect_squares_written_once(before, state)
   expect_same_map(state, model)
   expect_same_fires(state, model)
-  for _ in all_positions() { phone.download(state, model) }
+  for _ in all_positions() { download_full_page(edit phone, state, model) }
 }

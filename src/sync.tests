@@ -2,28 +2,12 @@
 import random
 import ./evidence { Finding }
 import ./fire_map { Sighting }
+import ./phones { Phone }
 
 // Each test's map has rows that don't touch, of which the last, at a y of 8, is outside this.
 const district = District { area: Area { min_x: 0, min_y: 0, max_x: 999, max_y: 7 }, edition: "a" }
 
-type Phone { on_fire: Set<Position> = Set(), cursor: Text = "", max_out: Int = 500 }
-
-fn Phone.download(edit self, state: State, limit: Int) -> Changes {
-  page = changes_since(state, district, @cursor, limit, is_light: true, max_out: @max_out)
-  if page.is_fresh_start { @on_fire = Set() }
-  for (at, square) in page.squares {
-    if square.fire is none { _ = @on_fire.swap_remove(at) } else { @on_fire.add(at) }
-  }
-
-  @cursor = page.cursor
-  page
-}
-
-fn Phone.catch_up(edit self, state: State, limit: Int) -> List<Changes> {
-  var pages: List<Changes> = [@download(state, limit)]
-  while pages[pages.size - 1].has_more { pages.push(@download(state, limit)) }
-  pages
-}
+fn light_phone(max_out: Int) -> Phone { Phone { district, is_light: true, max_out } }
 
 fn on_fire_in_district(state: State) -> Set<Position> {
   Set.of(state.squares.all().keys().filter(at => {
@@ -38,7 +22,7 @@ fn count_out(state: State, pages: [Changes]) -> Int {
 // Catches up while the map stands still, and returns whether that started afresh.
 fn expect_cheap_catch_up(state: State, take phone: Phone, limit: Int) -> Bool {
   (pages, on_fire) = (phone.catch_up(state, limit), on_fire_in_district(state))
-  expect phone.on_fire == on_fire
+  expect Set.of(phone.squares.keys()) == on_fire
   expect count_out(state, pages) <= max(phone.max_out, on_fire.size)
   expect not pages[1..].any(page => page.is_fresh_start)
   pages[0].is_fresh_start
@@ -57,7 +41,7 @@ const limits: List<Int> = [7, 200, 500]
 
 test "catching up never sends a light phone too many squares that are out" (seed: u64) {
   set_time_limit(120s)
-  var rng = random.new(seed), state = State.new(), phones = List.filled(3, Phone {})
+  var rng = random.new(seed), state = State.new(), phones = List.filled(3, light_phone(500))
   state.policy.required_checks = 1
   for day in 0..12 {
     flip(edit state, Position { x: 0, y: 2 * rng.below(5) }, lengths[rng.below(lengths.size)], day)
@@ -72,7 +56,7 @@ test "catching up never sends a light phone too many squares that are out" (seed
 test "a light cursor starts afresh just when following it would bring too many" (seed: u64) {
   set_time_limit(120s)
   var rng = random.new(seed), state = State.new()
-  var phones = List.filled_by(4, i => Phone { max_out: i })
+  var phones = List.filled_by(4, i => light_phone(i))
   state.policy.required_checks = 1
   for day in 0..80 {
     flip(edit state, Position { x: rng.below(3), y: 2 * rng.below(5) }, rng.below(2) + 1, day)
