@@ -51,7 +51,12 @@ fn download(caller: SignedIn<Text>, request: Request, query: UpdatesQuery) -> Up
   now = Clock.now()
   database.read(request, state => {
     (name, district) = choose_district(state, caller, query.district)
-    changes = sync.changes_since(state, district, query.cursor, query.limit, query.only is :on_fire)
+    changes = if query.only is :on_fire {
+      sync.light_page(state, district, query.cursor, query.limit)
+    } else {
+      sync.full_page(state, district, query.cursor, query.limit)
+    }
+
     Updates {
       district: DistrictView { name, area: district.area },
       required_checks: state.policy.required_checks,

@@ -14,7 +14,11 @@ pub data Phone {
 
 // The page that it would get next.
 pub fn Phone.next_page(self, state: State, limit: Int) -> Changes {
-  sync.changes_since(state, @district, @cursor, limit, @is_light, @max_out)
+  if @is_light {
+    sync.light_page(state, @district, @cursor, limit, @max_out)
+  } else {
+    sync.full_page(state, @district, @cursor, limit)
+  }
 }
 
 pub fn Phone.download(edit self, state: State, limit: Int) -> Changes {

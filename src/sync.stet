@@ -1,4 +1,5 @@
 // The squares of its district that a phone needs, to bring its copy up to date.
+import ./cursors { Progress }
 import ./grid { Area, Position }
 import ./state { District, Square, State }
 
@@ -9,65 +10,81 @@ pub data Changes {
   is_fresh_start: Bool,  // The cursor wasn't used, so the client has to drop its old copy.
 }
 
-// What a cursor says of a phone's copy, in the map's revisions. A download may take several pages.
-data Progress {
-  reached: Int,           // by the last page
-  began: Int,             // when this download's first page was sent
-  finished: Int? = none,  // when the download before it ended
-  cheap_until: Int = 0,   // Until the map is past this, the rest can't have too many that are out.
+// Returns up to `limit` of the district's squares that have changed since `cursor` was given out.
+pub fn full_page(state: State, district: District, cursor: Str, limit: Int) -> Changes {
+  claim are_current(result.squares, state, district.area)
+
+  resumed = cursors.read_full(state, district, cursor)
+  (squares, reached) = read_page(state, district.area, resumed else 0, limit, _ => true)
+  Changes {
+    squares,
+    cursor: cursors.write_full(state, district, reached),
+    has_more: reached < state.revision,
+    is_fresh_start: resumed is none,
+  }
 }
 
-// Whether a light download may have left the phone showing this square as on fire.
-fn Progress.may_show_on_fire(self, square: Square) -> Bool {
-  square.may_have_burned(@began, @reached)
-    or (@finished is some(revision) and square.may_have_burned(revision, revision))
-}
-
-fn Progress.lists_if_light(self, square: Square) -> Bool {
-  square.fire is not none or @may_show_on_fire(square)
-}
-
-// Returns up to `limit` of the district's squares that have changed since `cursor` was given out. A
-// square that changes during a download moves past the cursor, so it's repeated and never missed.
-// A light download leaves out those that aren't on fire, unless the phone may think that they are.
-// It starts afresh if there are over `max_out` of those, and they outnumber the ones on fire.
-pub fn changes_since(
+// The same without those that aren't on fire, unless the phone may think that they are. It starts
+// afresh if there are over `max_out` of those, and they outnumber the ones on fire.
+pub fn light_page(
   state: State,
   district: District,
   cursor: Str,
   limit: Int,
-  is_light: Bool = false,
   max_out: Int = 500,
 ) -> Changes {
-  claim every (position, square) in result.squares {
-    district.area.has(position) and square == state.square(position)
-  }
+  claim are_current(result.squares, state, district.area)
 
-  var resumed = progress_in(state, district, cursor, is_light)
-  if is_light and resumed is some(sent) { resumed = if_cheap(state, district.area, sent, max_out) }
+  var resumed = cursors.read_light(state, district, cursor)
+  if resumed is some(sent) { resumed = if_cheap(state, district.area, sent, max_out) }
   progress = resumed
     else Progress { reached: 0, began: state.revision, cheap_until: state.revision }
-  var squares = List<(Position, Square)>(), reached = state.revision
-  for row in state.squares.all_by(it => it.revision).after(progress.reached) {
-    if not district.area.has(row.key()) { continue }
-    square = row.value()
-    if is_light and not progress.lists_if_light(square) { continue }
-    if squares.size == limit {
-      reached = square.revision - 1
-      break
-    }
+  (squares, reached) =
+    read_page(state, district.area, progress.reached, limit, it => is_listed(progress, it))
+  Changes {
+    squares,
+    cursor: cursors.write_light(state, district, Progress { ..progress, reached }),
+    has_more: reached < state.revision,
+    is_fresh_start: resumed is none,
+  }
+}
 
+// Whether each square is in the area, and is as it's saved.
+spec fn are_current(squares: [(Position, Square)], state: State, area: Area) -> Bool {
+  every (position, square) in squares { area.has(position) and square == state.square(position) }
+}
+
+// Returns the first `limit` wanted squares that changed after a revision, and the revision that
+// they bring a phone up to. A square that changes during a download moves past that, so it's
+// repeated and never missed.
+fn read_page(
+  state: State,
+  area: Area,
+  revision: Int,
+  limit: Int,
+  is_wanted: fn(Square) -> Bool,
+) -> (List<(Position, Square)>, Int) {
+  claim are_current(result.0, state, area)
+
+  var squares = List<(Position, Square)>()
+  for row in state.squares.all_by(it => it.revision).after(revision) {
+    if not area.has(row.key()) { continue }
+    square = row.value()
+    if not is_wanted(square) { continue }
+    if squares.size == limit { return (squares, square.revision - 1) }
     squares.push((row.key(), square))
   }
 
-  has_more = reached < state.revision
-  var next = "{district.edition}{state.version}-{reached}"
-  if is_light {
-    if has_more { next += unfinished_mark(progress) }
-    next = "{light_prefix}{next}{light_suffix}"
-  }
+  (squares, state.revision)
+}
 
-  Changes { squares, cursor: next, has_more, is_fresh_start: resumed is none }
+// ## What a light download lists
+
+// Whether the square is on fire, or earlier pages may have left the phone showing it so.
+fn is_listed(progress: Progress, square: Square) -> Bool {
+  square.fire is not none
+    or square.may_have_burned(progress.began, progress.reached)
+    or (progress.finished is some(revision) and square.may_have_burned(revision, revision))
 }
 
 // Returns none if the rest of this light download has too many squares that are out. Otherwise it
@@ -91,7 +108,7 @@ fn count_remaining(state: State, area: Area, progress: Progress) -> (Int, Int) {
   for row in state.squares.all_by(it => it.revision).after(progress.reached) {
     if not area.has(row.key()) { continue }
     square = row.value()
-    if not page.lists_if_light(square) { continue }
+    if not is_listed(page, square) { continue }
     if out + on_fire > 0 { page.reached = square.revision - 1 }
     if square.fire is none { out += 1 } else { on_fire += 1 }
   }
@@ -106,47 +123,4 @@ fn count_on_fire(state: State, area: Area) -> Int {
   }
 
   count
-}
-
-// These go round a light cursor, so that one that's cut short is neither a light cursor nor a full
-// one. A full one needs no such care, since a shorter number only repeats squares.
-const light_prefix = "light_"
-const light_suffix = "_end"
-
-fn unfinished_mark(progress: Progress) -> Text {
-  finished = progress.finished.map(revision => "{revision}") else ""
-  "_{progress.began}_{finished}_{progress.cheap_until}"
-}
-
-// A cursor only says what a client has of one district, as it was drawn at the time, and of one
-// version of the map. Following any other would skip squares. That's so even if it stops short of
-// what a restore lost, since it may have passed over a square that had moved to a lost revision.
-// Nor can a full download and a light one follow each other.
-fn progress_in(state: State, district: District, cursor: Str, is_light: Bool) -> Progress? {
-  inner: Str? = if is_light {
-    cursor.strip_prefix(light_prefix)?.strip_suffix(light_suffix)
-  } else {
-    cursor
-  }
-
-  (version, numbers) = (try inner?.strip_prefix(district.edition)).cut_last('-')
-  latest = try state.revision_of(version)
-  parts = (try numbers).split('_').list()
-  reached = try read_revision(parts[0], latest)
-  if parts.size > 1 and not is_light { return none }
-  match parts[1..] {
-    [] => Progress { reached, began: state.revision, finished: reached }
-    [began, finished, cheap_until] => Progress {
-      reached,
-      began: try read_revision(began, latest),
-      finished: if finished.is_empty() { none } else { some(try read_revision(finished, latest)) },
-      cheap_until: try cheap_until.to_int(),
-    }
-    else => none
-  }
-}
-
-fn read_revision(text: Str, latest: Int) -> Int? {
-  revision = try text.to_int()
-  if 0 <= revision <= latest { revision } else { none }
 }
