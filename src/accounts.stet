@@ -3,11 +3,12 @@ import json { Json }
 import server/account { Password }
 import server/http { Anyone, NoLimit, Request, Response, SignedIn }
 import server/verbs { Verbs }
+import ./limits
 import ./writes
 
 pub fn add_routes(edit router: http.Router<Text>) {
-  router.with(writes.route_options, group => group.write("POST /logout", log_out))
-  router.with(writes.password_route_options, group => {
+  router.with(limits.small_write, group => group.write("POST /logout", log_out))
+  router.with(limits.password_write, group => {
     group.write("POST /login", log_in)
     group.write("PUT /password", change_password)
   })

@@ -5,6 +5,7 @@ import settings
 import server/http { Request, Response, Staff }
 import server/members { Member }
 import server/verbs { Verbs }
+import ./limits
 import ./paging { PageQuery }
 import ./state { commander_role, database }
 import ./writes
@@ -22,7 +23,7 @@ pub fn rank_from_settings() -> Int {
 
 pub fn add_routes(edit router: http.Router<Text>) {
   router.read("GET /commanders", list)
-  router.with(writes.route_options, group => group.write("DELETE /commanders/:id", dismiss))
+  router.with(limits.small_write, group => group.write("DELETE /commanders/:id", dismiss))
 }
 
 fn is_serving_commander(member: Member) -> Bool {

@@ -4,13 +4,14 @@ import json { Json }
 import server/http { Request, Response, SignedIn, Staff }
 import server/verbs { Verbs }
 import ./grid { Area }
+import ./limits
 import ./paging { PageQuery }
 import ./state { database, District, DistrictName }
 import ./writes
 
 pub fn add_routes(edit router: http.Router<Text>) {
   router.read("GET /districts", list)
-  router.with(writes.route_options, group => group.write("PUT /districts/:name*", draw))
+  router.with(limits.small_write, group => group.write("PUT /districts/:name*", draw))
 }
 
 pub data DistrictView { name: Text, area: Area }

@@ -1,22 +1,10 @@
 // The changes that can be made to the map. Routes edit its tables only through these.
 import json { Json }
-import server/http
 import ./draft { Draft }
 import ./evidence { Evidence, Finding, Observation }
 import ./grid { Coordinate, Position }
 import ./state { Policy, Report, ReportKey, Square, State }
 import ./tracking
-import ./writes
-
-// The limits for a route that changes the map. One observation can split a huge fire, and one
-// policy can reopen a whole season's. Each has to be a single change, or history would record
-// half-way joins and splits that never happened.
-pub const route_options = http.Options {
-  max_body: 1 << 20,
-  cpu: 60s,
-  time_limit: writes.time_limit,
-  memory: 2 << 30,
-}
 
 // An observation and its square, as a patrol sends them.
 pub data Sighting { x: Coordinate, y: Coordinate, seen_at: Moment, finding: Finding }

@@ -4,18 +4,19 @@ import json { Json }
 import server/http { Created, Reply, Request, Response, Staff }
 import server/members
 import server/verbs { Verbs }
+import ./limits
 import ./paging { PageQuery }
 import ./state { database, DistrictName, Patrol, State }
 import ./writes
 
 pub fn add_routes(edit router: http.Router<Text>) {
   router.read("GET /patrols", list)
-  router.with(writes.route_options, group => {
+  router.with(limits.small_write, group => {
     group.write("PUT /patrols/:id/district", assign)
     group.write("DELETE /patrols/:id", dismiss)
   })
 
-  router.with(writes.password_route_options, group => {
+  router.with(limits.password_write, group => {
     group.write("POST /patrols", add)
     group.write("PUT /patrols/:id/password", reset_password)
   })

@@ -2,16 +2,14 @@
 import server/http { Request, Response, SignedIn, Staff }
 import server/verbs { Verbs }
 import ./fire_map { Preview }
+import ./limits
 import ./state { database, Policy }
 import ./writes
 
-// A preview has as long to run as a change, and no turn to wait for.
-const preview_options = http.Options { ..fire_map.route_options, time_limit: writes.max_run }
-
 pub fn add_routes(edit router: http.Router<Text>) {
   router.read("GET /policy", show)
-  router.with(fire_map.route_options, group => group.write("PATCH /policy", change))
-  router.with(preview_options, group => group.read("POST /policy/preview", preview))
+  router.with(limits.map_change, group => group.write("PATCH /policy", change))
+  router.with(limits.preview, group => group.read("POST /policy/preview", preview))
 }
 
 fn show(_: SignedIn<Text>, request: Request) -> Policy {

@@ -6,13 +6,14 @@ import server/verbs { Verbs }
 import ./evidence { Finding, GapHours, max_clock_lead, Observation, RequiredChecks }
 import ./fire_map { Sighting }
 import ./grid { Coordinate, Position }
+import ./limits
 import ./paging { PageQuery }
 import ./state { database }
 import ./views { SquareView }
 import ./writes
 
 pub fn add_routes(edit router: http.Router<Text>) {
-  router.with(fire_map.route_options, group => group.write("POST /observations", accept_upload))
+  router.with(limits.map_change, group => group.write("POST /observations", accept_upload))
   router.read("GET /squares/:x/:y", show)
   router.read("GET /squares/:x/:y/observations", list_observations)
 }

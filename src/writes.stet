@@ -10,17 +10,8 @@ import server/http { Request, Response, SignedIn }
 import server/members
 import server/saved_state
 import server/slots
+import ./limits { max_run, max_wait }
 import ./state { database, State }
-
-const max_wait = 1m
-pub const max_run = 2m  // from when a change gets its turn
-
-// A route that writes needs this `time_limit`, so that only the limits above cut it short. A login
-// has to have over two minutes left after waiting in line, for its password and for a change.
-pub const time_limit = 10m
-
-pub const route_options = http.Options { time_limit }
-pub const password_route_options = http.Options { ..members.slow, time_limit }
 
 pub inline fn change(
   request: Request,
@@ -59,7 +50,8 @@ inline fn in_turn(write: fn() -> Response fails error.Error) -> Response {
 
 // For a write that checks a password first. The library makes a guesser wait for each try, so with
 // the turn in hand, a stranger could stop everyone's uploads. So this gives its turn straight back,
-// and may meet the next change in the store. There `time_limit` keeps it from going first.
+// and may meet the next change in the store. There its route's `time_limit`, in limits.stet, keeps
+// it from going first.
 fn wait_in_line() {
   _ = slots.run_when_free("writes", () => 1, max_wait, () => true) else fail busy()
 }
