@@ -1,5 +1,4 @@
 // The routes for districts, which are the parts of the map that patrols download.
-import error
 import json { Json }
 import server/http { Request, Response, SignedIn, Staff }
 import server/verbs { Verbs }
@@ -17,13 +16,16 @@ pub fn add_routes(edit router: http.Router<Text>) {
 pub data DistrictView { name: Text, area: Area }
 pub DistrictView is Json
 
-// The name is checked here, since a path that doesn't fit its parameter's type would get 404.
+// A path that doesn't fit its parameter's type would get 404. So this reads the name as a body's
+// field would be read, which gives 400 with the type's own message.
+fn check_name(name: Str) -> DistrictName {
+  json.decode<DistrictName>(json.quote(name)) catch e {
+    fail json.Error { ..e, path: "name", from_request: true }
+  }
+}
+
 fn draw(commander: Staff<Text>, request: Request, name: http.WithSlashes, area: Area) -> Response {
-  chosen = error.check_field(
-    "name",
-    DistrictName.of(name.text),
-    "must be 1 to 64 lower-case letters, digits and hyphens",
-  )
+  chosen = check_name(name.text)
   writes.change(request, commander, (state, tx) => {
     state.districts.put(chosen, District { area, edition: tx.new_id() })
     http.json_of(200, DistrictView { name: chosen, area })
