@@ -54,8 +54,8 @@ test "a patrol is refused by the commanders' routes, and a stranger by all of th
   access_test.run(with_commanders, set_up_customer, [:shared("/*")])
 }
 
-// This sends thousands of generated requests, and fails if one breaks a rule in state.stet, causes
-// a panic or gets a 500.
+// This sends thousands of generated requests, and fails if one breaks a rule of `State.rules`,
+// causes a panic or gets a 500.
 test "no sequence of requests breaks a rule" (seed: request_search.Seed) with scenarios {
   set_time_limit(120s)
   request_search.run(with_commanders, seed, set_up_customer)

@@ -5,8 +5,10 @@ import ./scenes { log_in, nine_on, seen_on, set_gap, state_at, upload }
 // The last release before the five-minute rule saved these files. Its commander, dewi, required one
 // check. The patrol ani, of siak, reported (0,0) burning at 09:00 and clear at 09:02 on 1 September
 // 2026, so "Ramin 1" went out, and then downloaded the district and got this cursor.
-const old_data = embed "../test/old_data/"
-const old_cursor = "0664766d794ea87f8ddc0e59804751a20664766d79c3d83e05b4171c6e3d396d-4"
+const data_before_five_minute_rule = embed "../test/data_before_five_minute_rule/"
+
+const cursor_before_five_minute_rule =
+  "0664766d794ea87f8ddc0e59804751a20664766d79c3d83e05b4171c6e3d396d-4"
 
 // The last release before the gap saved these. Ani reported (1,1) burning at 09:00 on 1 September
 // 2026 and clear a day later, and then got this cursor.
@@ -46,11 +48,11 @@ fn expect_rekindled_once(ani: TestClient) {
 
 test "the first start reopens a square that a fast phone put out, and phones hear of it"
     with scenarios {
-  with_data(old_data, () => {
+  with_data(data_before_five_minute_rule, () => {
     deploy()
     ani = log_in_as_ani()
     expect_rekindled_once(ani)
-    updates = ani.get("/updates?cursor={old_cursor}")
+    updates = ani.get("/updates?cursor={cursor_before_five_minute_rule}")
     expect updates.json_at("is_fresh_start") == "false" and updates.int_at("squares.size") == 1
     expect updates.text_at("squares.0.state") == "burning"
     expect updates.text_at("due.places.0.fire.name") == "Ramin 1"
@@ -63,7 +65,7 @@ test "the first start reopens a square that a fast phone put out, and phones hea
 }
 
 test "a commander from before there were ranks has rank 1" with scenarios {
-  with_data(old_data, () => {
+  with_data(data_before_five_minute_rule, () => {
     deploy()
     page = log_in("budi").get("/commanders")
     expect page.text_at("commanders.0.name") == "dewi" and page.int_at("commanders.0.rank") == 1
@@ -72,7 +74,7 @@ test "a commander from before there were ranks has rank 1" with scenarios {
 
 test "whatever fails during the first start, the recount happens once" with scenarios {
   set_time_limit(120s)
-  with_data(old_data, () => {
+  with_data(data_before_five_minute_rule, () => {
     simulate(deploy)
     expect scenarios.stored_rows("events").size == 3
 

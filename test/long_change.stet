@@ -1,5 +1,6 @@
 // A change that holds the store for over ten seconds is saved, though others write meanwhile.
-// slow/long_changes.stet does that with a huge map. This one slows the server down instead.
+// slow/cut.stet and slow/reopen.stet do that with huge maps. This one slows the server down
+// instead.
 import exec
 import json
 import tasks
