@@ -63,7 +63,8 @@ pub fn Draft.redirect(edit self, to: Map<FireId, FireId>) {
 }
 
 // Phones download squares in the order that they're saved. That's the order in which they were
-// first given a fire or put out, and then come those with just a new summary.
+// first given a fire or put out, and then come those with just a new summary. `put_square` skips
+// the ones that have theirs by then.
 pub fn Draft.save(self, edit state: State) {
   claim state.keeps_records_of(old state)
   claim state.queues_edits_since(old state)
@@ -78,10 +79,10 @@ pub fn Draft.save(self, edit state: State) {
       }
     }
 
-    state.put_square(position, @square(state, position))
+    state.queue_square(position, @square(state, position))
   }
 
-  for position, _ in @summaries {
+  for position, summary in @summaries {
     invariant every it: Position {
       if @fires.has(it) or not _rest.has(it) {
         @is_saved_at(it, state, old state)
@@ -90,7 +91,7 @@ pub fn Draft.save(self, edit state: State) {
       }
     }
 
-    if not @fires.has(position) { state.put_square(position, @square(state, position)) }
+    state.put_square(position, Square { ..state.square(position), evidence: summary })
   }
 }
 
