@@ -81,7 +81,7 @@ proof fn unobserved_is_summarized(state: State, position: Position) {
       Evidence {}.summarizes(list, state.policy.check_gap_hours)
     }
   } by {
-    prove list.is_empty()
+    prove list.is_empty()  // There are no observations to list.
     prove evidence.summarize(list, state.policy.check_gap_hours) == Evidence {}
   }
 }
