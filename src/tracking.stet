@@ -40,16 +40,16 @@ pub fn update_fires(edit state: State, edit draft: Draft, changed: [Position], n
   }
 
   Turnover { caught, went_out, losses } = find_turnover(state, draft, changed)
-  pieces = largest_first(caught)
+  caught_groups = largest_first(caught)
 
   // Only ground that stays on fire can connect two fires, and only a piece that's really cut off
   // can split from one. So the squares that went out go first, then the splits, and then the joins.
   draft.set_fire(went_out, none)
   var emptied = Set.of(losses.keys().filter(id => losses[id] == state.fire_size(id)))
   shrunk = losses.keys().filter(id => not emptied.has(id)).sorted()
-  divide(edit state, edit draft, shrunk, pieces, now)
+  divide(edit state, edit draft, shrunk, caught_groups, now)
 
-  groups = pieces.map(squares => survey(state, draft, squares))
+  groups = caught_groups.map(squares => survey(state, draft, squares))
   join_connected_fires(edit state, edit draft, groups, now)
   place_groups(edit state, edit draft, groups, edit emptied, now)
   for id in emptied.keys().sorted() { record_change(edit state, id, :went_out, now) }
